@@ -1,0 +1,91 @@
+// An event is a few words, with what it needs in order to happen and what comes of it.
+import ./people { Person }
+import ./things { Thing }
+import ./words { Piece }
+
+// Travelers are on the road, and those whom they pass are by the wayside.
+pub type Place = home | road | wayside | lair
+
+// Something that a later event may look back on. No bridge can supply one.
+pub table Deed | known_as: Str {
+  invitation   | "the invitation"
+  long_way     | "the long way home"
+  bargain      | "the bargain at the scales"
+  locking_up   | "the locking of the cellar"
+  quarrel      | "the last quarrel"
+}
+
+pub type Need =
+  | stranger(Person)  // hasn't appeared yet
+  | known(Person)     // has appeared, and isn't gone
+  | at(Person, Place)
+  | unseen(Thing)  // hasn't appeared yet
+  | has(Person, Thing)
+  | after(Deed)
+
+pub type Consequence =
+  | moves(Person, Place)
+  | leaves(Person)  // for good
+  | gets(Person, Thing)
+  | spends(Thing)  // for good
+  | does(Deed)
+
+pub data Event {
+  title: Text,
+  needs: List<Need>,
+  consequences: List<Consequence>,
+  words: List<Piece>,
+}
+
+// Adds the needs that the words imply, so that an author can't forget them: whoever or whatever is
+// introduced has to be new, and anyone else who's mentioned has to be known.
+pub fn Event.of(
+  title: Str,
+  take needs: List<Need>,
+  consequences: [Consequence],
+  pieces: [Piece],
+) -> Event {
+  for piece in pieces {
+    if piece is :person(person, :introduced) { needs.push_unique(:stranger(person)) }
+    if piece is :thing(thing, true) { needs.push_unique(:unseen(thing)) }
+  }
+
+  for piece in pieces {
+    if piece is :person(person, _) and not needs.any(need => need.person() == person) {
+      needs.push(:known(person))
+    }
+  }
+
+  Event { title, needs, consequences, words: pieces }
+}
+
+// For the tales, which are built along with the program. A bad slot stops the build.
+pub fn Event.new(title: Str, needs: [Need], consequences: [Consequence], text: Str) -> Event {
+  pieces = words.parse(text) catch e { panic("a tale has the bad slot {e.slot}") }
+  Event.of(title, needs, consequences, pieces)
+}
+
+pub fn Need.person(self) -> Person? {
+  match self {
+    :stranger(person) | :known(person) | :at(person, _) | :has(person, _) => person
+    :unseen(_) | :after(_) => none
+  }
+}
+
+pub fn Need.thing(self) -> Thing? {
+  match self {
+    :unseen(thing) | :has(_, thing) => thing
+    :stranger(_) | :known(_) | :at(_, _) | :after(_) => none
+  }
+}
+
+test "an event needs whatever its words take for granted" {
+  event = Event(
+    "A gift",
+    needs: [:at(:maren, :road)],
+    consequences: [],
+    text: "<maren> met <pike.introduced>. <pike> had <knife.introduced> from <oda>.",
+  )
+
+  expect event.needs == [:at(:maren, :road), :stranger(:pike), :unseen(:knife), :known(:oda)]
+}

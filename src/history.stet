@@ -1,0 +1,71 @@
+// How things stand after some events.
+import ./events { Consequence, Event, Need, Place }
+import ./people { Person }
+import ./things { Thing }
+
+// The consequences so far, oldest first.
+pub data History { past: List<Consequence> }
+
+pub fn History.after(earlier: [Event]) -> History {
+  History { past: earlier.flat_map(event => event.consequences) }
+}
+
+pub fn History.is_gone(self, person: Person) -> Bool { @past.has(:leaves(person)) }
+
+// Returns none for someone who hasn't appeared, or is gone.
+pub fn History.place_of(self, person: Person) -> Place? {
+  if @is_gone(person) { return none }
+  latest = try @past.last_where(step => step is :moves(mover, _) and mover == person)
+  if latest is :moves(_, place) { place } else { none }
+}
+
+// Returns none for an object that hasn't appeared, is used up, or has gone with its holder.
+pub fn History.holder_of(self, thing: Thing) -> Person? {
+  if @past.has(:spends(thing)) { return none }
+  latest = try @past.last_where(step => step is :gets(_, gotten) and gotten == thing)
+  if latest is :gets(holder, _) and not @is_gone(holder) { holder } else { none }
+}
+
+pub fn History.meets(self, need: Need) -> Bool {
+  claim result == is_met(@past, need)
+
+  match need {
+    :stranger(person) => not @is_gone(person) and @place_of(person) is none
+    :known(person) => @place_of(person) is not none
+    :at(person, place) => @place_of(person) == place
+    :unseen(thing) => not @past.any(
+      step => step == :spends(thing) or (step is :gets(_, gotten) and gotten == thing)
+    )
+    :has(person, thing) => @holder_of(thing) == person
+    :after(deed) => @past.has(:does(deed))
+  }
+}
+
+// What each need means.
+pub spec fn is_met(past: [Consequence], need: Need) -> Bool {
+  match need {
+    :stranger(person) =>
+      not past.has(:leaves(person)) and not past.any(step => is_move(step, person))
+    :known(person) => not past.has(:leaves(person)) and past.any(step => is_move(step, person))
+    :at(person, place) => not past.has(:leaves(person)) and any i in 0..past.size {
+      past[i] == :moves(person, place)
+        and every j in i + 1..past.size { not is_move(past[j], person) }
+    }
+    :unseen(thing) => not past.has(:spends(thing)) and not past.any(step => is_gain(step, thing))
+    :has(person, thing) => not past.has(:leaves(person))
+      and not past.has(:spends(thing))
+      and any i in 0..past.size {
+        past[i] == :gets(person, thing)
+          and every j in i + 1..past.size { not is_gain(past[j], thing) }
+      }
+    :after(deed) => past.has(:does(deed))
+  }
+}
+
+spec fn is_move(step: Consequence, person: Person) -> Bool {
+  step is :moves(who, _) and who == person
+}
+
+spec fn is_gain(step: Consequence, thing: Thing) -> Bool {
+  step is :gets(_, what) and what == thing
+}
