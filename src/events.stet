@@ -79,6 +79,16 @@ pub fn Need.thing(self) -> Thing? {
   }
 }
 
+// Everyone whom these events need, in order.
+pub fn people_in(all: [Event]) -> List<Person> {
+  Set.of(all.flat_map(event => event.needs.filter_map(need => need.person()))).keys()
+}
+
+// Every object that these events need, in order.
+pub fn things_in(all: [Event]) -> List<Thing> {
+  Set.of(all.flat_map(event => event.needs.filter_map(need => need.thing()))).keys()
+}
+
 test "an event needs whatever its words take for granted" {
   event = Event(
     "A gift",

@@ -15,4 +15,14 @@ pub table Person | part: Part | pronouns: Pronouns | known_as: Str   | calling: 
   oda            | :elder     | :she               | "Oda"           | "a fisherman's widow"
   pike           | :friend    | :he                | "Pike"          | "a one-legged heron"
   whelk          | :wayfarer  | :she               | "Dame Whelk"    | "a retired pirate"
+  tobin          | :hero      | :he                | "Tobin"         | "a chimney sweep"
+  frost          | :rival     | :she               | "Widow Frost"   | "a tall pale woman"
+  ash            | :elder     | :he                | "Gaffer Ash"    | "an old charcoal burner"
+  bramble        | :friend    | :she               | "Bramble"       | "a nanny goat"
+  jory           | :wayfarer  | :he                | "Jory"          | "a tinker"
+  ilse           | :hero      | :she               | "Ilse"          | "a lamplighter's daughter"
+  tock           | :rival     | :he                | "Doctor Tock"   | "a clockmaker"
+  wick           | :elder     | :she               | "Mother Wick"   | "a midwife"
+  thimble        | :friend    | :she               | "Thimble"       | "a gray cat"
+  grebe          | :wayfarer  | :he                | "Grebe"         | "a long-faced eel catcher"
 }

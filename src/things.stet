@@ -3,8 +3,14 @@
 // An object can stand in for any other of its kind. The prize is what the rival has stolen.
 pub type Kind = prize | blade | light | cord | food | pipe | mirror
 
-pub table Thing | kind: Kind | known_as: Str   | introduction: Str {
-  tide_bell     | :prize     | "the tide bell" | "the tide bell"
-  knife         | :blade     | "the knife"     | "a knife worn thin as a willow leaf"
-  lantern       | :light     | "the lantern"   | "a little horn lantern"
+pub table Thing | kind: Kind | known_as: Str       | introduction: Str {
+  tide_bell     | :prize     | "the tide bell"     | "the tide bell"
+  knife         | :blade     | "the knife"         | "a knife worn thin as a willow leaf"
+  lantern       | :light     | "the lantern"       | "a little horn lantern"
+  ember_pot     | :prize     | "the ember pot"     | "one small ember pot"
+  loaf          | :food      | "the loaf"          | "a round barley loaf"
+  flute         | :pipe      | "the flute"         | "a flute of alder wood"
+  sleep_spindle | :prize     | "the sleep spindle" | "the sleep spindle"
+  whistle       | :pipe      | "the whistle"       | "a whistle made from an owl's bone"
+  line          | :cord      | "the fishing line"  | "a fishing line with a silver hook"
 }

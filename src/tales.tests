@@ -1,0 +1,24 @@
+import ./history { History }
+
+test "a tale has one person for each part, and one object of a kind at most" {
+  tale = each(Tale.all)
+  parts = tale.cast().map(person => person.part)
+  expect Part.all.all(part => parts.count(other => other == part) == 1)
+
+  kinds = tale.props().map(thing => thing.kind)
+  expect kinds.has(:prize) and Set.of(kinds).size == kinds.size
+}
+
+test "nobody and nothing belongs to two tales, or to none" {
+  expect Person.all.all(person => Tale.all.count(tale => tale.cast().has(person)) == 1)
+  expect Thing.all.all(thing => Tale.all.count(tale => tale.props().has(thing)) == 1)
+}
+
+// A branch never includes an opening, so it relies on this of whichever one it grows on.
+test "every opening leaves the hero at home, and the prize in the rival's lair" {
+  tale = each(Tale.all)
+  opening = History.after(tale.story().events[..1])
+  rival = tale.player_of(:rival)
+  expect opening.meets(:at(tale.player_of(:hero), :home))
+  expect opening.meets(:at(rival, :lair)) and opening.meets(:has(rival, tale.prize()))
+}
