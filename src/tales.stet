@@ -7,11 +7,17 @@ import ./words { Setting }
 import ./tales/bell
 import ./tales/ember
 import ./tales/spindle
+import ./tales/slate
+import ./tales/jug
+import ./tales/egg
 
 pub table Tale | title: Str {
   bell         | "The Bell That Called the Tide"
   ember        | "The Last Ember of Thornwick"
   spindle      | "The Town That Could Not Sleep"
+  slate        | "The Tallyman's Slate"
+  jug          | "The Rain Jug"
+  egg          | "The Morning Egg"
 }
 
 // These are worked out with the build, so a tale that doesn't hold together stops it.
@@ -19,6 +25,9 @@ const planted: List<Story> = Tale.all.list().map(tale => match tale {
   :bell => plant(bell.setting, bell.telling)
   :ember => plant(ember.setting, ember.telling)
   :spindle => plant(spindle.setting, spindle.telling)
+  :slate => plant(slate.setting, slate.telling)
+  :jug => plant(jug.setting, jug.telling)
+  :egg => plant(egg.setting, egg.telling)
 })
 
 fn plant(setting: Setting, telling: [Event]) -> Story {

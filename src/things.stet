@@ -13,4 +13,13 @@ pub table Thing | kind: Kind | known_as: Str       | introduction: Str {
   sleep_spindle | :prize     | "the sleep spindle" | "the sleep spindle"
   whistle       | :pipe      | "the whistle"       | "a whistle made from an owl's bone"
   line          | :cord      | "the fishing line"  | "a fishing line with a silver hook"
+  naming_slate  | :prize     | "the naming slate"  | "the naming slate"
+  candle        | :light     | "the candle"        | "a candle that no wind could put out"
+  cake          | :food      | "the honey cake"    | "a honey cake wrapped in a dock leaf"
+  rain_jug      | :prize     | "the rain jug"      | "a blue rain jug"
+  rope          | :cord      | "the rope"          | "forty feet of good rope"
+  mirror        | :mirror    | "the mirror"        | "a mirror of polished copper"
+  morning_egg   | :prize     | "the morning egg"   | "the morning egg"
+  sickle        | :blade     | "the sickle"        | "a sickle as bright as the new moon"
+  pie           | :food      | "the pie"           | "a cold mutton pie"
 }
