@@ -1,0 +1,23 @@
+test "an event's words, needs and consequences all go to the new players" {
+  var casting =
+    Casting().with_player(:maren, :tobin)?.with_player(:pike, :bramble) else panic("both are free")
+  casting.set_prop(:knife, :sickle)
+  original = Event(
+    "A gift",
+    needs: [:at(:maren, :road), :has(:maren, :knife)],
+    consequences: [:gets(:pike, :knife), :leaves(:maren)],
+    text: "<maren> gave <maren.their> friend <pike> <knife>.",
+  )
+
+  expect casting.recast(original) == Event(
+    "A gift",
+    needs: [:at(:tobin, :road), :has(:tobin, :sickle)],
+    consequences: [:gets(:bramble, :sickle), :leaves(:tobin)],
+    text: "<tobin> gave <tobin.their> friend <bramble> <sickle>.",
+  )
+}
+
+test "nobody is given a second role" {
+  casting = Casting().with_player(:maren, :tobin) else panic("Tobin is free")
+  expect casting.with_player(:pike, :tobin) is none
+}
