@@ -36,6 +36,8 @@ fn plant(setting: Setting, telling: [Event]) -> Story {
 
 pub fn Tale.story(self) -> read Story { planted[Int(self)] }
 
+pub fn Tale.length(self) -> Size { @story().events.size }
+
 // The tale's people, in order of appearance.
 pub fn Tale.cast(self) -> List<Person> { events.people_in(@story().events) }
 

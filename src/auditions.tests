@@ -1,0 +1,32 @@
+import ./tales { Tale }
+
+fn best(tale: Tale, last: Int, donor: Tale, first: Int) -> Casting {
+  castings(Trunk { tale, last }, Branch { tale: donor, first })[0]
+}
+
+test "like is cast for like" {
+  expect best(:bell, 4, :ember, 5).players
+    == Map.of_pairs([(:tobin, :maren), (:bramble, :pike), (:frost, :salt_king)])
+}
+
+test "someone else steps in for a person who is gone" {
+  expect best(:spindle, 4, :bell, 5).player(:pike) == :grebe
+  expect best(:ember, 4, :bell, 5).player(:oda) == :jory
+  expect best(:slate, 6, :spindle, 6).player(:ilse) == :monday
+}
+
+test "a role that's met in the branch goes to someone who hasn't been met" {
+  expect best(:bell, 3, :ember, 4).player(:jory) == :whelk
+  expect best(:bell, 4, :ember, 4) fails NobodyToPlay { role: :jory }
+}
+
+test "five roles can't go to the four who are left" {
+  expect best(:ember, 2, :bell, 3) fails NobodyToPlay { .. }
+}
+
+test "the trunk's objects are used if they're at hand, and the branch's if not" {
+  expect best(:slate, 2, :bell, 5).props
+    == Map.of_pairs([(:tide_bell, :naming_slate), (:lantern, :candle), (:knife, :knife)])
+  expect best(:slate, 1, :bell, 5).prop(:lantern) == :lantern
+  expect best(:slate, 2, :bell, 4).prop(:lantern) == :lantern
+}

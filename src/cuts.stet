@@ -1,0 +1,58 @@
+// The two halves of a graft: the opening of one tale, and the ending of another.
+import ./events { Consequence, Event, Need }
+import ./history { History }
+import ./tales { Tale }
+
+// A tale up to and including event number `last`. Events are numbered from 1.
+pub data Trunk { tale: Tale, last: Int } where 1 <= last < tale.length()
+
+// A tale from event number `first` to its end.
+pub data Branch { tale: Tale, first: Int } where 2 <= first <= tale.length()
+
+pub fn Trunk.events(self) -> [Event] { @tale.story().events[..@last] }
+pub fn Trunk.history(self) -> History { History.after(@events()) }
+pub fn Branch.events(self) -> [Event] { @tale.story().events[@first - 1..] }
+
+pub fn trunks_of(tale: Tale) -> List<Trunk> {
+  List.filled_by(tale.length() - 1, i => Trunk { tale, last: i + 1 })
+}
+
+pub fn branches_of(tale: Tale) -> List<Branch> {
+  List.filled_by(tale.length() - 1, i => Branch { tale, first: i + 2 })
+}
+
+// The needs that the branch doesn't see to by itself, and so brings to the join.
+pub fn Branch.wants(self) -> List<Need> {
+  var wanted = List<Need>(), past = List<Consequence>()
+  for event in @events() {
+    for need in event.needs {
+      if not past.any(step => settles(step, need)) { wanted.push_unique(need) }
+    }
+
+    past.extend(event.consequences)
+  }
+
+  wanted
+}
+
+// Whether the need depends on this consequence, and no longer on what came before it.
+fn settles(step: Consequence, need: Need) -> Bool {
+  match step {
+    :moves(person, _) | :leaves(person) => need.person() == person and need.thing() is none
+    :gets(_, thing) | :spends(thing) => need.thing() == thing
+    :does(deed) => need == :after(deed)
+  }
+}
+
+test "a branch wants only what it doesn't supply" {
+  expect Branch { tale: :spindle, first: 4 }.wants() == [
+    :at(:ilse, :road),
+    :at(:thimble, :road),
+    :stranger(:grebe),
+    :unseen(:line),
+    :at(:tock, :lair),
+    :has(:tock, :sleep_spindle),
+    :has(:ilse, :whistle),
+    :at(:wick, :home),
+  ]
+}
