@@ -1,0 +1,54 @@
+// Joins a branch to a trunk, or says why the join won't take.
+import ./auditions
+import ./castings { Casting }
+import ./cuts { Branch, Trunk }
+import ./events { Event, Need }
+import ./people { Person }
+import ./stories { Story }
+
+pub type Refusal = same_tale | nobody_to_play(role: Person) | missing(Need)
+
+pub type Graft {
+  pub readonly trunk: Trunk,
+  pub readonly branch: Branch,
+  pub readonly casting: Casting,
+  pub readonly story: Story,
+}
+  claim is_joined(@story.events, @trunk.events(), @branch.events(), @casting)
+
+// The story begins with the opening, word for word, and ends with the whole ending under one
+// casting.
+spec fn is_joined(all: [Event], opening: [Event], ending: [Event], casting: Casting) -> Bool {
+  all.size == opening.size + ending.size
+    and all[..opening.size] == opening
+    and every i, event in ending { casting.turns(event, all[all.size - ending.size + i]) }
+}
+
+// Uses the most fitting casting with which the join takes. If there's none, it fails with what was
+// wrong with the most fitting one.
+pub fn graft(trunk: Trunk, branch: Branch) -> Graft {
+  claim if succeeds { result.trunk == trunk and result.branch == branch }
+
+  if trunk.tale == branch.tale { fail Refusal.same_tale }
+  castings = auditions.castings(trunk, branch) catch e { fail Refusal.nobody_to_play(e.role) }
+  var refusals = List<Refusal>()
+  for casting in castings {
+    return join(trunk, branch, casting) catch refusal {
+      refusals.push(refusal)
+      continue
+    }
+  }
+
+  fail refusals[0]
+}
+
+fn join(trunk: Trunk, branch: Branch, casting: Casting) -> Graft {
+  wants = branch.wants().map(need => casting.recast_need(need))
+  so_far = trunk.history()
+  if wants.first_where(need => not so_far.meets(need)) is some(need) { fail Refusal.missing(need) }
+
+  all = trunk.events() + branch.events().map(event => casting.recast(event))
+  story = Story.of(trunk.tale.story().setting, all)
+    else panic("a branch that has all it wants holds together")
+  Graft { trunk, branch, casting, story }
+}
