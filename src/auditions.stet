@@ -35,7 +35,10 @@ fn can_play(trunk: Trunk, player: Person, branch: Branch, role: Person) -> Bool 
 
   match role.part {
     :hero => player.part is :friend and so_far.is_gone(trunk.tale.player_of(:hero))
-    :rival => false
+    // A new rival has to be someone whom we know, and has to earn the role by stealing the prize.
+    :rival => so_far.is_gone(trunk.tale.player_of(:rival))
+      and so_far.meets(:known(player))
+      and branch.wants().has(:has(role, branch.tale.prize()))
     :elder | :friend | :wayfarer => true
   }
 }

@@ -1,26 +1,40 @@
 // Joins a branch to a trunk, or says why the join won't take.
 import ./auditions
+import ./bridges
 import ./castings { Casting }
 import ./cuts { Branch, Trunk }
 import ./events { Event, Need }
+import ./history { History }
 import ./people { Person }
 import ./stories { Story }
 
-pub type Refusal = same_tale | nobody_to_play(role: Person) | missing(Need)
+pub type Refusal =
+  | same_tale
+  | nobody_to_play(role: Person)
+  | missing(Need)
+  | too_far(sentence_count: Int)
 
 pub type Graft {
   pub readonly trunk: Trunk,
   pub readonly branch: Branch,
   pub readonly casting: Casting,
+  pub readonly bridge: Event?,
   pub readonly story: Story,
 }
-  claim is_joined(@story.events, @trunk.events(), @branch.events(), @casting)
+  claim is_joined(@story.events, @trunk.events(), @bridge, @branch.events(), @casting)
 
-// The story begins with the opening, word for word, and ends with the whole ending under one
+// The story is the opening word for word, the bridge if any, and the whole ending under one
 // casting.
-spec fn is_joined(all: [Event], opening: [Event], ending: [Event], casting: Casting) -> Bool {
-  all.size == opening.size + ending.size
+spec fn is_joined(
+  all: [Event],
+  opening: [Event],
+  bridge: Event?,
+  ending: [Event],
+  casting: Casting,
+) -> Bool {
+  all.size == opening.size + (if bridge is none { 0 } else { 1 }) + ending.size
     and all[..opening.size] == opening
+    and (bridge is none or bridge == all[opening.size])
     and every i, event in ending { casting.turns(event, all[all.size - ending.size + i]) }
 }
 
@@ -44,11 +58,18 @@ pub fn graft(trunk: Trunk, branch: Branch) -> Graft {
 
 fn join(trunk: Trunk, branch: Branch, casting: Casting) -> Graft {
   wants = branch.wants().map(need => casting.recast_need(need))
-  so_far = trunk.history()
-  if wants.first_where(need => not so_far.meets(need)) is some(need) { fail Refusal.missing(need) }
+  bridge = bridges.draft(trunk, branch, casting, wants)
+  var all = copy trunk.events()
+  if bridge is some(drafted) { all.push(drafted.event) }
 
-  all = trunk.events() + branch.events().map(event => casting.recast(event))
+  so_far = History.after(all)
+  if wants.first_where(need => not so_far.meets(need)) is some(need) { fail Refusal.missing(need) }
+  if bridge is some(drafted) and drafted.sentence_count > bridges.max_sentences {
+    fail Refusal.too_far(drafted.sentence_count)
+  }
+
+  all.append(branch.events().map(event => casting.recast(event)))
   story = Story.of(trunk.tale.story().setting, all)
     else panic("a branch that has all it wants holds together")
-  Graft { trunk, branch, casting, story }
+  Graft { trunk, branch, casting, bridge: bridge?.event, story }
 }

@@ -1,3 +1,4 @@
+import ./words
 import ./tales { Tale }
 
 fn grafted(tale: Tale, last: Int, donor: Tale, first: Int) -> Graft {
@@ -17,3 +18,35 @@ test "a join that won't take is refused with the reason" {
   expect grafted(:bell, 4, :egg, 6) fails :missing(:has(:maren, :tide_bell))
   expect grafted(:bell, 5, :egg, 7) fails :missing(:after(:quarrel))
 }
+
+fn bridge_of(tale: Tale, last: Int, donor: Tale, first: Int) -> Text {
+  joined = grafted(tale, last, donor, first)
+  words.render((joined.bridge else return "").words, joined.story.setting)
+}
+
+test "there's no bridge when nothing is missing" {
+  expect bridge_of(:bell, 1, :slate, 2) == "" and bridge_of(:egg, 4, :slate, 5) == ""
+}
+
+test "a bridge moves people, brings in strangers and finds objects" {
+  expect bridge_of(:bell, 1, :jug, 5)
+    == "Maren set out along the salt road before anyone could give advice. On the way Maren fell "
+      + "in with a one-legged heron called Pike, who had nothing to offer but conversation. Soon "
+      + "after, at the bottom of a puddle, Maren found a mirror of polished copper."
+}
+
+test "a companion who has no role says goodbye" {
+  expect bridge_of(:bell, 5, :spindle, 6) == "Here Pike said goodbye, having come quite far enough."
+}
+
+test "the rival steals the prize back, or someone else does if the rival is gone" {
+  expect bridge_of(:bell, 5, :jug, 5)
+    .starts_with("But that night the Salt King came creeping after")
+  expect bridge_of(:bell, 6, :jug, 5).starts_with("But Dame Whelk had thought about the tide bell")
+}
+
+test "nobody becomes the rival without stealing the prize" {
+  expect grafted(:jug, 5, :bell, 6) fails :nobody_to_play(:salt_king)
+}
+
+test "a bridge is short" { expect grafted(:ember, 2, :bell, 5) fails :too_far(4) }

@@ -68,11 +68,11 @@ pub const telling: List<Event> = [
     ],
     consequences: [:gets(:suri, :rain_jug), :leaves(:duchess), :spends(:mirror)],
     text: """
-      At <lair> they found <duchess> gloating over <rain_jug>. "That's nothing," said <suri>. "I
-      know someone who has one just like it," and <suri.they> held up <mirror>. <duchess> could not
-      bear it. <duchess.they> let go of <rain_jug> to snatch the other one, and fell in after it,
-      head over heels. <suri> caught <rain_jug>, <ambrose> kicked <mirror> down a well, and they
-      were back on <road> by lunchtime.
+      At <lair>, <suri> and <ambrose> found <duchess> gloating over <rain_jug>. "That's nothing,"
+      said <suri>. "I know someone who has one just like it," and <suri.they> held up <mirror>.
+      <duchess> could not bear it. <duchess.they> let go of <rain_jug> to snatch the other one, and
+      fell in after it, head over heels. <suri> caught <rain_jug>, <ambrose> kicked <mirror> down a
+      well, and they were back on <road> by lunchtime.
       """,
   ),
   Event(

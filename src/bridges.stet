@@ -1,0 +1,174 @@
+// Writes the event that goes between a trunk and a branch, with a sentence for each thing missing.
+import ./castings { Casting }
+import ./cuts { Branch, Trunk }
+import ./events { Consequence, Event, Need, Place }
+import ./history { History }
+import ./people { Person }
+import ./tales { Tale }
+import ./things { Kind }
+
+// Any more, and the gardener would be telling the story and not joining it.
+pub const max_sentences = 3
+
+pub data Bridge { event: Event, sentence_count: Int }
+
+type Draft {
+  trunk: Trunk,
+  branch: Branch,
+  casting: Casting,
+  wants: List<Need>,  // the branch's, in terms of the trunk's characters
+  so_far: History,    // includes what the bridge has done
+  sentences: List<Text> = [],
+  needs: List<Need> = [],
+  consequences: List<Consequence> = [],
+}
+
+// Supplies what it can of `wants`, and returns none if it has nothing to add. It never wins the
+// prize for the hero or makes up a deed, since that is a tale's own work.
+pub fn draft(trunk: Trunk, branch: Branch, casting: Casting, wants: [Need]) -> Bridge? {
+  var bridge = Draft { trunk, branch, casting, wants, so_far: trunk.history() }
+  bridge.steal_prize()
+  bridge.say_farewells()
+  bridge.travel()
+  bridge.meet_strangers()
+  bridge.find_things()
+  if bridge.sentences.is_empty() { return none }
+
+  event = Event("The bridge", bridge.needs, bridge.consequences, bridge.sentences.join(" "))
+  Bridge { event, sentence_count: bridge.sentences.size }
+}
+
+fn Draft.add(edit self, sentence: Str, consequences: [Consequence]) {
+  @sentences.push(sentence)
+  @consequences.extend(consequences)
+  @so_far.past.extend(consequences)
+}
+
+fn Draft.missing(self) -> List<Need> { @wants.filter(need => not @so_far.meets(need)) }
+
+// Whoever plays the hero, or none if the branch goes on without one.
+fn Draft.lead(self) -> Person? { @casting.players.get(@branch.tale.player_of(:hero)) }
+
+// Puts the prize back in the lair. If the rival is gone, the one who takes over the role turns
+// thief.
+fn Draft.steal_prize(edit self) {
+  prize = @trunk.tale.prize()
+  thief = @casting.players.get(@branch.tale.player_of(:rival)) else return
+  holder = @so_far.holder_of(prize) else return
+  is_rival = thief.part is :rival
+  if not @wants.has(:has(thief, prize)) or (is_rival and holder == thief) { return }
+
+  who = "<{thief.name}>"
+  what = "<{prize.name}>"
+  sentence = if is_rival {
+    "But that night {who} came creeping after, stole {what} back, and carried it off to <lair>."
+  } else {
+    "But {who} had thought about {what} for too long, and one night made off with it to <lair>, "
+      + "where there was a vacancy."
+  }
+
+  @needs.push(:has(holder, prize))
+  @add(sentence, [:gets(thief, prize), :moves(thief, :lair)])
+}
+
+// A companion who has no role would otherwise drop out of the story without a word.
+fn Draft.say_farewells(edit self) {
+  idle = @trunk.tale.cast().filter(person => {
+    place = @so_far.place_of(person)
+    not @casting.has_player(person)
+      and (place == :road or (place is not none and person.part is :friend))
+  })
+
+  if idle.is_empty() { return }
+  @add(
+    "Here {listed(idle)} said goodbye, having come quite far enough.",
+    idle.map(person => :moves(person, :wayside)),
+  )
+}
+
+// Those who have the same way to go share a sentence.
+fn Draft.travel(edit self) {
+  var parties = Map<(Place, Place), List<Person>>()
+  for need in @missing() {
+    if need is :at(person, to) and @so_far.place_of(person) is some(from) {
+      parties.get_or_insert((from, to), []).push(person)
+    }
+  }
+
+  for (from, to), party in parties {
+    has_lead = party.any(person => @lead() == person)
+    @add("{listed(party)} {journey(from, to, has_lead)}.", party.map(person => :moves(person, to)))
+  }
+}
+
+table journey(from: Place, to: Place, has_lead: Bool) -> Str {
+  _     | :home    | true  => "lost heart, and turned back to <home>"
+  _     | :home    | false => "hurried off to <home>, to say that help was coming"
+  :home | :road    | true  => "set out along <road> before anyone could give advice"
+  :home | :road    | false => "could not bear the waiting in <home>, and caught up by a short cut"
+  :lair | :road    | _     => "slipped out of <lair>, and went back down <road> to think again"
+  _     | :road    | _     => "could not stop wondering how it would all end, and came hurrying after"
+  _     | :lair    | true  => "followed <road> to its end, and walked straight into <lair>"
+  :road | :lair    | false => "thought better of the whole thing, and went back to <lair>"
+  _     | :lair    | false => "made for <lair> by the shortest way"
+  _     | :wayside | _     => "sat down by the wayside"
+}
+
+fn Draft.meet_strangers(edit self) {
+  lead = @lead() else return
+  for need in @missing() {
+    :at(person, place) = need else continue
+    if not @so_far.meets(:stranger(person)) { continue }
+
+    stranger = "<{person.name}.introduced>"
+    sentence = match place {
+      :home => "Meanwhile {stranger} came to stay in <home>, and heard so much about "
+        + "<{lead.name}> that <{person.name}.they> took to watching the road."
+      :lair => "Behind <{lead.name}> came {stranger}, who {excuse(@branch.tale)}."
+      :road | :wayside =>
+        "On the way <{lead.name}> fell in with {stranger}, who {excuse(@branch.tale)}."
+    }
+
+    @add(sentence, [:moves(person, place)])
+  }
+}
+
+// Why a stranger comes along, in the temper of the branch's own friend.
+table excuse(donor: Tale) -> Str {
+  :bell    => "knew exactly how such things should be done"
+  :ember   => "disagreed about the route, and came along to go on disagreeing"
+  :spindle => "was not following anybody, and kept two steps behind"
+  :slate   => "had been waiting for someone to say which way to go"
+  :jug     => "had nothing to offer but conversation"
+  :egg     => "did not like the look of this, and came along to say so"
+}
+
+fn Draft.find_things(edit self) {
+  var is_first = true
+  for need in @missing() {
+    :has(person, thing) = need else continue
+    if not @so_far.meets(:unseen(thing)) { continue }
+
+    (when, who) = if is_first {
+      ("Soon after", "<{person.name}>")
+    } else {
+      ("And farther on", "<{person.name}.they>")
+    }
+
+    @add("{when}, {hiding_place(thing.kind)}, {who} found <{thing.name}.introduced>.", [
+      :gets(person, thing),
+    ])
+    is_first = false
+  }
+}
+
+table hiding_place(kind: Kind) -> Str {
+  :blade            => "stuck in a gatepost"
+  :light            => "in the window of an empty house"
+  :cord             => "coiled behind a milestone"
+  :food             => "on a stile where it had been left for the fairies"
+  :pipe             => "in last year's crow's nest"
+  :mirror or :prize => "at the bottom of a puddle"
+}
+
+fn listed(party: [Person]) -> Text { party.map(person => "<{person.name}>").join(" and ") }
