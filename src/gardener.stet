@@ -7,6 +7,7 @@ import ./events { Event, Need }
 import ./history { History }
 import ./people { Person }
 import ./stories { Story }
+import ./tales { Tale }
 
 pub type Refusal =
   | same_tale
@@ -54,6 +55,13 @@ pub fn graft(trunk: Trunk, branch: Branch) -> Graft {
   }
 
   fail refusals[0]
+}
+
+// Every graft that would take on this trunk.
+pub fn prospects(trunk: Trunk) -> List<Graft> {
+  Tale.all
+    .flat_map(donor => cuts.branches_of(donor))
+    .filter_map(branch => some(graft(trunk, branch)) catch _ { none })
 }
 
 fn join(trunk: Trunk, branch: Branch, casting: Casting) -> Graft {

@@ -1,5 +1,5 @@
+import ./things { Thing }
 import ./words
-import ./tales { Tale }
 
 fn grafted(tale: Tale, last: Int, donor: Tale, first: Int) -> Graft {
   graft(Trunk { tale, last }, Branch { tale: donor, first })
@@ -50,3 +50,86 @@ test "nobody becomes the rival without stealing the prize" {
 }
 
 test "a bridge is short" { expect grafted(:ember, 2, :bell, 5) fails :too_far(4) }
+
+// The tests below try every cut of every tale with every branch. They go by the printed words where
+// they can, and keep their own account of who has what.
+
+fn every_graft_on(tale: Tale) -> List<Graft> {
+  cuts.trunks_of(tale).flat_map(trunk => prospects(trunk))
+}
+
+test "no event names a person who is gone, or one from another tale" {
+  tale = each(Tale.all)
+  for joined in every_graft_on(tale) {
+    var absent = Person.all.filter(person => not tale.cast().has(person))
+    for i, text in joined.story.paragraphs() {
+      for person in absent {
+        expect not text.contains(person.known_as.trim_prefix("the "))
+      }
+
+      for step in joined.story.events[i].consequences {
+        if step is :leaves(person) { absent.push(person) }
+      }
+    }
+  }
+}
+
+test "an object is introduced once, and is named afterward only while someone present has it" {
+  for joined in every_graft_on(each(Tale.all)) {
+    var holders = Map<Thing, Person>(), introduced = Set<Thing>()
+    for i, text in joined.story.paragraphs() {
+      event = joined.story.events[i]
+      for thing in Thing.all {
+        if event.words.has(:thing(thing, true)) {
+          expect introduced.add(thing)
+        } else if text.contains(thing.known_as) {
+          holder = holders.get(thing) else panic("nobody has {thing} in: {text}")
+          expect event.needs.has(:has(holder, thing))
+        }
+      }
+
+      for step in event.consequences {
+        match step {
+          :gets(person, thing) => holders[thing] = person
+          :spends(spent) => holders.retain((thing, _) => thing != spent)
+          :leaves(person) => holders.retain((_, holder) => holder != person)
+          :moves(_, _) | :does(_) => {}
+        }
+      }
+    }
+  }
+}
+
+test "each person is introduced once, before anything else is said of them" {
+  for joined in every_graft_on(each(Tale.all)) {
+    var introduced = Set<Person>()
+    for piece in joined.story.events.flat_map(event => event.words) {
+      if piece is :person(person, form) { expect introduced.add(person) == (form is :introduced) }
+    }
+  }
+}
+
+test "the last paragraph says what became of the opening's trouble" {
+  tale = each(Tale.all)
+  setting = tale.story().setting
+  for joined in every_graft_on(tale) {
+    ending = joined.story.paragraphs().last() else panic("a story has events")
+    expect ending.contains(setting.home)
+    expect ending.contains(setting.mending) or ending.contains(setting.trouble)
+  }
+}
+
+test "every bridge has one to three sentences" {
+  for joined in every_graft_on(each(Tale.all)) {
+    bridge = joined.bridge else continue
+    expect 1 <= words.render(bridge.words, joined.story.setting).count(".") <= 3
+  }
+}
+
+test "every tale's opening takes all five other endings, and every cut takes some" {
+  tale = each(Tale.all)
+  for trunk in cuts.trunks_of(tale) {
+    endings = Set.of(prospects(trunk).filter_map(joined => joined.story.paragraphs().last()))
+    expect endings.size >= if trunk.last == 1 { 5 } else { 3 }
+  }
+}
