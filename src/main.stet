@@ -1,7 +1,7 @@
 // Reads commands from standard input, and prints the gardener's answers.
 import cli
 import io
-import ./session
+import ./session { Session }
 
 // Cut one folk tale and graft another's ending onto it. Type help for the commands.
 data Options {}
@@ -9,10 +9,10 @@ data Options {}
 Options is cli.Cli
 
 fn converse() {
-  var input = io.stdin()
+  var input = io.stdin(), visit = Session()
   io.write_stdout("{session.welcome()}\n")
   while input.read_line() is some(line) {
-    page = session.answer(line.utf8_lossy()) else return
+    page = visit.answer(line.utf8_lossy()) else return
     if not page.is_empty() { io.write_stdout("{page}\n") }
   }
 }

@@ -1,7 +1,13 @@
 // What the storyteller sees. Each page is whole lines of text.
 import unicode
 import unicode/wrapping
+import ./bridges
+import ./cuts { Trunk }
+import ./events { Need, Place }
+import ./people { Person }
+import ./gardener { Graft, Refusal }
 import ./tales { Tale }
+import ./words { Setting }
 
 const width = 78
 
@@ -25,4 +31,89 @@ pub fn tale(told: Tale) -> Text {
   var page = heading(told.title)
   for i, text in told.story().paragraphs() { page.add("\n" + paragraph(text, "{i + 1}  ")) }
   page
+}
+
+// The whole story, with nothing to show where the join is.
+pub fn story(graft: Graft) -> Text {
+  var page = heading(graft.trunk.tale.title)
+  for text in graft.story.paragraphs() { page.add("\n" + paragraph(text)) }
+  page
+}
+
+pub fn cut(trunk: Trunk) -> Text {
+  last_event = trunk.events()[trunk.last - 1]
+  paragraph("You cut {trunk.tale.title} after event {trunk.last}, \"{last_event.title}\".")
+}
+
+pub fn new_graft(number: Int, graft: Graft) -> Text {
+  var page = "The join takes.\n"
+  for role, player in graft.casting.players {
+    page.add(
+      "  {words.capitalized(player.known_as)} plays {role.known_as}, the {role.part.name}.\n"
+    )
+  }
+
+  for thing, prop in graft.casting.props {
+    if prop != thing {
+      page.add("  {words.capitalized(prop.known_as)} stands in for {thing.known_as}.\n")
+    }
+  }
+
+  if graft.bridge is some(bridge) {
+    page.add("The gardener adds a bridge:\n")
+    page.add(paragraph(words.render(bridge.words, graft.story.setting), "  "))
+  } else {
+    page.add("Nothing is missing, so it needs no bridge.\n")
+  }
+
+  page + "To read the whole story, type: read {number}\n"
+}
+
+pub fn refusal(trunk: Trunk, reason: Refusal) -> Text {
+  why = match reason {
+    :same_tale => "The branch has to come from another tale."
+    :nobody_to_play(role) =>
+      "Nobody is free to play {role.known_as}, the {role.part.name}.{why_so_few(trunk, role)}"
+    :missing(need) => "The branch assumes that {condition(need, trunk.tale.story().setting)}, and no bridge can do so much."
+    :too_far(count) => "Too much is missing. The bridge would run to {count} sentences, and "
+      + "{bridges.max_sentences} is all that it can bear."
+  }
+
+  paragraph("The join won't take. {why}")
+}
+
+fn why_so_few(trunk: Trunk, role: Person) -> Text {
+  so_far = trunk.history()
+  var text = ""
+  for person in trunk.tale.cast() {
+    if so_far.is_gone(person) {
+      text.add(" {words.capitalized(person.known_as)} is gone.")
+    } else if person.part == role.part
+        and so_far.meets(:known(person))
+        and role.part is :friend | :wayfarer {
+      text.add(" {words.capitalized(person.known_as)} has been met already.")
+    }
+  }
+
+  text
+}
+
+fn condition(need: Need, setting: Setting) -> Text {
+  match need {
+    :stranger(person) => "{person.known_as} hasn't appeared yet"
+    :known(person) => "{person.known_as} has appeared, and isn't gone"
+    :at(person, place) => "{person.known_as} is {whereabouts(place, setting)}"
+    :unseen(thing) => "{thing.known_as} hasn't appeared yet"
+    :has(person, thing) => "{person.known_as} has {thing.known_as}"
+    :after(deed) => "{deed.known_as} has happened"
+  }
+}
+
+fn whereabouts(place: Place, setting: Setting) -> Text {
+  match place {
+    :home => "in {setting.home}"
+    :road => "on {setting.road}"
+    :wayside => "by the wayside"
+    :lair => "at {setting.lair}"
+  }
 }

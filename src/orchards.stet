@@ -1,0 +1,33 @@
+// The grafts that have taken. They're numbered from 1, in the order they were made.
+import ./cuts { Branch, Trunk }
+import ./gardener { Graft }
+
+pub type Orchard { pub readonly grafts: List<Graft> = [] }
+  claim every method { keeps(old @grafts, @grafts) }
+
+// Every graft that was there is still there, unchanged and under the same number.
+pub spec fn keeps(before: [Graft], after: [Graft]) -> Bool {
+  before.size <= after.size and every i, graft in before { identical(after[i], graft) }
+}
+
+pub data AlreadyGrowing { number: Int }
+
+pub fn Orchard.new() -> Orchard { Orchard {} }
+
+// Returns the new graft's number.
+pub fn Orchard.graft(edit self, trunk: Trunk, branch: Branch) -> Int {
+  claim if fails { identical(self, old self) }
+  claim if succeeds {
+    result == @grafts.size
+      and result == (old @grafts).size + 1
+      and @grafts[result - 1].trunk == trunk
+      and @grafts[result - 1].branch == branch
+  }
+
+  if @grafts.find_where(grown => grown.trunk == trunk and grown.branch == branch) is some(at) {
+    fail AlreadyGrowing { number: at + 1 }
+  }
+
+  @grafts.push(gardener.graft(trunk, branch))
+  @grafts.size
+}

@@ -1,0 +1,78 @@
+// Returns the answer to the last of these lines.
+fn last_answer(lines: [Str]) -> Text {
+  var visit = Session(), page = ""
+  for line in lines { page = visit.answer(line) else panic("none of them is quit") }
+  page
+}
+
+test "a graft is reported with its casting and its bridge" {
+  expect last_answer(["cut spindle 4", "graft jug 5"]) == """
+    The join takes.
+      Ilse plays Suri, the hero.
+      Grebe plays Ambrose, the friend.
+      Doctor Tock plays the Duchess of Dust, the rival.
+      Mother Wick plays Uncle Bashir, the elder.
+      The sleep spindle stands in for the rain jug.
+    The gardener adds a bridge:
+      Grebe could not stop wondering how it would all end, and came hurrying
+      after. Soon after, at the bottom of a puddle, Ilse found a mirror of
+      polished copper.
+    To read the whole story, type: read 1
+
+    """
+}
+
+table Attempt | cut: Str  | graft: Str | reason: Str {
+  same_tale   | "bell 3"  | "bell 5"   | "The branch has to come from another tale."
+  gone        | "jug 5"   | "bell 6"   | "Nobody is free to play the Salt King, the rival. The Duchess of Dust is gone."
+  met         | "bell 4"  | "egg 4"    | "Nobody is free to play Osk, the wayfarer. Dame Whelk has been met already."
+  no_prize    | "bell 4"  | "egg 6"    | "The branch assumes that Maren has the tide bell, and no bridge can do so much."
+  too_far     | "ember 2" | "bell 5"   | "Too much is missing. The bridge would run to 4 sentences, and 3 is all that it can bear."
+}
+
+test "a refusal gives its reason, and grows nothing" {
+  attempt = each(Attempt.all)
+  lines = ["cut {attempt.cut}", "graft {attempt.graft}"]
+  expect last_answer([lines[0], lines[1]])
+    == pages.paragraph("The join won't take. {attempt.reason}")
+  expect last_answer([lines[0], lines[1], "read 1"]) == "There's no graft 1.\n"
+}
+
+test "a branch isn't grafted twice at one cut" {
+  expect last_answer(["cut bell 3", "graft jug 4", "graft jug 4"])
+    == "That branch already grows here, as graft 1.\n"
+}
+
+test "numbers that are out of range get advice" {
+  odd = each("0", "-1", "8", "three", "-9223372036854775808", "99999999999999999999")
+  expect last_answer(["cut bell {odd}"]) == "That tale can be cut after any event from 1 to 6.\n"
+  expect last_answer(["cut bell 3", "graft jug {odd}"])
+    == "A branch of that tale can begin at any event from 2 to 7.\n"
+  expect last_answer(["read {odd}"]).contains("no graft") or odd.to_int() is none
+}
+
+test "a graft needs a cut, which a mistaken cut leaves open" {
+  expect last_answer(["graft jug 4"]) == "Cut a tale first, as in: cut bell 3\n"
+  expect last_answer(["cut bell 3", "cut egg 7", "graft jug 4", "read 1"])
+    .starts_with(Tale.bell.title)
+}
+
+type Number = Int where 1 <= it <= 7
+
+test "whatever is grafted later, every tale and graft reads as it did" (
+  attempts: List<(Tale, Number, Tale, Number)>,
+) {
+  var visit = Session(), readings = Map<Text, Text?>()
+  for tale in Tale.all {
+    readings["read {tale.name}"] = visit.answer("read {tale.name}")
+  }
+
+  for (tale, last, donor, first) in attempts {
+    _ = visit.answer("cut {tale.name} {last}")
+    _ = visit.answer("graft {donor.name} {first}")
+    for command, reading in readings { expect visit.answer(command) == reading }
+
+    newest = "read {visit.orchard.grafts.size}"
+    readings[newest] = visit.answer(newest)
+  }
+}
