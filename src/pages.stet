@@ -40,9 +40,40 @@ pub fn story(graft: Graft) -> Text {
   page
 }
 
+// Says how things stand at the cut, and which branches would take there.
 pub fn cut(trunk: Trunk) -> Text {
   last_event = trunk.events()[trunk.last - 1]
-  paragraph("You cut {trunk.tale.title} after event {trunk.last}, \"{last_event.title}\".")
+  var page = "You cut {trunk.tale.title} after event {trunk.last}, \"{last_event.title}\".\n"
+  for person in trunk.tale.cast() {
+    page.add(paragraph("{words.capitalized(person.known_as)} {standing(trunk, person)}.", "  "))
+  }
+
+  prospects = gardener.prospects(trunk)
+  page.add("These branches would take. A star means that no bridge is needed.\n")
+  for donor in Tale.all {
+    starts = prospects
+      .filter(graft => graft.branch.tale == donor)
+      .map(graft => "{graft.branch.first}{if graft.bridge is none { "*" } else { "" }}")
+    if not starts.is_empty() {
+      page.add("  graft {donor.name.pad_end(8)} {starts.join(" or ")}\n")
+    }
+  }
+
+  page
+}
+
+fn standing(trunk: Trunk, person: Person) -> Text {
+  so_far = trunk.history()
+  if so_far.is_gone(person) { return "is gone" }
+  place = so_far.place_of(person) else return "hasn't appeared yet"
+  held = trunk.tale.props().filter(thing => so_far.holder_of(thing) == person)
+  carrying = if held.is_empty() { "" } else { ", with {listed(held.map(thing => thing.known_as))}" }
+  "is {whereabouts(place, trunk.tale.story().setting)}{carrying}"
+}
+
+fn listed(names: [Str]) -> Text {
+  if names.size < 2 { return names.join("") }
+  "{names[..names.size - 1].join(", ")} and {names[names.size - 1]}"
 }
 
 pub fn new_graft(number: Int, graft: Graft) -> Text {

@@ -76,3 +76,22 @@ test "whatever is grafted later, every tale and graft reads as it did" (
     readings[newest] = visit.answer(newest)
   }
 }
+
+test "a cut shows how things stand, and what would take" {
+  expect last_answer(["cut spindle 4"]) == """
+    You cut The Town That Could Not Sleep after event 4, "The black river".
+      Mother Wick is in Nodding.
+      Doctor Tock is at the Clock Tower, with the sleep spindle.
+      Ilse is on the poppy road, with the whistle and the fishing line.
+      Thimble is gone.
+      Grebe is by the wayside.
+    These branches would take. A star means that no bridge is needed.
+      graft bell     5
+      graft ember    5
+      graft slate    5 or 6
+      graft jug      5
+      graft egg      5
+
+    """
+  expect last_answer(["cut bell 1"]).contains("graft jug      2* or 3 or 4 or 5\n")
+}
