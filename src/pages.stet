@@ -3,7 +3,7 @@ import unicode
 import unicode/wrapping
 import ./bridges
 import ./cuts { Trunk }
-import ./events { Need, Place }
+import ./events { Consequence, Need, Place }
 import ./people { Person }
 import ./gardener { Graft, Refusal }
 import ./tales { Tale }
@@ -30,6 +30,21 @@ pub fn list_of_tales() -> Text {
 pub fn tale(told: Tale) -> Text {
   var page = heading(told.title)
   for i, text in told.story().paragraphs() { page.add("\n" + paragraph(text, "{i + 1}  ")) }
+  page
+}
+
+// The tale as the gardener sees it.
+pub fn needs_and_consequences(told: Tale) -> Text {
+  setting = told.story().setting
+  var page = heading(told.title)
+  for i, event in told.story().events {
+    page.add("\n{i + 1}  {event.title}\n")
+    page.add(paragraph(event.needs.map(need => condition(need, setting)).join("; "), "   needs: "))
+    page.add(
+      paragraph(event.consequences.map(step => outcome(step, setting)).join("; "), "   then:  ")
+    )
+  }
+
   page
 }
 
@@ -137,6 +152,16 @@ fn condition(need: Need, setting: Setting) -> Text {
     :unseen(thing) => "{thing.known_as} hasn't appeared yet"
     :has(person, thing) => "{person.known_as} has {thing.known_as}"
     :after(deed) => "{deed.known_as} has happened"
+  }
+}
+
+fn outcome(step: Consequence, setting: Setting) -> Text {
+  match step {
+    :moves(person, place) => condition(:at(person, place), setting)
+    :leaves(person) => "{person.known_as} is gone"
+    :gets(person, thing) => condition(:has(person, thing), setting)
+    :spends(thing) => "{thing.known_as} is no more"
+    :does(deed) => condition(:after(deed), setting)
   }
 }
 

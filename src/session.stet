@@ -8,6 +8,7 @@ import ./tales { Tale }
 const help = """
     tales             list the tales
     read TALE         read a tale, with its events numbered
+    events TALE       see what each event needs, and what comes of it
     cut TALE N        cut a tale after event N
     graft TALE N      attach another tale at the cut, from event N to its end
     read N            read graft N as a whole story
@@ -43,6 +44,7 @@ fn Session.obey(edit self, typed: [Str]) -> Text {
     ["help"] => "{help}\n"
     ["tales"] => pages.list_of_tales()
     ["read", name] => @read(name)
+    ["events", name] => pages.needs_and_consequences(find_tale(name))
     ["cut", name, number] => @cut(find_tale(name), number)
     ["graft", name, number] => @graft(find_tale(name), number)
     ["cut", ..] => fail Mistake { advice: "Name a tale and an event, as in: cut bell 3" }

@@ -95,3 +95,13 @@ test "a cut shows how things stand, and what would take" {
     """
   expect last_answer(["cut bell 1"]).contains("graft jug      2* or 3 or 4 or 5\n")
 }
+
+test "a tale's events are shown with their needs and consequences" {
+  expect last_answer(["events ember"]).contains("""
+    2  Last words
+       needs: Tobin is in Thornwick; Gaffer Ash is in Thornwick; the loaf hasn't
+              appeared yet
+       then:  Tobin has the loaf; Gaffer Ash is gone; Tobin is on the drovers'
+              track
+    """)
+}
