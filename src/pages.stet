@@ -173,3 +173,33 @@ fn whereabouts(place: Place, setting: Setting) -> Text {
     :lair => "at {setting.lair}"
   }
 }
+
+// Draws each tale that has grafts as a trunk, with its branches where they were attached.
+pub fn orchard(grafts: [Graft]) -> Text {
+  if grafts.is_empty() { return "Nothing has been grafted yet.\n" }
+  Tale.all
+    .filter(root => grafts.any(graft => graft.trunk.tale == root))
+    .map(root => tree(root, grafts))
+    .join("\n")
+}
+
+fn tree(root: Tale, grafts: [Graft]) -> Text {
+  var page = "{root.title}\n"
+  for i, event in root.story().events {
+    page.add("  {i + 1} {event.title}\n")
+    for at, graft in grafts {
+      if graft.trunk.tale == root and graft.trunk.last == i + 1 {
+        page.add("  |\\__ [{at + 1}] {twig(graft)}\n")
+      }
+    }
+  }
+
+  page
+}
+
+fn twig(graft: Graft) -> Text {
+  branch = graft.branch
+  ending = branch.events().last() else panic("a branch has events")
+  joint = if graft.bridge is none { "" } else { "a bridge, then " }
+  "{ending.title} ({joint}{branch.tale.name} from event {branch.first})"
+}

@@ -12,6 +12,7 @@ const help = """
     cut TALE N        cut a tale after event N
     graft TALE N      attach another tale at the cut, from event N to its end
     read N            read graft N as a whole story
+    orchard           see what has grown where
     help              show these commands
     quit              leave the orchard
   """
@@ -43,6 +44,7 @@ fn Session.obey(edit self, typed: [Str]) -> Text {
     [] => ""
     ["help"] => "{help}\n"
     ["tales"] => pages.list_of_tales()
+    ["orchard"] => pages.orchard(@orchard.grafts)
     ["read", name] => @read(name)
     ["events", name] => pages.needs_and_consequences(find_tale(name))
     ["cut", name, number] => @cut(find_tale(name), number)

@@ -105,3 +105,24 @@ test "a tale's events are shown with their needs and consequences" {
               track
     """)
 }
+
+test "the orchard shows five endings on one opening" {
+  expect last_answer(["orchard"]) == "Nothing has been grafted yet.\n"
+  grafts = ["graft ember 4", "graft spindle 4", "graft slate 6", "graft jug 4", "graft egg 5"]
+  expect last_answer(["cut bell 3"] + grafts + ["orchard"]) == """
+    The Bell That Called the Tide
+      1 The tide is stolen
+      2 A parting gift
+      3 The snare
+      |\\__ [1] A chair in every kitchen (a bridge, then ember from event 4)
+      |\\__ [2] A step at the gate (a bridge, then spindle from event 4)
+      |\\__ [3] An open window (a bridge, then slate from event 6)
+      |\\__ [4] The breaking (jug from event 4)
+      |\\__ [5] The new keeper (a bridge, then egg from event 5)
+      4 A long story
+      5 The wager
+      6 The rope bridge
+      7 A hero's welcome
+
+    """
+}
