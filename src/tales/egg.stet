@@ -6,7 +6,7 @@ pub const setting = Setting {
   road: "the owl road",
   lair: "Jackdaw Castle",
   trouble: "it was always four o'clock at night",
-  mending: "the sun came up like a shout, with every cock in the county behind it",
+  mending: "the sun came up like a shout, with every rooster in the county behind it",
 }
 
 pub const telling: List<Event> = [
