@@ -71,7 +71,10 @@ fn join(trunk: Trunk, branch: Branch, casting: Casting) -> Graft {
   if bridge is some(drafted) { all.push(drafted.event) }
 
   so_far = History.after(all)
-  if wants.first_where(need => not so_far.meets(need)) is some(need) { fail Refusal.missing(need) }
+  unmet = wants.filter(need => not so_far.meets(need))
+
+  // A missing deed is named first, since it rules the branch out whatever else is mended.
+  if unmet.min_by(need => need is not :after(_)) is some(need) { fail Refusal.missing(need) }
   if bridge is some(drafted) and drafted.sentence_count > bridges.max_sentences {
     fail Refusal.too_far(drafted.sentence_count)
   }

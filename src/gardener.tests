@@ -17,6 +17,7 @@ test "a join that won't take is refused with the reason" {
   expect grafted(:bell, 4, :ember, 4) fails :nobody_to_play(:jory)
   expect grafted(:bell, 4, :egg, 6) fails :missing(:has(:maren, :tide_bell))
   expect grafted(:bell, 5, :egg, 7) fails :missing(:after(:quarrel))
+  expect grafted(:egg, 1, :slate, 7) fails :missing(:after(:bargain))
 }
 
 fn bridge_of(tale: Tale, last: Int, donor: Tale, first: Int) -> Text {
