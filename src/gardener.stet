@@ -23,6 +23,7 @@ pub type Graft {
   pub readonly story: Story,
 }
   claim is_joined(@story.events, @trunk.events(), @bridge, @branch.events(), @casting)
+  claim @story.setting == @trunk.tale.story().setting
 
 // The story is the opening word for word, the bridge if any, and the whole ending under one
 // casting.

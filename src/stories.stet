@@ -5,6 +5,15 @@ import ./words { Piece, Setting }
 
 pub type Story { pub readonly setting: Setting, pub readonly events: List<Event> }
   claim holds_together(@events)
+  // Once an event has sent someone away or used something up, no later event speaks of them.
+  claim every i, event in @events {
+    every j in 0..i {
+      every piece in event.words {
+        (if piece is :person(person, _) { not @events[j].consequences.has(:leaves(person)) })
+          and (if piece is :thing(thing, _) { not @events[j].consequences.has(:spends(thing)) })
+      }
+    }
+  }
 
 pub spec fn holds_together(all: [Event]) -> Bool {
   every i in 0..all.size { can_follow(all[..i], all[i]) }
