@@ -12,4 +12,21 @@
 3. A role keeps the same character throughout its branch, and no character plays two roles in it.
 4. Grafting never changes a word of the other branches, or of the opening that it grows on.
 5. One opening can bear five different endings, and each reads as a whole story.
-6. A bridge is one short event, and it's there only if something is missing.
+6. A bridge is one short event, and it's there only if something is missing, if only a goodbye.
+
+## Other rules
+- Only the six tales can be cut or give a branch. A graft can't be cut again.
+- A cut keeps at least the first event and drops at least the last. A branch never includes its
+  tale's first event, comes from another tale, and can't be grafted twice at the same cut.
+- Roles go only to the trunk tale's own people, including those who haven't appeared by the cut.
+  Of the castings that take, the gardener uses the one that most often casts like for like.
+- A role that the branch introduces needs someone who hasn't appeared yet.
+- The hero and the rival play no other role. If the hero is gone, the friend takes over. If the
+  rival is gone, someone we've met may take over, but only by stealing the prize in the bridge.
+- The prize, the places and the trouble at home are always the trunk's. Another object that the
+  branch starts with is replaced by one of its kind, if its user has one. If not, the bridge finds it.
+- Someone who is gone never returns, and what they held goes with them.
+- A bridge has three sentences at most. It can move people, bring in strangers, find objects, have
+  the prize stolen again, and say goodbye to a companion who has no role. It never wins the prize
+  for the hero, or makes up a deed that the branch looks back on.
+- Commands ignore case and extra spaces. A mistaken one gets advice, and changes nothing.
