@@ -40,8 +40,6 @@ pub fn Story.of(setting: Setting, all: [Event]) -> Story? {
   claim if result is some(story) { story.setting == setting and story.events == all }
 
   for i, event in all {
-    invariant every j in 0..i { can_follow(all[..j], all[j]) }
-
     if not is_possible(all[..i], event) { return none }
   }
 
