@@ -65,6 +65,12 @@ pub fn Event.new(title: Str, needs: [Need], consequences: [Consequence], text: S
   Event.of(title, needs, consequences, pieces)
 }
 
+pub fn Event.needs_person(self, person: Person) -> Bool {
+  @needs.any(need => need.person() == person)
+}
+
+pub fn Event.needs_thing(self, thing: Thing) -> Bool { @needs.any(need => need.thing() == thing) }
+
 pub fn Need.person(self) -> Person? {
   match self {
     :stranger(person) | :known(person) | :at(person, _) | :has(person, _) => person

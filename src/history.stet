@@ -41,6 +41,41 @@ pub fn History.meets(self, need: Need) -> Bool {
   }
 }
 
+pub fn History.allows(self, step: Consequence) -> Bool {
+  claim result == can_happen(@past, step)
+
+  match step {
+    :moves(person, _) => not @is_gone(person)
+    :leaves(person) => @meets(:known(person))
+    :gets(person, thing) => @meets(:known(person)) and (@meets(:unseen(thing)) or @is_held(thing))
+    :spends(thing) => @is_held(thing)
+    :does(_) => true
+  }
+}
+
+fn History.is_held(self, thing: Thing) -> Bool {
+  claim result == is_in_hand(@past, thing)
+
+  @holder_of(thing) is not none
+}
+
+// Nothing happens to someone who is gone, and only someone who has appeared can leave or be given
+// anything. An object has to be new or held to change hands, and held to be used up.
+pub spec fn can_happen(past: [Consequence], step: Consequence) -> Bool {
+  match step {
+    :moves(person, _) => not past.has(:leaves(person))
+    :leaves(person) => is_met(past, :known(person))
+    :gets(person, thing) =>
+      is_met(past, :known(person)) and (is_met(past, :unseen(thing)) or is_in_hand(past, thing))
+    :spends(thing) => is_in_hand(past, thing)
+    :does(_) => true
+  }
+}
+
+spec fn is_in_hand(past: [Consequence], thing: Thing) -> Bool {
+  any holder: Person { is_met(past, :has(holder, thing)) }
+}
+
 // What each need means.
 pub spec fn is_met(past: [Consequence], need: Need) -> Bool {
   match need {

@@ -1,6 +1,8 @@
 // A story is a run of events that holds together. Tales and grafts are both told from one.
-import ./events { Event }
-import ./history { History, is_met }
+import ./events { Consequence, Event, Need }
+import ./history { History, can_happen, is_met }
+import ./people { Person }
+import ./things { Thing }
 import ./words { Piece, Setting }
 
 pub type Story { pub readonly setting: Setting, pub readonly events: List<Event> }
@@ -14,24 +16,62 @@ pub type Story { pub readonly setting: Setting, pub readonly events: List<Event>
       }
     }
   }
+  // Nor does a later event bring them back, give them anything, or pass on what was used up.
+  claim every i, event in @events {
+    every j in 0..i {
+      every step in event.consequences {
+        (if step is :moves(person, _) | :leaves(person) | :gets(person, _) {
+          not @events[j].consequences.has(:leaves(person))
+        })
+          and (if step is :gets(_, thing) | :spends(thing) {
+            not @events[j].consequences.has(:spends(thing))
+          })
+      }
+    }
+  }
 
 pub spec fn holds_together(all: [Event]) -> Bool {
   every i in 0..all.size { can_follow(all[..i], all[i]) }
 }
 
-// An event's needs are met, it mentions nobody who is gone, and each object that it mentions is
-// either new or in someone's hands.
+// An event's needs are met, each of its consequences can happen in its turn, and its words fit.
 pub spec fn can_follow(earlier: [Event], event: Event) -> Bool {
   past = earlier.flat_map(each => each.consequences)
-  (every need in event.needs { is_met(past, need) }) and every piece in event.words {
-    match piece {
-      :person(person, _) => not past.has(:leaves(person))
-      :thing(thing, _) => any need in event.needs {
-        need == :unseen(thing) or (need is :has(_, held) and held == thing)
+  (every need in event.needs { is_met(past, need) })
+    and can_unfold(past, event.consequences)
+    and (every step in event.consequences { is_provided_for(event.needs, step) })
+    and every piece in event.words {
+      match piece {
+        :person(person, _) => not past.has(:leaves(person))
+        :thing(thing, _) => lists_thing(event.needs, thing)
+        :plain(_) | :backdrop(_) => true
       }
-      :plain(_) | :backdrop(_) => true
     }
+}
+
+spec fn can_unfold(past: [Consequence], steps: [Consequence]) -> Bool {
+  every i in 0..steps.size { can_happen(past + steps[..i], steps[i]) }
+}
+
+// The gardener casts and bridges by an event's needs, so they have to list all that it changes.
+spec fn is_provided_for(needs: [Need], step: Consequence) -> Bool {
+  match step {
+    :moves(person, _) | :leaves(person) => lists_person(needs, person)
+    :gets(person, thing) => lists_person(needs, person) and lists_thing(needs, thing)
+    :spends(thing) => lists_thing(needs, thing)
+    :does(_) => true
   }
+}
+
+spec fn lists_person(needs: [Need], person: Person) -> Bool {
+  any need in needs {
+    need is :stranger(who) | :known(who) | :at(who, _) | :has(who, _) and who == person
+  }
+}
+
+// The object is said to be either new or in someone's hands.
+spec fn lists_thing(needs: [Need], thing: Thing) -> Bool {
+  any need in needs { need is :unseen(what) | :has(_, what) and what == thing }
 }
 
 // Returns none unless every event can follow those before it.
@@ -51,13 +91,39 @@ fn is_possible(earlier: [Event], event: Event) -> Bool {
 
   so_far = History.after(earlier)
   event.needs.all(need => so_far.meets(need))
+    and event.consequences.all(step => provides_for(event, step))
     and event.words.all(piece => may_mention(so_far, event, piece))
+    and unfolds(so_far, event.consequences)
+}
+
+fn unfolds(take so_far: History, steps: [Consequence]) -> Bool {
+  claim result == can_unfold((old so_far).past, steps)
+
+  for i, step in steps {
+    invariant so_far.past == (old so_far).past + steps[..i]
+
+    if not so_far.allows(step) { return false }
+    so_far.past.push(step)
+  }
+
+  true
+}
+
+fn provides_for(event: Event, step: Consequence) -> Bool {
+  claim result == is_provided_for(event.needs, step)
+
+  match step {
+    :moves(person, _) | :leaves(person) => event.needs_person(person)
+    :gets(person, thing) => event.needs_person(person) and event.needs_thing(thing)
+    :spends(thing) => event.needs_thing(thing)
+    :does(_) => true
+  }
 }
 
 fn may_mention(so_far: History, event: Event, piece: Piece) -> Bool {
   match piece {
     :person(person, _) => not so_far.is_gone(person)
-    :thing(thing, _) => event.needs.any(need => need.thing() == thing)
+    :thing(thing, _) => event.needs_thing(thing)
     :plain(_) | :backdrop(_) => true
   }
 }

@@ -1,10 +1,12 @@
-import ./events { Consequence, Need }
-
-// Says whether an event with these needs and words can follow these consequences.
-fn follows(past: [Consequence], needs: [Need], text: Str = "") -> Bool {
-  setting = Setting { home: "", road: "", lair: "", trouble: "", mending: "" }
-  all = [Event("Before", [], past, ""), Event("After", needs, [], text)]
-  Story.of(setting, all) is not none
+// Says whether such an event can follow these consequences. They're taken on trust, so that a
+// refusal is always about the event itself.
+fn follows(
+  past: [Consequence],
+  needs: [Need],
+  text: Str = "",
+  consequences: [Consequence] = [],
+) -> Bool {
+  is_possible([Event("Before", [], past, "")], Event("After", needs, consequences, text))
 }
 
 test "a person is where they last moved to" {
@@ -41,4 +43,64 @@ test "an object is lost when it's used up, or its holder is gone" {
 test "an event can look back only on what was done" {
   expect follows([:does(:bargain)], [:after(:bargain)])
   expect not follows([:does(:quarrel)], [:after(:bargain)])
+}
+
+// Maren and Oda are at home, and Oda has the knife. Pike has left, and taken the rope.
+const at_home: List<Consequence> = [
+  :moves(:maren, :home),
+  :moves(:oda, :home),
+  :moves(:pike, :home),
+  :gets(:oda, :knife),
+  :gets(:pike, :rope),
+  :leaves(:pike),
+]
+
+fn can_end_with(consequences: [Consequence]) -> Bool {
+  needs: List<Need> = [:known(:maren), :has(:oda, :knife), :stranger(:whelk), :unseen(:loaf)]
+  follows(at_home, needs, consequences: consequences)
+}
+
+test "an object goes only to someone who has appeared, and isn't gone" {
+  expect can_end_with([:gets(:maren, :knife), :leaves(:maren)])
+  expect can_end_with([:moves(:whelk, :home), :gets(:whelk, :knife)])
+  expect not can_end_with([:gets(:pike, :knife)])
+  expect not can_end_with([:gets(:whelk, :knife)])
+  expect not can_end_with([:leaves(:maren), :gets(:maren, :knife)])
+}
+
+test "an object is used up only while someone has it" {
+  expect can_end_with([:spends(:knife), :gets(:maren, :loaf), :spends(:loaf)])
+  expect not can_end_with([:spends(each(Thing.loaf, Thing.rope))])
+  expect not can_end_with([:spends(:knife), :spends(:knife)])
+  expect not can_end_with([:leaves(:oda), :spends(:knife)])
+}
+
+test "nobody gets an object that's used up, or has gone with its holder" {
+  expect can_end_with([:gets(:maren, :knife), :leaves(:oda)])
+  expect not can_end_with([:gets(:maren, :rope)])
+  expect not can_end_with([:leaves(:oda), :gets(:maren, :knife)])
+  expect not can_end_with([:spends(:knife), :gets(:maren, :knife)])
+}
+
+test "nobody moves or leaves once they're gone, or leaves before they've appeared" {
+  expect can_end_with([:moves(:oda, :road), :leaves(:oda)])
+  expect not can_end_with([:moves(:pike, :road)])
+  expect not can_end_with([:leaves(:oda), each(Consequence.moves(:oda, :road), :leaves(:oda))])
+  expect not can_end_with([:leaves(:whelk)])
+}
+
+test "an event changes only the people and objects that its needs list" {
+  step = each(Consequence.moves(:oda, :road), :leaves(:oda), :gets(:maren, :knife), :spends(:knife))
+  expect follows(at_home, [:known(:maren), :has(:oda, :knife)], consequences: [step])
+  expect not follows(at_home, [:known(:maren)], consequences: [step])
+}
+
+test "a story is refused if any of its events is, even the last" {
+  setting = Setting { home: "", road: "", lair: "", trouble: "", mending: "" }
+  arrival = Event("Arrival", [], [:moves(:oda, :home)], "<oda.introduced> came.")
+  gift = Event("Gift", [:unseen(:loaf)], [:gets(:oda, :loaf)], "<oda> was lucky.")
+  meal = Event("Meal", [:unseen(:loaf)], [:spends(:loaf)], "<oda> was hungry.")
+  expect Story.of(setting, [arrival, gift]) is not none
+  expect Story.of(setting, [gift, arrival]) is none
+  expect Story.of(setting, [arrival, meal]) is none
 }
