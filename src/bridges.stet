@@ -59,12 +59,12 @@ fn Draft.steal_prize(edit self) {
   if not @wants.has(:has(thief, prize)) or (is_rival and holder == thief) { return }
 
   who = "<{thief.name}>"
-  what = "<{prize.name}>"
   sentence = if is_rival {
-    "But that night {who} came creeping after, stole {what} back, and carried it off to <lair>."
+    "But that night {who} came creeping after, stole <{prize.name}.taken> back, and carried it "
+      + "off to <lair>."
   } else {
-    "But {who} had thought about {what} for too long, and one night made off with it to <lair>, "
-      + "where there was a vacancy."
+    "But {who} had thought about <{prize.name}.mentioned> for too long, and one night made off "
+      + "with it to <lair>, where there was a vacancy."
   }
 
   @needs.push(:has(holder, prize))

@@ -2,7 +2,7 @@
 import ./events { Consequence, Event, Need }
 import ./people { Person }
 import ./things { Thing }
-import ./words { Piece }
+import ./words { Handling, Piece }
 
 pub type Casting {
   pub readonly players: Map<Person, Person>,  // by role
@@ -53,9 +53,18 @@ spec fn Casting.turns_piece(self, original: Piece, recast: Piece) -> Bool {
   match original {
     :person(role, form) =>
       recast is :person(player, kept) and @players.get(role) == player and kept == form
-    :thing(thing, is_new) =>
-      recast is :thing(prop, kept) and @props.get(thing) == prop and kept == is_new
+    :thing(thing, handling) => recast is :thing(prop, new_handling)
+      and @props.get(thing) == prop
+      and @turns_handling(handling, new_handling)
     :plain(_) | :backdrop(_) => recast == original
+  }
+}
+
+spec fn Casting.turns_handling(self, original: Handling, recast: Handling) -> Bool {
+  match original {
+    :taken(role) => recast is :taken(player) and @players.get(role) == player
+    :used(role) => recast is :used(player) and @players.get(role) == player
+    :introduced | :mentioned => recast == original
   }
 }
 
@@ -119,7 +128,9 @@ fn Casting.recast_consequence(self, step: Consequence) -> Consequence {
 fn Casting.recast_piece(self, piece: Piece) -> Piece {
   match piece {
     :person(role, form) => :person(@player(role), form)
-    :thing(thing, is_introduced) => :thing(@prop(thing), is_introduced)
+    :thing(thing, :taken(role)) => :thing(@prop(thing), :taken(@player(role)))
+    :thing(thing, :used(role)) => :thing(@prop(thing), :used(@player(role)))
+    :thing(thing, handling) => :thing(@prop(thing), handling)
     :plain(_) | :backdrop(_) => piece
   }
 }

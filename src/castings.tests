@@ -6,14 +6,14 @@ test "an event's words, needs and consequences all go to the new players" {
     "A gift",
     needs: [:at(:maren, :road), :has(:maren, :knife)],
     consequences: [:gets(:pike, :knife), :leaves(:maren)],
-    text: "<maren> gave <maren.their> friend <pike> <knife>.",
+    text: "<maren> wiped <knife>, and gave <maren.their> friend <pike> <knife.taken by pike>.",
   )
 
   expect casting.recast(original) == Event(
     "A gift",
     needs: [:at(:tobin, :road), :has(:tobin, :sickle)],
     consequences: [:gets(:bramble, :sickle), :leaves(:tobin)],
-    text: "<tobin> gave <tobin.their> friend <bramble> <sickle>.",
+    text: "<tobin> wiped <sickle>, and gave <tobin.their> friend <bramble> <sickle.taken by bramble>.",
   )
 }
 

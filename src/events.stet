@@ -47,7 +47,7 @@ pub fn Event.of(
 ) -> Event {
   for piece in pieces {
     if piece is :person(person, :introduced) { needs.push_unique(:stranger(person)) }
-    if piece is :thing(thing, true) { needs.push_unique(:unseen(thing)) }
+    if piece is :thing(thing, :introduced) { needs.push_unique(:unseen(thing)) }
   }
 
   for piece in pieces {

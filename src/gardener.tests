@@ -81,7 +81,7 @@ test "an object is introduced once, and is named afterward only while someone pr
     for i, text in joined.story.paragraphs() {
       event = joined.story.events[i]
       for thing in Thing.all {
-        if event.words.has(:thing(thing, true)) {
+        if event.words.has(:thing(thing, :introduced)) {
           expect introduced.add(thing)
         } else if text.contains(thing.known_as) {
           holder = holders.get(thing) else panic("nobody has {thing} in: {text}")

@@ -26,10 +26,10 @@ test "someone who is gone can't be used, mentioned, introduced again or brought 
 
 test "an object can be used only by whoever got it last" {
   past: List<Consequence> = [:gets(:oda, :knife), :gets(:maren, :knife)]
-  expect follows(past, [:has(:maren, :knife), :unseen(:lantern)], "<knife>")
+  expect follows(past, [:has(:maren, :knife), :unseen(:lantern)], "<knife by maren>")
   expect not follows(past, [:has(:oda, :knife)])
   expect not follows(past, [:has(:maren, :lantern)])
-  expect not follows(past, [], each("<knife>", "<knife.introduced>"))
+  expect not follows(past, [], each("<knife by maren>", "<knife.mentioned>", "<knife.introduced>"))
 }
 
 test "an object is lost when it's used up, or its holder is gone" {

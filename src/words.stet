@@ -5,11 +5,14 @@ import ./things { Thing }
 pub type Form = named | introduced | they | them | their
 pub type Backdrop = home | road | lair | trouble | mending
 
-pub type Piece =
-  | plain(Text)
-  | person(Person, Form)
-  | thing(Thing, is_introduced: Bool)
-  | backdrop(Backdrop)
+// What the words do with an object.
+pub type Handling =
+  | introduced
+  | mentioned      // only spoken of, or wished for
+  | taken(Person)  // changes hands at this point in the words
+  | used(Person)
+
+pub type Piece = plain(Text) | person(Person, Form) | thing(Thing, Handling) | backdrop(Backdrop)
 
 // What a tale calls its places. `trouble` says what is wrong at home while the prize is missing,
 // and `mending` says how that ends, so that any tale's ending can settle any tale's opening.
@@ -28,7 +31,9 @@ pub fn Setting.describe(self, backdrop: Backdrop) -> Str {
 pub data BadSlot { slot: Text }
 
 // Reads words with slots such as <maren>, <maren.their>, <knife.introduced> and <home>. A line
-// break is just a space.
+// break is just a space. <knife> and <knife.taken> have a user, who is the one person that the
+// sentence has named so far. If it has named several or none, the slot has to say who, as in
+// <knife by maren>.
 pub fn parse(template: Str) -> List<Piece> {
   one_line = template.words().list().join(" ")
   var pieces = List<Piece>(), rest = one_line[..]
@@ -37,18 +42,51 @@ pub fn parse(template: Str) -> List<Piece> {
     if not before.is_empty() { pieces.push(:plain(before)) }
     opened = after else return pieces
     (slot, some(following)) = opened.cut('>') else fail BadSlot { slot: opened }
-    pieces.push(parse_slot(slot) else fail BadSlot { slot })
+    piece = parse_slot(slot, named_in_last_sentence(pieces)) else fail BadSlot { slot }
+    pieces.push(piece)
     rest = following
   }
 }
 
-fn parse_slot(slot: Str) -> Piece? {
+// A quoted question doesn't count as an ending, since its speaker usually follows it.
+const sentence_breaks: List<Text> = [". ", `." `, "? ", "! "]
+
+fn named_in_last_sentence(pieces: [Piece]) -> List<Person> {
+  var named = List<Person>()
+  for piece in pieces {
+    if piece is :plain(text) and sentence_breaks.any(ending => text.contains(ending)) {
+      named.clear()
+    }
+
+    if piece is :person(person, _) { named.push_unique(person) }
+  }
+
+  named
+}
+
+fn parse_slot(slot: Str, named: [Person]) -> Piece? {
   if Backdrop.from_name(slot) is some(backdrop) { return :backdrop(backdrop) }
-  (name, suffix) = slot.cut('.')
-  form = try Form.from_name(suffix else "named")
-  if Person.from_name(name) is some(person) { return :person(person, form) }
-  if form is not :named | :introduced { return none }
-  :thing(try Thing.from_name(name), form is :introduced)
+  (head, user_name) = slot.cut_text(" by ")
+  (name, suffix) = head.cut('.')
+  if Person.from_name(name) is some(person) and user_name is none {
+    return :person(person, try Form.from_name(suffix else "named"))
+  }
+
+  thing = try Thing.from_name(name)
+  match suffix else "used" {
+    "introduced" if user_name is none => :thing(thing, :introduced)
+    "mentioned" if user_name is none => :thing(thing, :mentioned)
+    "taken" => :thing(thing, :taken(try find_user(user_name, named)))
+    "used" => :thing(thing, :used(try find_user(user_name, named)))
+    else => none
+  }
+}
+
+// A slot may choose among the people whom its sentence has named, but can't overrule it.
+fn find_user(user_name: Str?, named: [Person]) -> Person? {
+  name = user_name else return if named is [only] { only } else { none }
+  user = try Person.from_name(name)
+  if named.is_empty() or named.has(user) { user } else { none }
 }
 
 // Fills in the slots, with a capital letter where one begins a sentence.
@@ -76,14 +114,14 @@ fn spell(piece: Piece, setting: Setting) -> Text {
     :person(person, :they) => person.pronouns.they
     :person(person, :them) => person.pronouns.them
     :person(person, :their) => person.pronouns.their
-    :thing(thing, is_introduced) => if is_introduced { thing.introduction } else { thing.known_as }
+    :thing(thing, :introduced) => thing.introduction
+    :thing(thing, _) => thing.known_as
     :backdrop(backdrop) => setting.describe(backdrop)
   }
 }
 
-// A quoted question doesn't count as an ending, since its speaker usually follows it.
 fn is_between_sentences(text: Str) -> Bool {
-  text.is_empty() or [". ", `." `, "? ", "! "].any(ending => text.ends_with(ending))
+  text.is_empty() or sentence_breaks.any(ending => text.ends_with(ending))
 }
 
 pub fn capitalized(text: Str) -> Text {

@@ -32,3 +32,28 @@ test "a slot that means nothing is refused" {
   expect parse("<knife.they>") fails BadSlot { slot: "knife.they" }
   expect parse("and <maren") fails BadSlot { slot: "maren" }
 }
+
+// Returns what the words do with the last object in them.
+fn handling_in(template: Str) -> Handling? {
+  parse(template).filter_map(piece => if piece is :thing(_, how) { how } else { none }).last()
+}
+
+test "an object's user is the one person whom its sentence has named" {
+  expect handling_in("<maren> cut it with <knife>, said <oda>.") == :used(:maren)
+  expect handling_in("<oda> slept. <maren> wiped <maren.their> <knife>.") == :used(:maren)
+  expect handling_in(`<oda> said, "Here." <maren.they> took <knife.taken>.`) == :taken(:maren)
+  expect handling_in("<maren> and <oda> longed for <knife.mentioned>.") == :mentioned
+}
+
+test "a slot has to say who, if its sentence names several people or nobody" {
+  start = each("<maren> cut <oda> free with", "<oda> slept. They cut it with")
+  expect parse("{start} <knife>.") fails BadSlot { slot: "knife" }
+  expect parse("{start} <knife.taken>.") fails BadSlot { slot: "knife.taken" }
+  expect handling_in("{start} <knife by maren>.") == :used(:maren)
+  expect handling_in("{start} <knife.taken by maren>.") == :taken(:maren)
+}
+
+test "a slot can't name a user that its sentence doesn't bear out" {
+  slot = each("knife by oda", "knife by nobody", "knife.mentioned by maren", "oda by maren")
+  expect parse("<maren> cut it with <{slot}>.") fails BadSlot { slot }
+}

@@ -68,11 +68,11 @@ pub const telling: List<Event> = [
     consequences: [:gets(:maren, :tide_bell)],
     text: """
       At last <maren> and <pike> came to <lair>, where <salt_king> had never been known to refuse a
-      wager. "Fill my hall from wall to wall in an hour," said <salt_king>, "and <tide_bell> is
-      yours. Fail, and you sweep it for ever." <maren> closed the shutters and sat on the floor,
-      while <pike> went quietly to pieces. At the last minute <maren> lit <lantern>, and the hall
-      was full to the rafters. They walked out with <tide_bell> while <salt_king> was still
-      searching the corners for a gap.
+      wager. "Fill my hall from wall to wall in an hour," said <salt_king>, "and
+      <tide_bell.mentioned> is yours. Fail, and you sweep it for ever." <maren> closed the shutters
+      and sat on the floor, while <pike> went quietly to pieces. At the last minute <maren> lit
+      <lantern>, and the hall was full to the rafters. They walked out with
+      <tide_bell.taken by maren> while <salt_king> was still searching the corners for a gap.
       """,
   ),
   Event(
@@ -86,10 +86,10 @@ pub const telling: List<Event> = [
     ],
     consequences: [:leaves(:salt_king)],
     text: """
-      But before long <salt_king> wanted <tide_bell> back, and came down <road> like bad weather.
-      <maren> and <pike> ran until they had crossed a gorge by a bridge of ropes. "Go home," called
-      <maren>, and laid <knife> against the knot. <salt_king> laughed, and stepped onto the bridge.
-      It is a very deep gorge, and some say that <salt_king.they> is falling still.
+      But before long <salt_king> wanted <tide_bell.mentioned> back, and came down <road> like bad
+      weather. <maren> and <pike> ran until they had crossed a gorge by a bridge of ropes. "Go
+      home," called <maren>, and laid <knife> against the knot. <salt_king> laughed, and stepped
+      onto the bridge. It is a very deep gorge, and some say that <salt_king.they> is falling still.
       """,
   ),
   Event(

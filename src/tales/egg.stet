@@ -71,8 +71,9 @@ pub const telling: List<Event> = [
     text: """
       Seven dogs guarded <lair>. <corin> threw them <pie>, and walked in with <patience>, and found
       <magpie> sitting on top of everything that <magpie.they> had ever taken. <corin> pulled
-      <morning_egg> from the very bottom of the heap. The heap thought about it, and came down, and
-      that was the end of <magpie>. It took the two of them a day to dig their way out to <road>.
+      <morning_egg.taken> from the very bottom of the heap. The heap thought about it, and came
+      down, and that was the end of <magpie>. It took the two of them a day to dig their way out to
+      <road>.
       """,
   ),
   Event(

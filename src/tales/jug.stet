@@ -68,11 +68,11 @@ pub const telling: List<Event> = [
     ],
     consequences: [:gets(:suri, :rain_jug), :leaves(:duchess), :spends(:mirror)],
     text: """
-      At <lair>, <suri> and <ambrose> found <duchess> gloating over <rain_jug>. "That's nothing,"
-      said <suri>. "I know someone who has one just like it," and <suri.they> held up <mirror>.
-      <duchess> could not bear it. <duchess.they> let go of <rain_jug> to snatch the other one, and
-      fell in after it, head over heels. <suri> caught <rain_jug> and dropped <mirror> down a well,
-      and they were back on <road> by lunchtime.
+      At <lair>, <suri> and <ambrose> found <duchess> gloating over <rain_jug by duchess>. "That's
+      nothing," said <suri>. "I know someone who has one just like it," and <suri.they> held up
+      <mirror>. <duchess> could not bear it. <duchess.they> let go of <rain_jug> to snatch the other
+      one, and fell in after it, head over heels. <suri> caught <rain_jug.taken> and dropped
+      <mirror> down a well, and they were back on <road> by lunchtime.
       """,
   ),
   Event(
@@ -85,9 +85,9 @@ pub const telling: List<Event> = [
       :does(:locking_up),
     ],
     text: """
-      When <suri> and <ambrose> brought <rain_jug> into <home>, <bashir> took charge of it at once.
-      It must never be stolen again, <bashir.they> said. So it was put in a chest, and the chest in
-      a cellar, and nobody was allowed to go near it. It was now perfectly safe. And still
+      When <suri> and <ambrose> brought <rain_jug by suri> into <home>, <bashir> took charge of it
+      at once. It must never be stolen again, <bashir.they> said. So it was put in a chest, and the
+      chest in a cellar, and nobody was allowed to go near it. It was now perfectly safe. And still
       <trouble>.
       """,
   ),
@@ -102,11 +102,12 @@ pub const telling: List<Event> = [
     ],
     consequences: [:gets(:suri, :rain_jug), :spends(:rain_jug)],
     text: """
-      On the third night, while <ambrose> kept <bashir> talking, <suri> stole <rain_jug> from the
-      cellar, carried it to the highest roof in <home>, and let go. It broke into more pieces than
-      there were people. For a moment nothing happened, and then <mending>. There has been enough
-      for the whole world ever since, for what belongs to nobody can't be stolen. <bashir> was
-      furious for a year, and now says that it was <bashir.their> idea.
+      On the third night, while <ambrose> kept <bashir> talking, <suri> stole
+      <rain_jug.taken by suri> from the cellar, carried it to the highest roof in <home>, and let
+      go. It broke into more pieces than there were people. For a moment nothing happened, and then
+      <mending>. There has been enough for the whole world ever since, for what belongs to nobody
+      can't be stolen. <bashir> was furious for a year, and now says that it was <bashir.their>
+      idea.
       """,
   ),
 ]

@@ -34,7 +34,7 @@ pub const telling: List<Event> = [
     text: """
       <pell> said that it was far too dangerous, and forbade <anselm> to go, and locked the door.
       But <pell.they> left the window open, and on the sill stood <candle.introduced>. <anselm> took
-      the hint and <candle>, and was on <road> by moonrise.
+      the hint and <candle.taken>, and was on <road> by moonrise.
       """,
   ),
   Event("The fork", needs: [:at(:anselm, :road)], consequences: [:moves(:monday, :road)], text: """
@@ -64,10 +64,10 @@ pub const telling: List<Event> = [
     ],
     consequences: [:moves(:anselm, :lair), :moves(:monday, :lair), :spends(:cake)],
     text: """
-      <anselm> and <monday> knocked at <lair> and asked politely for <naming_slate>. <tallyman> set
-      them to sort a barn full of sand into light grains and dark, and they did it, living on <cake>
-      a crumb at a time. "Now may we have it?" asked <anselm>. "I never said that the sand was for
-      anything," said <tallyman>.
+      <anselm> and <monday> knocked at <lair> and asked politely for <naming_slate.mentioned>.
+      <tallyman> set them to sort a barn full of sand into light grains and dark, and they did it,
+      while <anselm> shared out <cake by anselm> a crumb at a time. "Now may we have it?" asked
+      <anselm>. "I never said that the sand was for anything," said <tallyman>.
       """,
   ),
   Event(

@@ -34,7 +34,8 @@ pub const telling: List<Event> = [
     text: """
       <wick> knew just one tune, and had been saving it. <wick.they> taught it to <ilse> on
       <whistle.introduced>, three notes down and one note up. "Anyone can be loud," said <wick>.
-      "This is for when that hasn't worked." <ilse> pocketed <whistle>, and set out along <road>.
+      "This is for when that hasn't worked." <ilse> pocketed <whistle.taken>, and set out along
+      <road>.
       """,
   ),
   Event(
@@ -71,10 +72,10 @@ pub const telling: List<Event> = [
     ],
     consequences: [:gets(:ilse, :sleep_spindle)],
     text: """
-      <ilse> came alone to <lair>, where <tock> sat guarding <sleep_spindle> and never so much as
-      blinked. <ilse> climbed onto the roof and played <whistle> down the chimney, slower and
-      slower, until one eye closed and then the other. Then <ilse.they> let down <line>, fished up
-      <sleep_spindle>, and was far along <road> before the snoring stopped.
+      <ilse> came alone to <lair>, where <tock> sat guarding <sleep_spindle by tock> and never so
+      much as blinked. <ilse> climbed onto the roof and played <whistle> down the chimney, slower
+      and slower, until one eye closed and then the other. Then <ilse.they> let down <line>, fished
+      up <sleep_spindle.taken>, and was far along <road> before the snoring stopped.
       """,
   ),
   Event(
@@ -82,10 +83,10 @@ pub const telling: List<Event> = [
     needs: [:at(:ilse, :road), :has(:ilse, :sleep_spindle)],
     consequences: [:does(:long_way)],
     text: """
-      At the first farm on the way back, a woman saw <sleep_spindle> and began to cry, for they had
-      never had such a thing in those parts. <ilse> lent it to her for one night. It was the same at
-      the next farm, and the next, and <ilse> never did learn how to say no. It is three days' walk
-      to <home>, and it took <ilse.them> thirty years.
+      At the first farm on the way back, a woman saw <sleep_spindle.mentioned> and began to cry, for
+      they had never had such a thing in those parts. <ilse> lent it to her for one night. It was
+      the same at the next farm, and the next, and <ilse> never did learn how to say no. It is three
+      days' walk to <home>, and it took <ilse.them> thirty years.
       """,
   ),
   Event(
@@ -93,10 +94,10 @@ pub const telling: List<Event> = [
     needs: [:at(:ilse, :road), :at(:wick, :home), :has(:ilse, :sleep_spindle), :after(:long_way)],
     consequences: [:moves(:ilse, :home)],
     text: """
-      Nobody in <home> knew the gray stranger who walked in with <sleep_spindle>, not even when
-      <mending>. But <wick>, who had flatly refused to die in the meantime, heard the step at the
-      gate and set out a second cup. When the children ask what the journey cost, <ilse> looks at
-      the fire for a while, and says that it is time they were in bed.
+      Nobody in <home> knew the gray stranger who walked in with <sleep_spindle by ilse>, not even
+      when <mending>. But <wick>, who had flatly refused to die in the meantime, heard the step at
+      the gate and set out a second cup. When the children ask what the journey cost, <ilse> looks
+      at the fire for a while, and says that it is time they were in bed.
       """,
   ),
 ]
