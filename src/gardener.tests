@@ -75,7 +75,7 @@ test "no event names a person who is gone, or one from another tale" {
   }
 }
 
-test "an object is introduced once, and is named afterward only while someone present has it" {
+test "an object is introduced once, and is named only while it's held, and used only by its holder" {
   for joined in every_graft_on(each(Tale.all)) {
     var holders = Map<Thing, Person>(), introduced = Set<Thing>()
     for i, text in joined.story.paragraphs() {
@@ -89,10 +89,16 @@ test "an object is introduced once, and is named afterward only while someone pr
         }
       }
 
+      var in_words = copy holders
+      for piece in event.words {
+        if piece is :thing(thing, :taken(user)) { in_words[thing] = user }
+        if piece is :thing(thing, :used(user)) { expect in_words.get(thing) == user }
+      }
+
       for step in event.consequences {
         match step {
           :gets(person, thing) => holders[thing] = person
-          :spends(spent) => holders.retain((thing, _) => thing != spent)
+          :spends(spent) => expect holders.swap_remove(spent) is not none
           :leaves(person) => holders.retain((_, holder) => holder != person)
           :moves(_, _) | :does(_) => {}
         }

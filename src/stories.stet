@@ -29,6 +29,15 @@ pub type Story { pub readonly setting: Setting, pub readonly events: List<Event>
       }
     }
   }
+  // Whoever uses an object had it when the event began, or gets it in the event.
+  claim every i, event in @events {
+    every piece in event.words {
+      if piece is :thing(thing, :used(user) | :taken(user)) {
+        is_met(@events[..i].flat_map(each => each.consequences), :has(user, thing))
+          or event.consequences.has(:gets(user, thing))
+      }
+    }
+  }
 
 pub spec fn holds_together(all: [Event]) -> Bool {
   every i in 0..all.size { can_follow(all[..i], all[i]) }
@@ -40,13 +49,38 @@ pub spec fn can_follow(earlier: [Event], event: Event) -> Bool {
   (every need in event.needs { is_met(past, need) })
     and can_unfold(past, event.consequences)
     and (every step in event.consequences { is_provided_for(event.needs, step) })
-    and every piece in event.words {
-      match piece {
-        :person(person, _) => not past.has(:leaves(person))
-        :thing(thing, _) => lists_thing(event.needs, thing)
-        :plain(_) | :backdrop(_) => true
-      }
+    and every at in 0..event.words.size { fits(past, event, event.words[..at], event.words[at]) }
+}
+
+// Whether this piece of an event's words can come after the pieces in `said`.
+spec fn fits(past: [Consequence], event: Event, said: [Piece], piece: Piece) -> Bool {
+  match piece {
+    :person(person, _) => not past.has(:leaves(person))
+    :thing(thing, handling) => lists_thing(event.needs, thing) and match handling {
+      :introduced => event.needs.has(:unseen(thing))
+      :mentioned => true
+      :taken(user) => event.consequences.has(:gets(user, thing))
+      :used(user) => is_holding(event.needs, said, user, thing)
     }
+    :plain(_) | :backdrop(_) => true
+  }
+}
+
+// The user was the last to take the object in these words, or began the event with it if nobody
+// did.
+spec fn is_holding(needs: [Need], said: [Piece], user: Person, thing: Thing) -> Bool {
+  if said.any(piece => is_taking(piece, thing)) {
+    any i in 0..said.size {
+      said[i] == :thing(thing, :taken(user))
+        and every j in i + 1..said.size { not is_taking(said[j], thing) }
+    }
+  } else {
+    needs.has(:has(user, thing))
+  }
+}
+
+spec fn is_taking(piece: Piece, thing: Thing) -> Bool {
+  piece is :thing(what, :taken(_)) and what == thing
 }
 
 spec fn can_unfold(past: [Consequence], steps: [Consequence]) -> Bool {
@@ -92,7 +126,7 @@ fn is_possible(earlier: [Event], event: Event) -> Bool {
   so_far = History.after(earlier)
   event.needs.all(need => so_far.meets(need))
     and event.consequences.all(step => provides_for(event, step))
-    and event.words.all(piece => may_mention(so_far, event, piece))
+    and words_fit(so_far, event)
     and unfolds(so_far, event.consequences)
 }
 
@@ -120,12 +154,33 @@ fn provides_for(event: Event, step: Consequence) -> Bool {
   }
 }
 
-fn may_mention(so_far: History, event: Event, piece: Piece) -> Bool {
+fn words_fit(so_far: History, event: Event) -> Bool {
+  for at, piece in event.words {
+    if not may_say(so_far, event, event.words[..at], piece) { return false }
+  }
+
+  true
+}
+
+fn may_say(so_far: History, event: Event, said: [Piece], piece: Piece) -> Bool {
+  claim result == fits(so_far.past, event, said, piece)
+
   match piece {
     :person(person, _) => not so_far.is_gone(person)
-    :thing(thing, _) => event.needs_thing(thing)
+    :thing(thing, handling) => event.needs_thing(thing) and match handling {
+      :introduced => event.needs.has(:unseen(thing))
+      :mentioned => true
+      :taken(user) => event.consequences.has(:gets(user, thing))
+      :used(user) => may_use(event, said, user, thing)
+    }
     :plain(_) | :backdrop(_) => true
   }
+}
+
+fn may_use(event: Event, said: [Piece], user: Person, thing: Thing) -> Bool {
+  taking = said.last_where(piece => piece is :thing(taken, :taken(_)) and taken == thing)
+    else return event.needs.has(:has(user, thing))
+  taking == :thing(thing, :taken(user))
 }
 
 // Returns one paragraph for each event.

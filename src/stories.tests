@@ -95,6 +95,33 @@ test "an event changes only the people and objects that its needs list" {
   expect not follows(at_home, [:known(:maren)], consequences: [step])
 }
 
+fn can_say(text: Str, consequences: [Consequence] = []) -> Bool {
+  follows(at_home, [:has(:oda, :knife)], text, consequences)
+}
+
+test "only an object's holder uses it, though anyone may speak of it" {
+  expect can_say("<oda> cut it with <knife>.")
+  expect can_say("<maren> asked for <knife.mentioned>.")
+  expect not can_say("<maren> cut it with <knife>.")
+  expect not can_say("<maren> cut <oda> free with <knife by maren>.")
+  expect not can_say("It was cut with <knife by pike>.")
+}
+
+test "an object's user changes where the words say that it's taken" {
+  handover: List<Consequence> = [:gets(:maren, :knife)]
+  expect can_say("<oda> wiped <knife>. <maren> took <knife.taken>, and used <knife>.", handover)
+  expect not can_say("<maren> used <knife>, and then took <knife.taken>.", handover)
+  expect not can_say("<maren> took <knife.taken>. <oda> used <knife>.", handover)
+  expect not can_say("<maren> took <knife.taken>, and used <knife>.")
+}
+
+test "an object that's new to the story has to be taken before it's used" {
+  finding: List<Consequence> = [:gets(:maren, :loaf)]
+  expect can_say("There lay <loaf.introduced>. <maren> ate <loaf.taken>.", finding)
+  expect not can_say("There lay <loaf.introduced>. <maren> ate <loaf>.", finding)
+  expect not follows(at_home, [:unseen(:loaf)], "<maren> ate <loaf>.")
+}
+
 test "a story is refused if any of its events is, even the last" {
   setting = Setting { home: "", road: "", lair: "", trouble: "", mending: "" }
   arrival = Event("Arrival", [], [:moves(:oda, :home)], "<oda.introduced> came.")
