@@ -19,7 +19,10 @@ pub fn castings(trunk: Trunk, branch: Branch) -> List<Casting> {
 
   for edit casting in found {
     for thing in events.things_in(branch.events()) {
-      casting.set_prop(thing, stand_in(trunk, branch, casting, thing))
+      // If two objects have the same stand-in, the second stays as it is.
+      is_cast = casting.set_prop(thing, stand_in(trunk, branch, casting, thing))
+        or casting.set_prop(thing, thing)
+      if not is_cast { panic("no object belongs to two tales") }
     }
   }
 

@@ -12,6 +12,10 @@ pub type Casting {
   claim every role, player in @players {
     every other_role, other_player in @players { role == other_role or player != other_player }
   }
+  // No two of a branch's objects become the same one.
+  claim every thing, prop in @props {
+    every other_thing, other_prop in @props { thing == other_thing or prop != other_prop }
+  }
 
 pub fn Casting.new() -> Casting { Casting { players: Map(), props: Map() } }
 
@@ -23,7 +27,12 @@ pub fn Casting.with_player(self, role: Person, player: Person) -> Casting? {
   Casting { players, props: @props }
 }
 
-pub fn Casting.set_prop(edit self, thing: Thing, stand_in: Thing) { @props[thing] = stand_in }
+// Returns false if the stand-in is already in use.
+pub fn Casting.set_prop(edit self, thing: Thing, stand_in: Thing) -> Bool {
+  if @props.any((_, prop) => prop == stand_in) { return false }
+  @props[thing] = stand_in
+  true
+}
 
 pub fn Casting.has_player(self, person: Person) -> Bool {
   @players.any((_, player) => player == person)
@@ -91,6 +100,17 @@ spec fn Casting.turns_consequence(self, original: Consequence, recast: Consequen
     :spends(thing) => recast is :spends(prop) and @props.get(thing) == prop
     :does(_) => recast == original
   }
+}
+
+// Two slots name the same person or object after recasting just when they did before.
+pub proof fn keeps_identities(casting: Casting, a: Piece, b: Piece, new_a: Piece, new_b: Piece) {
+  require casting.turns_piece(a, new_a), casting.turns_piece(b, new_b)
+  claim is_same_subject(new_a, new_b) == is_same_subject(a, b)
+}
+
+spec fn is_same_subject(piece: Piece, other: Piece) -> Bool {
+  (piece is :person(person, _) and other is :person(other_person, _) and person == other_person)
+    or (piece is :thing(thing, _) and other is :thing(other_thing, _) and thing == other_thing)
 }
 
 pub fn Casting.recast(self, event: Event) -> Event {

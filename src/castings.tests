@@ -1,7 +1,7 @@
 test "an event's words, needs and consequences all go to the new players" {
   var casting =
     Casting().with_player(:maren, :tobin)?.with_player(:pike, :bramble) else panic("both are free")
-  casting.set_prop(:knife, :sickle)
+  expect casting.set_prop(:knife, :sickle)
   original = Event(
     "A gift",
     needs: [:at(:maren, :road), :has(:maren, :knife)],
@@ -20,4 +20,12 @@ test "an event's words, needs and consequences all go to the new players" {
 test "nobody is given a second role" {
   casting = Casting().with_player(:maren, :tobin) else panic("Tobin is free")
   expect casting.with_player(:pike, :tobin) is none
+}
+
+test "no object stands in for two" {
+  var casting = Casting()
+  expect casting.set_prop(:knife, :sickle)
+  expect not casting.set_prop(each(Thing.rope, Thing.sickle), :sickle)
+  expect casting.set_prop(:rope, :line)
+  expect casting.props == Map.of_pairs([(:knife, :sickle), (:rope, :line)])
 }
