@@ -2,7 +2,7 @@
 import ./castings { Casting }
 import ./cuts { Branch, Trunk }
 import ./events { Consequence, Event, Need, Place }
-import ./history { History }
+import ./history { History, is_met }
 import ./people { Person }
 import ./tales { Tale }
 import ./things { Kind }
@@ -23,9 +23,29 @@ type Draft {
   consequences: List<Consequence> = [],
 }
 
+// The opening meets every want, no companion is left without a role, and the rival's role doesn't
+// go to someone who has yet to turn thief.
+pub spec fn lacks_nothing(past: [Consequence], casting: Casting, wants: [Need]) -> Bool {
+  (every need in wants { is_met(past, need) })
+    and (every person: Person {
+      if is_companion(past, person) {
+        any _, player in casting.players { player == person }
+      }
+    })
+    and every role, player in casting.players {
+      if role.part is :rival { player.part is :rival }
+    }
+}
+
+spec fn is_companion(past: [Consequence], person: Person) -> Bool {
+  is_met(past, :at(person, :road)) or (person.part is :friend and is_met(past, :known(person)))
+}
+
 // Supplies what it can of `wants`, and returns none if it has nothing to add. It never wins the
 // prize for the hero or makes up a deed, since that is a tale's own work.
 pub fn draft(trunk: Trunk, branch: Branch, casting: Casting, wants: [Need]) -> Bridge? {
+  claim if lacks_nothing(trunk.history().past, casting, wants) { result is none }
+
   var bridge = Draft { trunk, branch, casting, wants, so_far: trunk.history() }
   bridge.steal_prize()
   bridge.say_farewells()
@@ -44,7 +64,13 @@ fn Draft.add(edit self, sentence: Str, consequences: [Consequence]) {
   @so_far.past.extend(consequences)
 }
 
-fn Draft.missing(self) -> List<Need> { @wants.filter(need => not @so_far.meets(need)) }
+spec fn Draft.is_needless(self) -> Bool { lacks_nothing(@so_far.past, @casting, @wants) }
+
+fn Draft.missing(self) -> List<Need> {
+  claim if @is_needless() { result.is_empty() }
+
+  @wants.filter(need => not @so_far.meets(need))
+}
 
 // Whoever plays the hero, or none if the branch goes on without one.
 fn Draft.lead(self) -> Person? { @casting.players.get(@branch.tale.player_of(:hero)) }
@@ -52,6 +78,8 @@ fn Draft.lead(self) -> Person? { @casting.players.get(@branch.tale.player_of(:he
 // Puts the prize back in the lair. If the rival is gone, the one who takes over the role turns
 // thief.
 fn Draft.steal_prize(edit self) {
+  claim if (old self).is_needless() { identical(self, old self) }
+
   prize = @trunk.tale.prize()
   thief = @casting.players.get(@branch.tale.player_of(:rival)) else return
   holder = @so_far.holder_of(prize) else return
@@ -73,12 +101,9 @@ fn Draft.steal_prize(edit self) {
 
 // A companion who has no role would otherwise drop out of the story without a word.
 fn Draft.say_farewells(edit self) {
-  idle = @trunk.tale.cast().filter(person => {
-    place = @so_far.place_of(person)
-    not @casting.has_player(person)
-      and (place == :road or (place is not none and person.part is :friend))
-  })
+  claim if (old self).is_needless() { identical(self, old self) }
 
+  idle = @trunk.tale.cast().filter(person => @is_idle(person))
   if idle.is_empty() { return }
   @add(
     "Here {listed(idle)} said goodbye, having come quite far enough.",
@@ -86,8 +111,18 @@ fn Draft.say_farewells(edit self) {
   )
 }
 
+fn Draft.is_idle(self, person: Person) -> Bool {
+  claim result == (is_companion(@so_far.past, person) and not @casting.has_player(person))
+
+  not @casting.has_player(person)
+    and (@so_far.meets(:at(person, :road))
+      or (person.part is :friend and @so_far.meets(:known(person))))
+}
+
 // Those who have the same way to go share a sentence.
 fn Draft.travel(edit self) {
+  claim if (old self).is_needless() { identical(self, old self) }
+
   var parties = Map<(Place, Place), List<Person>>()
   for need in @missing() {
     if need is :at(person, to) and @so_far.place_of(person) is some(from) {
@@ -115,6 +150,8 @@ table journey(from: Place, to: Place, has_lead: Bool) -> Str {
 }
 
 fn Draft.meet_strangers(edit self) {
+  claim if (old self).is_needless() { identical(self, old self) }
+
   lead = @lead() else return
   for need in @missing() {
     :at(person, place) = need else continue
@@ -144,6 +181,8 @@ table excuse(donor: Tale) -> Str {
 }
 
 fn Draft.find_things(edit self) {
+  claim if (old self).is_needless() { identical(self, old self) }
+
   var is_first = true
   for need in @missing() {
     :has(person, thing) = need else continue

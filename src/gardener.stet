@@ -1,6 +1,6 @@
 // Joins a branch to a trunk, or says why the join won't take.
 import ./auditions
-import ./bridges
+import ./bridges { lacks_nothing }
 import ./castings { Casting }
 import ./cuts { Branch, Trunk }
 import ./events { Event, Need }
@@ -45,6 +45,11 @@ spec fn is_joined(
 pub fn graft(trunk: Trunk, branch: Branch) -> Graft {
   claim if succeeds { result.trunk == trunk and result.branch == branch }
 
+  // There's a bridge only if something is missing.
+  claim if succeeds and result.bridge is not none {
+    not lacks_nothing(trunk.history().past, result.casting, wants_of(branch, result.casting))
+  }
+
   if trunk.tale == branch.tale { fail Refusal.same_tale }
   castings = auditions.castings(trunk, branch) catch e { fail Refusal.nobody_to_play(e.role) }
   var refusals = List<Refusal>()
@@ -65,8 +70,13 @@ pub fn prospects(trunk: Trunk) -> List<Graft> {
     .filter_map(branch => some(graft(trunk, branch)) catch _ { none })
 }
 
+// What the branch brings to the join, in terms of the trunk's characters.
+fn wants_of(branch: Branch, casting: Casting) -> List<Need> {
+  branch.wants().map(need => casting.recast_need(need))
+}
+
 fn join(trunk: Trunk, branch: Branch, casting: Casting) -> Graft {
-  wants = branch.wants().map(need => casting.recast_need(need))
+  wants = wants_of(branch, casting)
   bridge = bridges.draft(trunk, branch, casting, wants)
   var all = copy trunk.events()
   if bridge is some(drafted) { all.push(drafted.event) }

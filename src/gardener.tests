@@ -1,3 +1,4 @@
+import ./events { Consequence }
 import ./things { Thing }
 import ./words
 
@@ -130,6 +131,83 @@ test "every bridge has one to three sentences" {
   for joined in every_graft_on(each(Tale.all)) {
     bridge = joined.bridge else continue
     expect 1 <= words.render(bridge.words, joined.story.setting).count(".") <= 3
+  }
+}
+
+// Whether this is a farewell to someone whom the rest of the story has no use for.
+fn is_goodbye(joined: Graft, step: Consequence) -> Bool {
+  step is :moves(person, :wayside)
+    and not ending_of(joined).any(event => event.needs_person(person))
+}
+
+fn ending_of(joined: Graft) -> [Event] {
+  joined.story.events.last_items(joined.branch.tale.length() - joined.branch.first + 1)
+}
+
+test "without its bridge a story would fall apart, unless the bridge is only a goodbye" {
+  for joined in every_graft_on(each(Tale.all)) {
+    bridge = joined.bridge else continue
+    unbridged = Story.of(joined.story.setting, joined.trunk.events() + ending_of(joined))
+    expect not bridge.consequences.is_empty()
+    expect (unbridged is not none) == bridge.consequences.all(step => is_goodbye(joined, step))
+  }
+}
+
+// Whether the story would hold together if its bridge had these consequences.
+fn holds_with(joined: Graft, consequences: [Consequence]) -> Bool {
+  bridge = Event { title: "", needs: joined.bridge?.needs else [], consequences, words: [] }
+  Story.of(joined.story.setting, joined.trunk.events() + [bridge] + ending_of(joined)) is not none
+}
+
+test "nothing in a bridge could be left out" {
+  for joined in every_graft_on(each(Tale.all)) {
+    bridge = joined.bridge else continue
+    at_cut = joined.trunk.history()
+    prize = joined.trunk.tale.prize()
+    expect holds_with(joined, bridge.consequences)
+    for i, step in bridge.consequences {
+      // A thief who was in the lair at the cut goes back there with the prize.
+      is_getaway = step is :moves(thief, :lair)
+        and at_cut.place_of(thief) == :lair
+        and bridge.consequences.has(:gets(thief, prize))
+
+      // Whoever takes over as the rival has to steal the prize, even if it's in their keeping.
+      is_inside_job = at_cut.holder_of(prize) is some(keeper)
+        and keeper.part is not :rival
+        and step == :gets(keeper, prize)
+      if is_getaway or is_inside_job or is_goodbye(joined, step) { continue }
+
+      expect not holds_with(joined, bridge.consequences[..i] + bridge.consequences[i + 1..])
+    }
+  }
+}
+
+test "a bridge says goodbye to just those companions who would drop out of the story" {
+  for joined in every_graft_on(each(Tale.all)) {
+    at_cut = joined.trunk.history()
+    for person in Person.all {
+      place = at_cut.place_of(person)
+      is_companion = place == :road or (place is not none and person.part is :friend)
+      is_needed = ending_of(joined).any(event => event.needs_person(person))
+      says_goodbye =
+        joined.bridge is some(bridge) and bridge.consequences.has(:moves(person, :wayside))
+      expect says_goodbye == (is_companion and not is_needed)
+    }
+  }
+}
+
+test "a bridge does no deed, loses nothing, and gives the prize only to the rival's player" {
+  for joined in every_graft_on(each(Tale.all)) {
+    steps = joined.bridge?.consequences else []
+    rival = joined.casting.players.get(joined.branch.tale.player_of(:rival))
+    for step in steps {
+      expect step is :moves(_, _) | :gets(_, _)
+      if step is :gets(person, thing) and thing.kind is :prize { expect rival == person }
+    }
+
+    if rival is some(thief) and thief.part is not :rival {
+      expect thief.part is not :hero and steps.has(:gets(thief, joined.trunk.tale.prize()))
+    }
   }
 }
 
