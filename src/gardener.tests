@@ -211,10 +211,25 @@ test "a bridge does no deed, loses nothing, and gives the prize only to the riva
   }
 }
 
+// The last paragraph with its slots left blank, which is the same under any casting.
+fn last_words(joined: Graft) -> Text {
+  last = joined.story.events.last() else panic("a story has events")
+  last.words.map(piece => if piece is :plain(text) { text } else { "_" }).join("")
+}
+
+fn count_endings(grafts: [Graft]) -> Int { Set.of(grafts.map(joined => last_words(joined))).size }
+
+test "one ending under two castings counts once" {
+  twins = [grafted(:bell, 4, :jug, 5), grafted(:spindle, 4, :jug, 5)]
+  expect twins[0].story.paragraphs().last() != twins[1].story.paragraphs().last()
+  expect count_endings(twins) == 1
+}
+
 test "every tale's opening takes all five other endings, and every cut takes some" {
-  tale = each(Tale.all)
-  for trunk in cuts.trunks_of(tale) {
-    endings = Set.of(prospects(trunk).filter_map(joined => joined.story.paragraphs().last()))
-    expect endings.size >= if trunk.last == 1 { 5 } else { 3 }
+  for trunk in cuts.trunks_of(each(Tale.all)) {
+    grafts = prospects(trunk)
+    donors = Set.of(grafts.map(joined => joined.branch.tale))
+    expect not donors.has(trunk.tale) and count_endings(grafts) == donors.size
+    expect donors.size >= if trunk.last == 1 { 5 } else { 3 }
   }
 }

@@ -126,3 +126,29 @@ test "the orchard shows five endings on one opening" {
 
     """
 }
+
+table closing_words(donor: Tale) -> Str {
+  :bell    => "was hardly in it at all."
+  :ember   => "for old times' sake."
+  :spindle => "it is time they were in bed."
+  :slate   => "are prepared to wait."
+  :jug     => "idea."
+  :egg     => "the tale is only beginning."
+}
+
+fn on_one_line(text: Str) -> Text { text.words().list().join(" ") }
+
+test "one opening bears five endings at once, and each is read from its start to its end" {
+  tale = each(Tale.all)
+  donors = Tale.all.filter(donor => donor != tale)
+  var visit = Session()
+  _ = visit.answer("cut {tale.name} 1")
+  for donor in donors { _ = visit.answer("graft {donor.name} 2") }
+
+  expect donors.size == 5
+  for i, donor in donors {
+    page = on_one_line(visit.answer("read {i + 1}") else "")
+    expect page.contains("= {tale.story().paragraphs()[0]} ")
+    expect page.ends_with(closing_words(donor))
+  }
+}
