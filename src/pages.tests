@@ -1,0 +1,125 @@
+// These tests type every cut with every branch, and hold the pages against each other. They know
+// a graft only by what's printed about it.
+import ./events
+import ./session { Session }
+import ./things { Thing }
+import ./words { Piece }
+
+// What `graft` says that it did.
+data Report {
+  players: Map<Person, Person> = Map(),
+  stand_ins: Map<Thing, Thing> = Map(),
+  bridge: Text? = none,
+  read_command: Text = "",
+}
+
+fn ask(edit visit: Session, line: Str) -> Text { visit.answer(line) else panic("it isn't quit") }
+
+fn unwrapped(text: Str) -> Text { text.words().list().join(" ") }
+
+// The title comes first.
+fn paragraphs_in(page: Str) -> List<Text> { page.split_text("\n\n").map(text => unwrapped(text)) }
+
+fn person_called(name: Str) -> Person {
+  Person.all.first_where(person => person.known_as.equals_no_case_ascii(name))
+    else panic("nobody is called {name}")
+}
+
+fn thing_called(name: Str) -> Thing {
+  Thing.all.first_where(thing => thing.known_as.equals_no_case_ascii(name))
+    else panic("nothing is called {name}")
+}
+
+// Returns none for a refusal. Every line of a report has to mean something.
+fn parse_report(page: Str) -> Report? {
+  if page.starts_with("The join won't take.") { return none }
+  (body, some(command)) =
+    page.cut_text("To read the whole story, type: ") else panic("this is no report: {page}")
+  (cast, bridge) = body.cut_text("The gardener adds a bridge:\n")
+  var report = Report { bridge: bridge.map(text => unwrapped(text)), read_command: command.trim() }
+  lines = cast.lines()
+  expect lines[0] == "The join takes."
+  expect (lines.last() == "Nothing is missing, so it needs no bridge.") == (bridge is none)
+
+  for line in lines[1..lines.size - if bridge is none { 1 } else { 0 }] {
+    sentence = line.trim().trim_suffix(".")
+    if sentence.cut_text(" stands in for ") is (prop, some(thing)) {
+      expect not report.stand_ins.has(thing_called(thing))
+      report.stand_ins[thing_called(thing)] = thing_called(prop)
+    } else {
+      (player, some(rest)) = sentence.cut_text(" plays ") else panic("this is no role: {line}")
+      (name, part) = rest.cut_text(", the ")
+      role = person_called(name)
+      expect not report.players.has(role) and part == role.part.name
+      report.players[role] = person_called(player)
+    }
+  }
+
+  report
+}
+
+// A plain version of Casting.recast, for words alone.
+fn Report.retell(self, pieces: [Piece], setting: Setting) -> Text {
+  words.render(
+    pieces.map(piece => match piece {
+      :person(role, form) => Piece.person(@players.get(role) else panic("{role} isn't cast"), form)
+      :thing(thing, handling) => Piece.thing(@stand_ins.get(thing) else thing, handling)
+      :plain(_) | :backdrop(_) => piece
+    }),
+    setting,
+  )
+}
+
+test "every graft reads as its opening, then the bridge and the cast that were reported" {
+  root = each(Tale.all)
+  var visit = Session(), promised = Map<Text, List<Text>>()
+  numbered = paragraphs_in(ask(edit visit, "read {root.name}"))
+  for last in 1..=6 {
+    _ = ask(edit visit, "cut {root.name} {last}")
+    opening = List.filled_by(last + 1, i => "{numbered[i].trim_prefix("{i} ")}")
+    for donor in Tale.all {
+      for first in 2..=7 {
+        report = parse_report(ask(edit visit, "graft {donor.name} {first}")) else continue
+        ending = donor.story().events[first - 1..]
+        expect Set.of(report.players.keys()) == Set.of(events.people_in(ending))
+        expect Set.of(report.players.values()).size == report.players.size
+
+        objects = events.things_in(ending)
+        props = objects.map(thing => report.stand_ins.get(thing) else thing)
+        expect report.stand_ins.all((thing, prop) => objects.has(thing) and prop != thing)
+        expect Set.of(props).size == objects.size
+
+        var expected = copy opening
+        if report.bridge is some(bridge) { expected.push(bridge) }
+        expected.append(ending.map(event => report.retell(event.words, root.story().setting)))
+        expect paragraphs_in(ask(edit visit, report.read_command)) == expected
+        promised[report.read_command] = expected
+      }
+    }
+  }
+
+  // Each still reads that way when all the others have grown.
+  expect promised.size >= 50
+  for command, expected in promised { expect paragraphs_in(ask(edit visit, command)) == expected }
+  expect paragraphs_in(ask(edit visit, "read {root.name}")) == numbered
+}
+
+test "a cut offers just the branches that take, and stars just those that get no bridge" {
+  root = each(Tale.all)
+  for last in 1..=6 {
+    var visit = Session(), taken = List<Text>()
+    page = ask(edit visit, "cut {root.name} {last}")
+    for donor in Tale.all {
+      var starts = List<Text>()
+      for first in 2..=7 {
+        report = parse_report(ask(edit visit, "graft {donor.name} {first}")) else continue
+        starts.push(if report.bridge is none { "{first}*" } else { "{first}" })
+      }
+
+      if not starts.is_empty() { taken.push("graft {donor.name} {starts.join(" or ")}") }
+    }
+
+    expect page.lines().filter(line => line.starts_with("  graft ")).map(line => unwrapped(line))
+      == taken
+  }
+}
