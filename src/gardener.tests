@@ -1,6 +1,6 @@
 import ./events { Consequence }
 import ./things { Thing }
-import ./words
+import ./words { Backdrop }
 
 fn grafted(tale: Tale, last: Int, donor: Tale, first: Int) -> Graft {
   graft(Trunk { tale, last }, Branch { tale: donor, first })
@@ -73,6 +73,19 @@ test "no event names a person who is gone, or one from another tale" {
         if step is :leaves(person) { absent.push(person) }
       }
     }
+  }
+}
+
+test "no event names another tale's places, trouble or prize" {
+  tale = each(Tale.all)
+  foreign = Tale.all.filter(other => other != tale).flat_map(other => {
+    Backdrop.all.map(backdrop => "{other.story().setting.describe(backdrop)}")
+      + ["{other.prize().known_as.trim_prefix("the ")}"]
+  })
+
+  for joined in every_graft_on(tale) {
+    text = joined.story.paragraphs().join(" ")
+    for phrase in foreign { expect not text.contains(phrase) }
   }
 }
 

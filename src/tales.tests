@@ -22,3 +22,17 @@ test "every opening leaves the hero at home, and the prize in the rival's lair" 
   expect opening.meets(:at(tale.player_of(:hero), :home))
   expect opening.meets(:at(rival, :lair)) and opening.meets(:has(rival, tale.prize()))
 }
+
+const punctuation = ascii_set(`.,;:?!"'`)
+
+// The check on a story and the recasting see only slots. An opening is never recast.
+test "after its opening, a tale names people and objects only through slots" {
+  names = Person.all.map(person => "{person.known_as}") + Thing.all.map(thing => "{thing.known_as}")
+  for event in each(Tale.all).story().events[1..] {
+    for piece in event.words {
+      :plain(text) = piece else continue
+      spaced = " {text.split_in(punctuation).list().join(" ")} "
+      for name in names { expect not spaced.contains(" {name.trim_prefix("the ")} ") }
+    }
+  }
+}
