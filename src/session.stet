@@ -40,6 +40,9 @@ pub fn Session.answer(edit self, line: Str) -> Text? {
 }
 
 fn Session.obey(edit self, typed: [Str]) -> Text {
+  // A mistaken command changes nothing.
+  claim if fails { identical(self, old self) }
+
   match typed {
     [] => ""
     ["help"] => "{help}\n"

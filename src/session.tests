@@ -51,6 +51,13 @@ test "numbers that are out of range get advice" {
   expect last_answer(["read {odd}"]).contains("no graft") or odd.to_int() is none
 }
 
+test "half a command gets an example" {
+  expect last_answer([each("cut", "cut bell", "cut bell 3 4")])
+    == "Name a tale and an event, as in: cut bell 3\n"
+  expect last_answer(["cut bell 3", each("graft", "graft jug", "graft jug 4 5")])
+    == "Name a tale and an event, as in: graft jug 4\n"
+}
+
 test "a graft needs a cut, which a mistaken cut leaves open" {
   expect last_answer(["graft jug 4"]) == "Cut a tale first, as in: cut bell 3\n"
   expect last_answer(["cut bell 3", "cut egg 7", "graft jug 4", "read 1"])
