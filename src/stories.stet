@@ -133,9 +133,7 @@ fn is_possible(earlier: [Event], event: Event) -> Bool {
 fn unfolds(take so_far: History, steps: [Consequence]) -> Bool {
   claim result == can_unfold((old so_far).past, steps)
 
-  for i, step in steps {
-    invariant so_far.past == (old so_far).past + steps[..i]
-
+  for step in steps {
     if not so_far.allows(step) { return false }
     so_far.past.push(step)
   }
