@@ -5,14 +5,19 @@
   so an opening can bear an ending from each of the other five, and nothing stops a sixth graft.
 - Should the orchard outlast the program? The spec doesn't speak of saving, so nothing is saved.
   The same commands always grow the same stories.
+- Does speaking of an object count as using it? It's taken not to, so a rival may want the prize
+  back while the hero has it. Someone still has to have it.
 
 ## Rules that must always hold
-1. No grafted event uses a person who is gone.
-2. No grafted event uses an object that its user doesn't have.
+1. No grafted event uses a person who is gone, in its words or in its consequences.
+2. No grafted event uses an object that its user doesn't have, or uses up one that nobody has.
 3. A role keeps the same character throughout its branch, and no character plays two roles in it.
+   No two of a branch's objects become the same one.
 4. Grafting never changes a word of the other branches, or of the opening that it grows on.
-5. One opening can bear five different endings, and each reads as a whole story.
+5. One opening can bear five different endings, and each reads as a whole story. One ending under
+   two castings is still one ending.
 6. A bridge is one short event, and it's there only if something is missing, if only a goodbye.
+7. The cast and the bridge that `graft` reports are those in the story that `read` prints.
 
 ## Other rules
 - Only the six tales can be cut or give a branch. A graft can't be cut again.

@@ -37,25 +37,54 @@ Here the cat has been lost in the river, so the eel catcher takes her place:
 
 ## What's proved, and what's tested
 
-Checked on every graft, by a check that's proved right and that no story can skip:
-- No event names a person who is gone, or an object that has been used up.
-- Every event's needs are met. Any object that it names is new to the story, or is held just then
-  by the person whom the event lists as its user.
+Checked on every tale and every graft, by a check that's proved right and that no story can skip:
+- Once someone is gone or an object is used up, no later event names them.
+- Every event's needs are met, and each of its consequences is possible in its turn. Nobody who is
+  gone moves or gets anything, and an object is used up only while someone has it.
+- Where the words use an object, its user holds it: they began the event with it and nobody has
+  taken it since, or they were the last to take it in those words.
 
 Proved:
 - A grafted story is its trunk's events unchanged, then one bridge at most, then the whole branch.
-- A role keeps the same character throughout its branch, and nobody plays two roles in it.
-- No command changes, removes or renumbers an earlier graft. The tales themselves are constants.
+- A role keeps the same character throughout its branch, and nobody plays two roles in it. An object
+  keeps the same stand-in, and no two of a branch's objects become the same one.
+- There's a bridge only if the opening lacks something that the branch wants, a companion has no
+  role, or someone new takes over as the rival. Working out what a branch wants is only tested.
+- No command changes, removes or renumbers an earlier graft, and a mistaken one changes nothing.
+  The tales themselves are constants.
 
-Only tested, on every cut with every branch: that the gardener's joins pass the check, that each
-opening takes five different endings, that a bridge is short, that the printed words name nobody
-absent, and that the last paragraph returns to the opening's trouble. Examples test the choice of
-players, the refusals and the pages, and generated sessions test that a story prints the same after
-later grafts. Whether an event's prose agrees with its listed needs and consequences is up to its
-author.
+The proofs are about events and their slots, and stop short of the printed page. Only tested, on
+every cut with every branch:
+- The gardener's joins pass the check, and a cut offers just the branches that take.
+- Each tale's first event takes five different endings, and every cut at least three. Endings are
+  told apart by their own words, whoever is cast in them.
+- A bridge is short, and the story would fall apart without it, unless it's only a goodbye. It never
+  wins the prize for the hero or makes up a deed.
+- The cast and the bridge that `graft` reports are those in the story that `read` prints, which
+  reads the same after later grafts.
+- The printed words name nobody absent and no other tale's places, and the last paragraph returns
+  to the opening's trouble.
+
+Examples test how slots and their users are read, the choice of players, the refusals and the pages.
+Nothing checks what the words between the slots mean. So it's up to an event's author that an object
+called "it", or marked as only mentioned, isn't used by the wrong person, and that nobody acts and
+nothing is used after the words of that same event have done away with them.
 
 ## Adding a tale
 
 Write its events in src/tales/, and add its rows to src/tales.stet, src/people.stet,
 src/things.stet and the excuses in src/bridges.stet. Anyone may come to play a role, so after the
 opening, mention people, objects and places only through slots such as `<maren.their>` and `<lair>`.
+
+An object's slot also says what happens to it. If a tale breaks these rules, the build stops.
+
+| Slot | What it means |
+|-|-|
+| `<knife.introduced>` | It's new to the story. |
+| `<knife>` | It's used or held by the one person whom the sentence has named so far. |
+| `<knife.taken>` | That person gets it here, as the event's consequences have to say too. |
+| `<knife by maren>`, `<knife.taken by maren>` | The same, where the sentence has named several people or nobody. If it has named any, Maren has to be one. |
+| `<knife.mentioned>` | It's only spoken of or wished for, so someone else may have it. |
+
+An event's needs, along with those that its slots imply, have to list everyone and everything that
+its consequences change.

@@ -31,7 +31,7 @@ const planted: List<Story> = Tale.all.list().map(tale => match tale {
 })
 
 fn plant(setting: Setting, telling: [Event]) -> Story {
-  Story.of(setting, telling) else panic("a tale has an event whose needs aren't met")
+  Story.of(setting, telling) else panic("a tale has an event that can't follow those before it")
 }
 
 pub fn Tale.story(self) -> read Story { planted[Int(self)] }
