@@ -26,6 +26,7 @@ table Attempt | cut: Str  | graft: Str | reason: Str {
   same_tale   | "bell 3"  | "bell 5"   | "The branch has to come from another tale."
   gone        | "jug 5"   | "bell 6"   | "Nobody is free to play the Salt King, the rival. The Duchess of Dust is gone."
   met         | "bell 4"  | "egg 4"    | "Nobody is free to play Osk, the wayfarer. Dame Whelk has been met already."
+  met_friend  | "bell 3"  | "ember 3"  | "Nobody is free to play Bramble, the friend. Pike has been met already."
   no_prize    | "bell 4"  | "egg 6"    | "The branch assumes that Maren has the tide bell, and no bridge can do so much."
   too_far     | "ember 2" | "bell 5"   | "Too much is missing. The bridge would run to 4 sentences, and 3 is all that it can bear."
 }
