@@ -123,3 +123,28 @@ test "a cut offers just the branches that take, and stars just those that get no
       == taken
   }
 }
+
+test "when nobody can play a role, the refusal says what keeps the obvious player from it" {
+  root = each(Tale.all)
+  var visit = Session(), refusal_count = 0
+  for trunk in cuts.trunks_of(root) {
+    standings = ask(edit visit, "cut {root.name} {trunk.last}")
+    for branch in Tale.all.flat_map(donor => cuts.branches_of(donor)) {
+      page = unwrapped(ask(edit visit, "graft {branch.tale.name} {branch.first}"))
+      (_, some(rest)) = page.cut_text("Nobody is free to play ") else continue
+      role = person_called(rest.cut(',').0)
+      player = words.capitalized(root.player_of(role.part).known_as)
+      refusal_count += 1
+      expect events.people_in(branch.events()).has(role)
+      if standings.contains("{player} is gone.") {
+        expect page.contains("{player} is gone.")
+      } else {
+        expect page.contains("{player} has been met already.")
+        expect not standings.contains("{player} hasn't appeared yet.")
+        expect branch.events().any(event => event.words.has(:person(role, :introduced)))
+      }
+    }
+  }
+
+  expect refusal_count > 0
+}
