@@ -10,11 +10,14 @@ pub data NobodyToPlay { role: Person }
 // Returns at least one casting. Those that cast like for like most often come first.
 pub fn castings(trunk: Trunk, branch: Branch) -> List<Casting> {
   var found: List<Casting> = [Casting()]
-  for role in events.people_in(branch.events()) {
+  roles = events.people_in(branch.events())
+  for i, role in roles {
     candidates = trunk.tale.cast().filter(player => can_play(trunk, player, branch, role))
     found =
       found.flat_map(partial => candidates.filter_map(player => partial.with_player(role, player)))
-    if found.is_empty() { fail NobodyToPlay { role } }
+    if found.is_empty() {
+      fail NobodyToPlay { role: role_to_blame(trunk, branch, roles[..i + 1]) }
+    }
   }
 
   for edit casting in found {
@@ -27,6 +30,13 @@ pub fn castings(trunk: Trunk, branch: Branch) -> List<Casting> {
   }
 
   found.sorted_by(casting => casting.players.count((role, player) => role.part != player.part))
+}
+
+// These roles can't all be filled. The last may be empty only because its usual player has had to
+// cover for someone else, so this finds one whose usual player can't take it.
+fn role_to_blame(trunk: Trunk, branch: Branch, roles: [Person]) -> Person {
+  roles.last_where(role => not can_play(trunk, trunk.tale.player_of(role.part), branch, role))
+    else panic("casting like for like would have filled them")
 }
 
 fn can_play(trunk: Trunk, player: Person, branch: Branch, role: Person) -> Bool {
