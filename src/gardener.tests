@@ -47,6 +47,12 @@ test "the rival steals the prize back, or someone else does if the rival is gone
   expect bridge_of(:bell, 6, :jug, 5).starts_with("But Dame Whelk had thought about the tide bell")
 }
 
+test "a thief comes after the prize only if she isn't with it already" {
+  expect not bridge_of(:ember, 6, :jug, 5).contains("Widow Frost came creeping after")
+  expect bridge_of(:bell, 6, :ember, 5)
+    .starts_with("But Oda had thought about the tide bell for too long, and one night came")
+}
+
 test "nobody becomes the rival without stealing the prize" {
   expect grafted(:jug, 5, :bell, 6) fails :nobody_to_play(:salt_king)
 }
