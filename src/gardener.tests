@@ -230,6 +230,22 @@ test "a bridge does no deed, loses nothing, and gives the prize only to the riva
   }
 }
 
+test "whoever takes an object in a bridge is said to come for it just if it was somewhere else" {
+  for joined in every_graft_on(each(Tale.all)) {
+    bridge = joined.bridge else continue
+    at_cut = joined.trunk.history()
+    text = words.render(bridge.words, joined.story.setting)
+    for step in bridge.consequences {
+      :gets(taker, thing) = step else continue
+      holder = at_cut.holder_of(thing) else continue
+      sentence = text.split('.').first_where(part => part.contains(thing.known_as))
+        else panic("the bridge doesn't speak of {thing}")
+      expect sentence.contains(taker.known_as)
+      expect sentence.contains(" came ") == (at_cut.place_of(taker) != at_cut.place_of(holder))
+    }
+  }
+}
+
 // The last paragraph with its slots left blank, which is the same under any casting.
 fn last_words(joined: Graft) -> Text {
   last = joined.story.events.last() else panic("a story has events")
