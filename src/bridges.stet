@@ -87,11 +87,13 @@ fn Draft.steal_prize(edit self) {
   if not @wants.has(:has(thief, prize)) or (is_rival and holder == thief) { return }
 
   who = "<{thief.name}>"
+  is_with_prize = @so_far.place_of(thief) == @so_far.place_of(holder)
   sentence = if is_rival {
-    "But that night {who} came creeping after, stole <{prize.name}.taken> back, and carried it "
-      + "off to <lair>."
+    turn = if is_with_prize { "had a change of heart" } else { "came creeping after" }
+    "But that night {who} {turn}, stole <{prize.name}.taken> back, and carried it off to <lair>."
   } else {
-    "But {who} had thought about <{prize.name}.mentioned> for too long, and one night made off "
+    theft = if is_with_prize { "made off" } else { "came creeping up and made off" }
+    "But {who} had thought about <{prize.name}.mentioned> for too long, and one night {theft} "
       + "with it to <lair>, where there was a vacancy."
   }
 
