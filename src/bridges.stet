@@ -185,21 +185,17 @@ table excuse(donor: Tale) -> Str {
 fn Draft.find_things(edit self) {
   claim if (old self).is_needless() { identical(self, old self) }
 
-  var is_first = true
+  var last_finder: Person? = none
   for need in @missing() {
     :has(person, thing) = need else continue
     if not @so_far.meets(:unseen(thing)) { continue }
 
-    (when, who) = if is_first {
-      ("Soon after", "<{person.name}>")
-    } else {
-      ("And farther on", "<{person.name}.they>")
-    }
-
+    when = if last_finder is none { "Soon after" } else { "And farther on" }
+    who = if last_finder == person { "<{person.name}.they>" } else { "<{person.name}>" }
     @add("{when}, {hiding_place(thing.kind)}, {who} found <{thing.name}.introduced>.", [
       :gets(person, thing),
     ])
-    is_first = false
+    last_finder = person
   }
 }
 
