@@ -115,6 +115,13 @@ test "an object's user changes where the words say that it's taken" {
   expect not can_say("<maren> took <knife.taken>, and used <knife>.")
 }
 
+test "the words and the consequences leave an object with the same person" {
+  there_and_back: List<Consequence> = [:gets(:maren, :knife), :gets(:oda, :knife)]
+  expect can_say("<maren> took <knife.taken>. <oda> snatched <knife.taken>.", there_and_back)
+  expect not can_say("<oda> took <knife.taken>. <maren> snatched <knife.taken>.", there_and_back)
+  expect not can_say("<maren> took <knife.taken>, and kept it.", there_and_back)
+}
+
 test "an object that's new to the story has to be taken before it's used" {
   finding: List<Consequence> = [:gets(:maren, :loaf)]
   expect can_say("There lay <loaf.introduced>. <maren> ate <loaf.taken>.", finding)
