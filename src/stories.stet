@@ -38,6 +38,16 @@ pub type Story { pub readonly setting: Setting, pub readonly events: List<Event>
       }
     }
   }
+  // Once an event's words have left an object with someone, nobody else has it for the next event.
+  claim every i, event in @events {
+    every piece in event.words {
+      if piece is :thing(thing, :taken(user))
+          and is_holding(event.needs, event.words, user, thing) {
+        past = @events[..i].flat_map(each => each.consequences) + event.consequences
+        every other: Person { other == user or not is_met(past, :has(other, thing)) }
+      }
+    }
+  }
 
 pub spec fn holds_together(all: [Event]) -> Bool {
   every i in 0..all.size { can_follow(all[..i], all[i]) }
