@@ -89,11 +89,15 @@ pub spec fn is_met(past: [Consequence], need: Need) -> Bool {
     :unseen(thing) => not past.has(:spends(thing)) and not past.any(step => is_gain(step, thing))
     :has(person, thing) => not past.has(:leaves(person))
       and not past.has(:spends(thing))
-      and any i in 0..past.size {
-        past[i] == :gets(person, thing)
-          and every j in i + 1..past.size { not is_gain(past[j], thing) }
-      }
+      and got_last(past, person, thing)
     :after(deed) => past.has(:does(deed))
+  }
+}
+
+pub spec fn got_last(steps: [Consequence], person: Person, thing: Thing) -> Bool {
+  any i in 0..steps.size {
+    steps[i] == :gets(person, thing)
+      and every j in i + 1..steps.size { not is_gain(steps[j], thing) }
   }
 }
 

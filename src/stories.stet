@@ -1,6 +1,6 @@
 // A story is a run of events that holds together. Tales and grafts are both told from one.
 import ./events { Consequence, Event, Need }
-import ./history { History, can_happen, is_met }
+import ./history { History, can_happen, got_last, is_met }
 import ./people { Person }
 import ./things { Thing }
 import ./words { Piece, Setting }
@@ -70,6 +70,8 @@ spec fn fits(past: [Consequence], event: Event, said: [Piece], piece: Piece) -> 
       :introduced => event.needs.has(:unseen(thing))
       :mentioned => true
       :taken(user) => event.consequences.has(:gets(user, thing))
+        and (not is_holding(event.needs, event.words, user, thing)
+          or got_last(event.consequences, user, thing))
       :used(user) => is_holding(event.needs, said, user, thing)
     }
     :plain(_) | :backdrop(_) => true
@@ -178,11 +180,21 @@ fn may_say(so_far: History, event: Event, said: [Piece], piece: Piece) -> Bool {
     :thing(thing, handling) => event.needs_thing(thing) and match handling {
       :introduced => event.needs.has(:unseen(thing))
       :mentioned => true
-      :taken(user) => event.consequences.has(:gets(user, thing))
+      :taken(user) => may_take(event, user, thing)
       :used(user) => may_use(event, said, user, thing)
     }
     :plain(_) | :backdrop(_) => true
   }
+}
+
+// Whoever takes an object last in the words has to get it last in the consequences.
+fn may_take(event: Event, user: Person, thing: Thing) -> Bool {
+  if not may_use(event, event.words, user, thing) {
+    return event.consequences.has(:gets(user, thing))
+  }
+
+  gain = event.consequences.last_where(step => step is :gets(_, gotten) and gotten == thing)
+  gain == :gets(user, thing)
 }
 
 fn may_use(event: Event, said: [Piece], user: Person, thing: Thing) -> Bool {
