@@ -129,6 +129,15 @@ test "an object that's new to the story has to be taken before it's used" {
   expect not follows(at_home, [:unseen(:loaf)], "<maren> ate <loaf>.")
 }
 
+test "an object that nobody has can't be spoken of, or taken out of thin air" {
+  finding: List<Consequence> = [:gets(:maren, :loaf)]
+  expect can_say("<maren> found <loaf.introduced>. <oda> eyed <loaf.mentioned>.", finding)
+  expect not follows(at_home, [:unseen(:loaf)], "<maren> ate <loaf.taken>.", finding)
+  expect not follows(at_home, [:unseen(:loaf)], "<oda> eyed <loaf.mentioned>.")
+  expect not can_say("<maren> ate <loaf.taken>. There lay <loaf.introduced>.", finding)
+  expect not can_say("<maren> cut it with <sickle.introduced>.")
+}
+
 test "a story is refused if any of its events is, even the last" {
   setting = Setting { home: "", road: "", lair: "", trouble: "", mending: "" }
   arrival = Event("Arrival", [], [:moves(:oda, :home)], "<oda.introduced> came.")
