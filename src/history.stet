@@ -72,7 +72,7 @@ pub spec fn can_happen(past: [Consequence], step: Consequence) -> Bool {
   }
 }
 
-spec fn is_in_hand(past: [Consequence], thing: Thing) -> Bool {
+pub spec fn is_in_hand(past: [Consequence], thing: Thing) -> Bool {
   any holder: Person { is_met(past, :has(holder, thing)) }
 }
 
@@ -105,6 +105,6 @@ spec fn is_move(step: Consequence, person: Person) -> Bool {
   step is :moves(who, _) and who == person
 }
 
-spec fn is_gain(step: Consequence, thing: Thing) -> Bool {
+pub spec fn is_gain(step: Consequence, thing: Thing) -> Bool {
   step is :gets(_, what) and what == thing
 }

@@ -1,6 +1,6 @@
 // A story is a run of events that holds together. Tales and grafts are both told from one.
 import ./events { Consequence, Event, Need }
-import ./history { History, can_happen, got_last, is_met }
+import ./history { History, can_happen, got_last, is_gain, is_in_hand, is_met }
 import ./people { Person }
 import ./things { Thing }
 import ./words { Piece, Setting }
@@ -45,6 +45,17 @@ pub type Story { pub readonly setting: Setting, pub readonly events: List<Event>
           and is_holding(event.needs, event.words, user, thing) {
         past = @events[..i].flat_map(each => each.consequences) + event.consequences
         every other: Person { other == user or not is_met(past, :has(other, thing)) }
+      }
+    }
+  }
+  // An object that's named was in someone's hands when the event began, or else the words have
+  // introduced it by then and someone gets it.
+  claim every i, event in @events {
+    every at, piece in event.words {
+      if piece is :thing(thing, handling) {
+        is_in_hand(@events[..i].flat_map(each => each.consequences), thing)
+          or ((handling is :introduced or event.words[..at].has(:thing(thing, :introduced)))
+            and event.consequences.any(step => is_gain(step, thing)))
       }
     }
   }
