@@ -78,15 +78,22 @@ spec fn fits(past: [Consequence], event: Event, said: [Piece], piece: Piece) -> 
   match piece {
     :person(person, _) => not past.has(:leaves(person))
     :thing(thing, handling) => lists_thing(event.needs, thing) and match handling {
-      :introduced => event.needs.has(:unseen(thing))
-      :mentioned => true
-      :taken(user) => event.consequences.has(:gets(user, thing))
+      :introduced =>
+        event.needs.has(:unseen(thing)) and event.consequences.any(step => is_gain(step, thing))
+      :mentioned => is_familiar(event.needs, said, thing)
+      :taken(user) => is_familiar(event.needs, said, thing)
+        and event.consequences.has(:gets(user, thing))
         and (not is_holding(event.needs, event.words, user, thing)
           or got_last(event.consequences, user, thing))
       :used(user) => is_holding(event.needs, said, user, thing)
     }
     :plain(_) | :backdrop(_) => true
   }
+}
+
+// Someone began the event with the object, or these words have introduced it.
+spec fn is_familiar(needs: [Need], said: [Piece], thing: Thing) -> Bool {
+  (any holder: Person { needs.has(:has(holder, thing)) }) or said.has(:thing(thing, :introduced))
 }
 
 // The user was the last to take the object in these words, or began the event with it if nobody
@@ -189,13 +196,18 @@ fn may_say(so_far: History, event: Event, said: [Piece], piece: Piece) -> Bool {
   match piece {
     :person(person, _) => not so_far.is_gone(person)
     :thing(thing, handling) => event.needs_thing(thing) and match handling {
-      :introduced => event.needs.has(:unseen(thing))
-      :mentioned => true
-      :taken(user) => may_take(event, user, thing)
+      :introduced => event.needs.has(:unseen(thing)) and last_gain(event, thing) is not none
+      :mentioned => may_name(event, said, thing)
+      :taken(user) => may_name(event, said, thing) and may_take(event, user, thing)
       :used(user) => may_use(event, said, user, thing)
     }
     :plain(_) | :backdrop(_) => true
   }
+}
+
+fn may_name(event: Event, said: [Piece], thing: Thing) -> Bool {
+  said.has(:thing(thing, :introduced))
+    or event.needs.any(need => need is :has(_, held) and held == thing)
 }
 
 // Whoever takes an object last in the words has to get it last in the consequences.
@@ -204,8 +216,11 @@ fn may_take(event: Event, user: Person, thing: Thing) -> Bool {
     return event.consequences.has(:gets(user, thing))
   }
 
-  gain = event.consequences.last_where(step => step is :gets(_, gotten) and gotten == thing)
-  gain == :gets(user, thing)
+  last_gain(event, thing) == :gets(user, thing)
+}
+
+fn last_gain(event: Event, thing: Thing) -> Consequence? {
+  event.consequences.last_where(step => step is :gets(_, gotten) and gotten == thing)
 }
 
 fn may_use(event: Event, said: [Piece], user: Person, thing: Thing) -> Bool {
