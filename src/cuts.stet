@@ -13,6 +13,13 @@ pub fn Trunk.events(self) -> [Event] { @tale.story().events[..@last] }
 pub fn Trunk.history(self) -> History { History.after(@events()) }
 pub fn Branch.events(self) -> [Event] { @tale.story().events[@first - 1..] }
 
+// A cut falls just after the event that it names, and nothing is lost or repeated across it.
+pub proof fn cuts_cleanly(trunk: Trunk, rest: Branch) {
+  require rest.tale == trunk.tale, rest.first == trunk.last + 1
+  claim trunk.events().size == trunk.last
+  claim trunk.events() + rest.events() == trunk.tale.story().events
+}
+
 pub fn trunks_of(tale: Tale) -> List<Trunk> {
   List.filled_by(tale.length() - 1, i => Trunk { tale, last: i + 1 })
 }
