@@ -78,6 +78,9 @@ fn Session.cut(edit self, tale: Tale, number: Str) -> Text {
 }
 
 fn Session.graft(edit self, tale: Tale, number: Str) -> Text {
+  // A graft that's refused, or is there already, changes nothing either.
+  claim @orchard.grafts.size > (old @orchard.grafts).size or identical(self, old self)
+
   trunk = @open_cut else fail Mistake { advice: "Cut a tale first, as in: cut bell 3" }
   branch = cuts.branches_of(tale).first_where(choice => number.to_int() == choice.first)
     else fail Mistake {
