@@ -30,3 +30,22 @@ test "the trunk's objects are used if they're at hand, and the branch's if not" 
   expect best(:slate, 1, :bell, 5).prop(:lantern) == :lantern
   expect best(:slate, 2, :bell, 4).prop(:lantern) == :lantern
 }
+
+test "the hero and the rival keep their own roles, and have understudies only once they're gone" {
+  tale = each(Tale.all)
+  for trunk in cuts.trunks_of(tale) {
+    at_cut = trunk.history()
+    for branch in Tale.all.flat_map(donor => cuts.branches_of(donor)) {
+      found = castings(trunk, branch) catch _ { continue }
+      for casting in found {
+        for role, player in casting.players {
+          if role.part == player.part { continue }
+          expect player.part is not :hero | :rival
+          if role.part is :hero | :rival { expect at_cut.is_gone(tale.player_of(role.part)) }
+          if role.part is :hero { expect player.part is :friend }
+          if role.part is :rival { expect at_cut.place_of(player) is not none }
+        }
+      }
+    }
+  }
+}
