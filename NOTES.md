@@ -7,6 +7,13 @@
   The same commands always grow the same stories.
 - Does speaking of an object count as using it? It's taken not to, so a rival may want the prize
   back while the hero has it. Someone still has to have it.
+- Is someone gone from the sentence that sends them away, or from the end of that event? It's taken
+  to be the end, and the same for an object that's used up, so the Salt King can be "falling still".
+  To check more finely, each tale would have to mark that moment, and tell acting from being named.
+- Should a join be refused when the ending passes over something that the opening made much of? It
+  isn't. After `cut slate 6`, `graft ember 6` has Monday dance with the Tallyman and never ask for
+  Anselm, and after `cut spindle 6` no ending notices that thirty years have gone by. Refusing them
+  would leave such cuts with few endings or none.
 
 ## Rules that must always hold
 1. No grafted event uses a person who is gone, in its words or in its consequences.
@@ -25,6 +32,7 @@
   tale's first event, comes from another tale, and can't be grafted twice at the same cut.
 - Roles go only to the trunk tale's own people, including those who haven't appeared by the cut.
   Of the castings that take, the gardener uses the one that most often casts like for like.
+  In a tie, the earlier role goes to whoever appeared first, so the elder may turn thief.
 - A role that the branch introduces needs someone who hasn't appeared yet.
 - The hero and the rival play no other role. If the hero is gone, the friend takes over. If the
   rival is gone, someone we've met may take over, but only by stealing the prize in the bridge.
