@@ -144,7 +144,7 @@ fn why_so_few(trunk: Trunk, role: Person) -> Text {
   text
 }
 
-fn condition(need: Need, setting: Setting) -> Text {
+pub fn condition(need: Need, setting: Setting) -> Text {
   match need {
     :stranger(person) => "{person.known_as} hasn't appeared yet"
     :known(person) => "{person.known_as} has appeared, and isn't gone"
@@ -155,7 +155,7 @@ fn condition(need: Need, setting: Setting) -> Text {
   }
 }
 
-fn outcome(step: Consequence, setting: Setting) -> Text {
+pub fn outcome(step: Consequence, setting: Setting) -> Text {
   match step {
     :moves(person, place) => condition(:at(person, place), setting)
     :leaves(person) => "{person.known_as} is gone"

@@ -153,22 +153,38 @@ pub fn Story.of(setting: Setting, all: [Event]) -> Story? {
 fn is_possible(earlier: [Event], event: Event) -> Bool {
   claim result == can_follow(earlier, event)
 
-  so_far = History.after(earlier)
-  event.needs.all(need => so_far.meets(need))
-    and event.consequences.all(step => provides_for(event, step))
-    and words_fit(so_far, event)
-    and unfolds(so_far, event.consequences)
+  find_flaw(earlier, event) is none
 }
 
-fn unfolds(take so_far: History, steps: [Consequence]) -> Bool {
-  claim result == can_unfold((old so_far).past, steps)
+// Why an event can't follow those before it.
+pub type Flaw =
+  | unmet(Need)
+  | misspoken(at: Int)  // the position of a piece in its words
+  | unlisted(Consequence)
+  | impossible(at: Int)  // the position of a consequence
 
-  for step in steps {
-    if not so_far.allows(step) { return false }
+pub fn find_flaw(earlier: [Event], event: Event) -> Flaw? {
+  claim (result is none) == can_follow(earlier, event)
+
+  so_far = History.after(earlier)
+  if event.needs.first_where(need => not so_far.meets(need)) is some(need) { return :unmet(need) }
+  if find_misspoken(so_far, event) is some(at) { return :misspoken(at) }
+  if event.consequences.first_where(step => not provides_for(event, step)) is some(step) {
+    return :unlisted(step)
+  }
+
+  :impossible(try find_impossible(so_far, event.consequences))
+}
+
+fn find_impossible(take so_far: History, steps: [Consequence]) -> Int? {
+  claim (result is none) == can_unfold((old so_far).past, steps)
+
+  for at, step in steps {
+    if not so_far.allows(step) { return at }
     so_far.past.push(step)
   }
 
-  true
+  none
 }
 
 fn provides_for(event: Event, step: Consequence) -> Bool {
@@ -182,12 +198,12 @@ fn provides_for(event: Event, step: Consequence) -> Bool {
   }
 }
 
-fn words_fit(so_far: History, event: Event) -> Bool {
+fn find_misspoken(so_far: History, event: Event) -> Int? {
   for at, piece in event.words {
-    if not may_say(so_far, event, event.words[..at], piece) { return false }
+    if not may_say(so_far, event, event.words[..at], piece) { return at }
   }
 
-  true
+  none
 }
 
 fn may_say(so_far: History, event: Event, said: [Piece], piece: Piece) -> Bool {

@@ -1,0 +1,52 @@
+import ./tales { Tale }
+
+// What's wrong with such an event at the end of the bell's tale. Maren and Pike are at home, she
+// has the knife, and the Salt King is gone.
+fn fault(needs: [Need], text: Str = "", consequences: [Consequence] = []) -> Text {
+  story = Tale.bell.story()
+  explain(story.events, Event("After", needs, consequences, text), story.setting) else "none"
+}
+
+test "an unmet need is told beside how things stand" {
+  expect fault([:at(:maren, :home)], "<maren> slept.") == "none"
+  expect fault([:at(:pike, :road)])
+    == "This event assumes that Pike is on the salt road, but Pike is in Gullhaven."
+  expect fault([:has(:pike, :knife)])
+    == "This event assumes that Pike has the knife, but Maren has the knife."
+  expect fault([], "<salt_king>") == "The words name the Salt King, but the Salt King is gone."
+  expect fault([], "<tobin>")
+    == "The words name Tobin, but no then: line has given Tobin a place yet."
+  expect fault([], "<pike.introduced>") == "The words introduce Pike, who has appeared already."
+  expect fault([], "<knife.introduced>")
+    == "The words introduce the knife, which has appeared already."
+  expect fault([:after(:quarrel)])
+    == "This event comes after the last quarrel, which no earlier event has done."
+}
+
+test "words that misuse an object name it" {
+  held: List<Need> = [:has(:maren, :knife)]
+  expect fault([], "<maren> wiped <knife>.")
+    == "The words name the knife, but the needs: line doesn't say that Maren has the knife."
+  expect fault([], "<loaf.mentioned>")
+    == "The words name the loaf, but the loaf hasn't appeared yet."
+  expect fault([], "<loaf.introduced>")
+    == "The words introduce the loaf, but the then: line gives it to nobody."
+  expect fault([], "<loaf.mentioned> <loaf.introduced>")
+    == "The words name the loaf before they introduce it."
+  expect fault(held, "<pike> wiped <knife>.")
+    == "Pike uses the knife without having it, or having taken it."
+  expect fault(held, "<pike> took <knife.taken>.").starts_with("Pike takes the knife, so")
+}
+
+test "a consequence that can't be is told with its reason" {
+  held: List<Need> = [:has(:maren, :knife)]
+  expect fault([], consequences: [:leaves(:pike)])
+    == "The then: line says that Pike is gone, but neither the needs: line nor the words name Pike."
+  expect fault([], consequences: [:moves(:salt_king, :home)])
+    .ends_with("but the Salt King is gone.")
+  expect fault([], consequences: [:spends(:knife)]).ends_with("say that Maren has the knife.")
+  expect fault(held, consequences: [:leaves(:maren), :moves(:maren, :road)])
+    == "The then: line says that Maren is on the salt road, but by then Maren is gone."
+  expect fault(held, consequences: [:spends(:knife), :gets(:maren, :knife)])
+    == "The then: line says that Maren has the knife, but by then the knife is gone."
+}
