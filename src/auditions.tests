@@ -1,7 +1,7 @@
-import ./tales { Tale }
+import ./tales { Native }
 
-fn best(tale: Tale, last: Int, donor: Tale, first: Int) -> Casting {
-  castings(Trunk { tale, last }, Branch { tale: donor, first })[0]
+fn best(tale: Native, last: Int, donor: Native, first: Int) -> Casting {
+  castings(Trunk { tale: tale.tale(), last }, Branch { tale: donor.tale(), first })[0]
 }
 
 test "like is cast for like" {
@@ -32,10 +32,10 @@ test "the trunk's objects are used if they're at hand, and the branch's if not" 
 }
 
 test "the hero and the rival keep their own roles, and have understudies only once they're gone" {
-  tale = each(Tale.all)
+  tale = each(Native.all).tale()
   for trunk in cuts.trunks_of(tale) {
     at_cut = trunk.history()
-    for branch in Tale.all.flat_map(donor => cuts.branches_of(donor)) {
+    for branch in tales.natives().flat_map(donor => cuts.branches_of(donor)) {
       found = castings(trunk, branch) catch _ { continue }
       for casting in found {
         for role, player in casting.players {

@@ -4,7 +4,6 @@ import ./cuts { Branch, Trunk }
 import ./events { Consequence, Event, Need, Place }
 import ./history { History, is_met }
 import ./people { Person }
-import ./tales { Tale }
 import ./things { Kind }
 
 // Any more, and the gardener would be telling the story and not joining it.
@@ -163,23 +162,13 @@ fn Draft.meet_strangers(edit self) {
     sentence = match place {
       :home => "Meanwhile {stranger} came to stay in <home>, and heard so much about "
         + "<{lead.name}> that <{person.name}.they> took to watching the road."
-      :lair => "Behind <{lead.name}> came {stranger}, who {excuse(@branch.tale)}."
+      :lair => "Behind <{lead.name}> came {stranger}, who {@branch.tale.excuse}."
       :road | :wayside =>
-        "On the way <{lead.name}> fell in with {stranger}, who {excuse(@branch.tale)}."
+        "On the way <{lead.name}> fell in with {stranger}, who {@branch.tale.excuse}."
     }
 
     @add(sentence, [:moves(person, place)])
   }
-}
-
-// Why a stranger comes along, in the temper of the branch's own friend.
-table excuse(donor: Tale) -> Str {
-  :bell    => "knew exactly how such things should be done"
-  :ember   => "disagreed about the route, and came along to go on disagreeing"
-  :spindle => "was not following anybody, and kept two steps behind"
-  :slate   => "had been waiting for someone to say which way to go"
-  :jug     => "had nothing to offer but conversation"
-  :egg     => "did not like the look of this, and came along to say so"
 }
 
 fn Draft.find_things(edit self) {

@@ -1,10 +1,12 @@
+import ./tales { Native }
 import ./things { Thing }
 import ./words
 
 // The bridge that supplies these wants just after the bell's opening.
 fn bridge_for(wants: [Need]) -> Text {
-  trunk = Trunk { tale: :bell, last: 1 }
-  bridge = draft(trunk, Branch { tale: :jug, first: 2 }, Casting(), wants) else return ""
+  trunk = Trunk { tale: Native.bell.tale(), last: 1 }
+  bridge =
+    draft(trunk, Branch { tale: Native.jug.tale(), first: 2 }, Casting(), wants) else return ""
   words.render(bridge.event.words, trunk.tale.story().setting)
 }
 

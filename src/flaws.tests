@@ -1,9 +1,9 @@
-import ./tales { Tale }
+import ./tales { Native }
 
 // What's wrong with such an event at the end of the bell's tale. Maren and Pike are at home, she
 // has the knife, and the Salt King is gone.
 fn fault(needs: [Need], text: Str = "", consequences: [Consequence] = []) -> Text {
-  story = Tale.bell.story()
+  story = Native.bell.tale().story()
   explain(story.events, Event("After", needs, consequences, text), story.setting) else "none"
 }
 

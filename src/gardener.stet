@@ -64,8 +64,8 @@ pub fn graft(trunk: Trunk, branch: Branch) -> Graft {
 }
 
 // Every graft that would take on this trunk.
-pub fn prospects(trunk: Trunk) -> List<Graft> {
-  Tale.all
+pub fn prospects(trunk: Trunk, donors: [Tale]) -> List<Graft> {
+  donors
     .flat_map(donor => cuts.branches_of(donor))
     .filter_map(branch => some(graft(trunk, branch)) catch _ { none })
 }

@@ -1,14 +1,15 @@
 import ./events { Consequence }
+import ./tales { Native }
 import ./things { Thing }
 import ./words { Backdrop }
 
-fn grafted(tale: Tale, last: Int, donor: Tale, first: Int) -> Graft {
-  graft(Trunk { tale, last }, Branch { tale: donor, first })
+fn grafted(tale: Native, last: Int, donor: Native, first: Int) -> Graft {
+  graft(Trunk { tale: tale.tale(), last }, Branch { tale: donor.tale(), first })
 }
 
 test "an ending is retold with the trunk's people, prize, places and trouble" {
   told = grafted(:bell, 5, :egg, 6).story.paragraphs()
-  expect told.size == 7 and told[..5] == Tale.bell.story().paragraphs()[..5]
+  expect told.size == 7 and told[..5] == Native.bell.tale().story().paragraphs()[..5]
   expect told[5].starts_with("That night Maren unwrapped the tide bell, only to see")
   expect told[6].contains("In Gullhaven, year after year, the boats lay on their sides in the mud")
 }
@@ -21,7 +22,7 @@ test "a join that won't take is refused with the reason" {
   expect grafted(:egg, 1, :slate, 7) fails :missing(:after(:bargain))
 }
 
-fn bridge_of(tale: Tale, last: Int, donor: Tale, first: Int) -> Text {
+fn bridge_of(tale: Native, last: Int, donor: Native, first: Int) -> Text {
   joined = grafted(tale, last, donor, first)
   words.render((joined.bridge else return "").words, joined.story.setting)
 }
@@ -63,11 +64,11 @@ test "a bridge is short" { expect grafted(:ember, 2, :bell, 5) fails :too_far(4)
 // they can, and keep their own account of who has what.
 
 fn every_graft_on(tale: Tale) -> List<Graft> {
-  cuts.trunks_of(tale).flat_map(trunk => prospects(trunk))
+  cuts.trunks_of(tale).flat_map(trunk => prospects(trunk, tales.natives()))
 }
 
 test "no event names a person who is gone, or one from another tale" {
-  tale = each(Tale.all)
+  tale = each(Native.all).tale()
   for joined in every_graft_on(tale) {
     var absent = Person.all.filter(person => not tale.cast().has(person))
     for i, text in joined.story.paragraphs() {
@@ -83,8 +84,8 @@ test "no event names a person who is gone, or one from another tale" {
 }
 
 test "no event names another tale's places, trouble or prize" {
-  tale = each(Tale.all)
-  foreign = Tale.all.filter(other => other != tale).flat_map(other => {
+  tale = each(Native.all).tale()
+  foreign = tales.natives().filter(other => other != tale).flat_map(other => {
     Backdrop.all.map(backdrop => "{other.story().setting.describe(backdrop)}")
       + ["{other.prize().known_as.trim_prefix("the ")}"]
   })
@@ -96,7 +97,7 @@ test "no event names another tale's places, trouble or prize" {
 }
 
 test "an object is introduced once, and is named only while it's held, and used only by its holder" {
-  for joined in every_graft_on(each(Tale.all)) {
+  for joined in every_graft_on(each(Native.all).tale()) {
     var holders = Map<Thing, Person>(), introduced = Set<Thing>()
     for i, text in joined.story.paragraphs() {
       event = joined.story.events[i]
@@ -128,7 +129,7 @@ test "an object is introduced once, and is named only while it's held, and used 
 }
 
 test "each person is introduced once, before anything else is said of them" {
-  for joined in every_graft_on(each(Tale.all)) {
+  for joined in every_graft_on(each(Native.all).tale()) {
     var introduced = Set<Person>()
     for piece in joined.story.events.flat_map(event => event.words) {
       if piece is :person(person, form) { expect introduced.add(person) == (form is :introduced) }
@@ -137,7 +138,7 @@ test "each person is introduced once, before anything else is said of them" {
 }
 
 test "the last paragraph says what became of the opening's trouble" {
-  tale = each(Tale.all)
+  tale = each(Native.all).tale()
   setting = tale.story().setting
   for joined in every_graft_on(tale) {
     ending = joined.story.paragraphs().last() else panic("a story has events")
@@ -147,7 +148,7 @@ test "the last paragraph says what became of the opening's trouble" {
 }
 
 test "every bridge has one to three sentences" {
-  for joined in every_graft_on(each(Tale.all)) {
+  for joined in every_graft_on(each(Native.all).tale()) {
     bridge = joined.bridge else continue
     expect 1 <= words.render(bridge.words, joined.story.setting).count(".") <= 3
   }
@@ -164,7 +165,7 @@ fn ending_of(joined: Graft) -> [Event] {
 }
 
 test "without its bridge a story would fall apart, unless the bridge is only a goodbye" {
-  for joined in every_graft_on(each(Tale.all)) {
+  for joined in every_graft_on(each(Native.all).tale()) {
     bridge = joined.bridge else continue
     unbridged = Story.of(joined.story.setting, joined.trunk.events() + ending_of(joined))
     expect not bridge.consequences.is_empty()
@@ -179,7 +180,7 @@ fn holds_with(joined: Graft, consequences: [Consequence]) -> Bool {
 }
 
 test "nothing in a bridge could be left out" {
-  for joined in every_graft_on(each(Tale.all)) {
+  for joined in every_graft_on(each(Native.all).tale()) {
     bridge = joined.bridge else continue
     at_cut = joined.trunk.history()
     prize = joined.trunk.tale.prize()
@@ -202,7 +203,7 @@ test "nothing in a bridge could be left out" {
 }
 
 test "a bridge says goodbye to just those companions who would drop out of the story" {
-  for joined in every_graft_on(each(Tale.all)) {
+  for joined in every_graft_on(each(Native.all).tale()) {
     at_cut = joined.trunk.history()
     for person in Person.all {
       place = at_cut.place_of(person)
@@ -216,7 +217,7 @@ test "a bridge says goodbye to just those companions who would drop out of the s
 }
 
 test "a bridge does no deed, loses nothing, and gives the prize only to the rival's player" {
-  for joined in every_graft_on(each(Tale.all)) {
+  for joined in every_graft_on(each(Native.all).tale()) {
     steps = joined.bridge?.consequences else []
     rival = joined.casting.players.get(joined.branch.tale.player_of(:rival))
     for step in steps {
@@ -231,7 +232,7 @@ test "a bridge does no deed, loses nothing, and gives the prize only to the riva
 }
 
 test "whoever takes an object in a bridge is said to come for it just if it was somewhere else" {
-  for joined in every_graft_on(each(Tale.all)) {
+  for joined in every_graft_on(each(Native.all).tale()) {
     bridge = joined.bridge else continue
     at_cut = joined.trunk.history()
     text = words.render(bridge.words, joined.story.setting)
@@ -261,8 +262,8 @@ test "one ending under two castings counts once" {
 }
 
 test "every tale's opening takes all five other endings, and every cut takes some" {
-  for trunk in cuts.trunks_of(each(Tale.all)) {
-    grafts = prospects(trunk)
+  for trunk in cuts.trunks_of(each(Native.all).tale()) {
+    grafts = prospects(trunk, tales.natives())
     donors = Set.of(grafts.map(joined => joined.branch.tale))
     expect not donors.has(trunk.tale) and count_endings(grafts) == donors.size
     expect donors.size >= if trunk.last == 1 { 5 } else { 3 }

@@ -10,7 +10,7 @@ Options is cli.Cli
 
 fn converse() {
   var input = io.stdin(), visit = Session()
-  io.write_stdout("{session.welcome()}\n")
+  io.write_stdout("{visit.welcome()}\n")
   while input.read_line() is some(line) {
     page = visit.answer(line.utf8_lossy()) else return
     if not page.is_empty() { io.write_stdout("{page}\n") }

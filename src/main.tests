@@ -8,7 +8,7 @@ fn printed(input: [u8]) -> Text {
   scenarios.run(main, autostart: false, () => {
     outcome = run_command("", input: input)
     expect outcome.exit_code == 0 and outcome.stderr == ""
-    output = outcome.stdout.strip_prefix("{session.welcome()}\n") else panic("there's no welcome")
+    output = outcome.stdout.strip_prefix("{Session().welcome()}\n") else panic("there's no welcome")
   })
 
   output

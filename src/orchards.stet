@@ -1,8 +1,10 @@
-// The grafts that have taken. They're numbered from 1, in the order they were made.
+// The tales, and the grafts that have taken. Grafts are numbered from 1, in the order they were
+// made.
 import ./cuts { Branch, Trunk }
 import ./gardener { Graft }
+import ./tales { Tale }
 
-pub type Orchard { pub readonly grafts: List<Graft> = [] }
+pub type Orchard { pub readonly tales: List<Tale>, pub readonly grafts: List<Graft> = [] }
   claim every method { keeps(old @grafts, @grafts) }
 
 // Every graft that was there is still there, unchanged and under the same number.
@@ -12,7 +14,7 @@ pub spec fn keeps(before: [Graft], after: [Graft]) -> Bool {
 
 pub data AlreadyGrowing { number: Int }
 
-pub fn Orchard.new() -> Orchard { Orchard {} }
+pub fn Orchard.new() -> Orchard { Orchard { tales: tales.natives() } }
 
 // Returns the new graft's number.
 pub fn Orchard.graft(edit self, trunk: Trunk, branch: Branch) -> Int {

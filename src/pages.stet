@@ -23,8 +23,8 @@ pub fn paragraph(text: Str, label: Str = "") -> Text {
 
 fn heading(title: Str) -> Text { "{title}\n{"=".repeat(title.size)}\n" }
 
-pub fn list_of_tales() -> Text {
-  unicode.format_table(Tale.all.map(tale => ["  {tale.name}", "{tale.title}"]), [])
+pub fn list_of_tales(all: [Tale]) -> Text {
+  unicode.format_table(all.map(tale => ["  {tale.name}", "{tale.title}"]), [])
 }
 
 pub fn tale(told: Tale) -> Text {
@@ -56,16 +56,16 @@ pub fn story(graft: Graft) -> Text {
 }
 
 // Says how things stand at the cut, and which branches would take there.
-pub fn cut(trunk: Trunk) -> Text {
+pub fn cut(trunk: Trunk, donors: [Tale]) -> Text {
   last_event = trunk.events()[trunk.last - 1]
   var page = "You cut {trunk.tale.title} after event {trunk.last}, \"{last_event.title}\".\n"
   for person in trunk.tale.cast() {
     page.add(paragraph("{words.capitalized(person.known_as)} {standing(trunk, person)}.", "  "))
   }
 
-  prospects = gardener.prospects(trunk)
+  prospects = gardener.prospects(trunk, donors)
   page.add("These branches would take. A star means that no bridge is needed.\n")
-  for donor in Tale.all {
+  for donor in donors {
     starts = prospects
       .filter(graft => graft.branch.tale == donor)
       .map(graft => "{graft.branch.first}{if graft.bridge is none { "*" } else { "" }}")
@@ -175,9 +175,9 @@ fn whereabouts(place: Place, setting: Setting) -> Text {
 }
 
 // Draws each tale that has grafts as a trunk, with its branches where they were attached.
-pub fn orchard(grafts: [Graft]) -> Text {
+pub fn orchard(roots: [Tale], grafts: [Graft]) -> Text {
   if grafts.is_empty() { return "Nothing has been grafted yet.\n" }
-  Tale.all
+  roots
     .filter(root => grafts.any(graft => graft.trunk.tale == root))
     .map(root => tree(root, grafts))
     .join("\n")

@@ -2,6 +2,7 @@
 // a graft only by what's printed about it.
 import ./events
 import ./session { Session }
+import ./tales { Native }
 import ./things { Thing }
 import ./words { Piece }
 
@@ -71,13 +72,13 @@ fn Report.retell(self, pieces: [Piece], setting: Setting) -> Text {
 }
 
 test "every graft reads as its opening, then the bridge and the cast that were reported" {
-  root = each(Tale.all)
+  root = each(Native.all).tale()
   var visit = Session(), promised = Map<Text, List<Text>>()
   numbered = paragraphs_in(ask(edit visit, "read {root.name}"))
   for last in 1..=6 {
     _ = ask(edit visit, "cut {root.name} {last}")
     opening = List.filled_by(last + 1, i => "{numbered[i].trim_prefix("{i} ")}")
-    for donor in Tale.all {
+    for donor in tales.natives() {
       for first in 2..=7 {
         report = parse_report(ask(edit visit, "graft {donor.name} {first}")) else continue
         ending = donor.story().events[first - 1..]
@@ -105,11 +106,11 @@ test "every graft reads as its opening, then the bridge and the cast that were r
 }
 
 test "a cut offers just the branches that take, and stars just those that get no bridge" {
-  root = each(Tale.all)
+  root = each(Native.all).tale()
   for last in 1..=6 {
     var visit = Session(), taken = List<Text>()
     page = ask(edit visit, "cut {root.name} {last}")
-    for donor in Tale.all {
+    for donor in tales.natives() {
       var starts = List<Text>()
       for first in 2..=7 {
         report = parse_report(ask(edit visit, "graft {donor.name} {first}")) else continue
@@ -125,11 +126,11 @@ test "a cut offers just the branches that take, and stars just those that get no
 }
 
 test "when nobody can play a role, the refusal says what keeps the obvious player from it" {
-  root = each(Tale.all)
+  root = each(Native.all).tale()
   var visit = Session(), refusal_count = 0
   for trunk in cuts.trunks_of(root) {
     standings = ask(edit visit, "cut {root.name} {trunk.last}")
-    for branch in Tale.all.flat_map(donor => cuts.branches_of(donor)) {
+    for branch in tales.natives().flat_map(donor => cuts.branches_of(donor)) {
       page = unwrapped(ask(edit visit, "graft {branch.tale.name} {branch.first}"))
       (_, some(rest)) = page.cut_text("Nobody is free to play ") else continue
       role = person_called(rest.cut(',').0)

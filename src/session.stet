@@ -25,8 +25,8 @@ data Mistake { advice: Text }
 
 pub fn Session.new() -> Session { Session { orchard: Orchard(), open_cut: none } }
 
-pub fn welcome() -> Text {
-  "The Orchard of Grafted Tales\n\n{pages.list_of_tales()}\n{help}\n\nTo begin, try: cut bell 3\n"
+pub fn Session.welcome(self) -> Text {
+  "The Orchard of Grafted Tales\n\n{pages.list_of_tales(@orchard.tales)}\n{help}\n\nTo begin, try: cut bell 3\n"
 }
 
 // Returns whole lines, or none when the storyteller leaves.
@@ -46,12 +46,12 @@ fn Session.obey(edit self, typed: [Str]) -> Text {
   match typed {
     [] => ""
     ["help"] => "{help}\n"
-    ["tales"] => pages.list_of_tales()
-    ["orchard"] => pages.orchard(@orchard.grafts)
+    ["tales"] => pages.list_of_tales(@orchard.tales)
+    ["orchard"] => pages.orchard(@orchard.tales, @orchard.grafts)
     ["read", name] => @read(name)
-    ["events", name] => pages.needs_and_consequences(find_tale(name))
-    ["cut", name, number] => @cut(find_tale(name), number)
-    ["graft", name, number] => @graft(find_tale(name), number)
+    ["events", name] => pages.needs_and_consequences(@find_tale(name))
+    ["cut", name, number] => @cut(@find_tale(name), number)
+    ["graft", name, number] => @graft(@find_tale(name), number)
     ["cut", ..] => fail Mistake { advice: "Name a tale and an event, as in: cut bell 3" }
     ["graft", ..] => fail Mistake { advice: "Name a tale and an event, as in: graft jug 4" }
     else => fail Mistake { advice: "The gardener doesn't follow. Type help to see the commands." }
@@ -59,7 +59,7 @@ fn Session.obey(edit self, typed: [Str]) -> Text {
 }
 
 fn Session.read(self, name: Str) -> Text {
-  number = name.to_int() else return pages.tale(find_tale(name))
+  number = name.to_int() else return pages.tale(@find_tale(name))
   if not 1 <= number <= @orchard.grafts.size {
     fail Mistake { advice: "There's no graft {number}." }
   }
@@ -74,7 +74,7 @@ fn Session.cut(edit self, tale: Tale, number: Str) -> Text {
     }
 
   @open_cut = trunk
-  pages.cut(trunk)
+  pages.cut(trunk, @orchard.tales)
 }
 
 fn Session.graft(edit self, tale: Tale, number: Str) -> Text {
@@ -97,8 +97,8 @@ fn Session.graft(edit self, tale: Tale, number: Str) -> Text {
   pages.new_graft(grown, @orchard.grafts[grown - 1])
 }
 
-fn find_tale(name: Str) -> Tale {
-  Tale.from_name(name) else fail Mistake {
-    advice: "No such tale grows here. Try {Tale.all.map(tale => tale.name).join(", ")}.",
+fn Session.find_tale(self, name: Str) -> Tale {
+  @orchard.tales.first_where(tale => tale.name == name) else fail Mistake {
+    advice: "No such tale grows here. Try {@orchard.tales.map(tale => tale.name).join(", ")}.",
   }
 }

@@ -1,3 +1,5 @@
+import ./tales { Native }
+
 // Returns the answer to the last of these lines.
 fn last_answer(lines: [Str]) -> Text {
   var visit = Session(), page = ""
@@ -62,16 +64,16 @@ test "half a command gets an example" {
 test "a graft needs a cut, which a mistaken cut leaves open" {
   expect last_answer(["graft jug 4"]) == "Cut a tale first, as in: cut bell 3\n"
   expect last_answer(["cut bell 3", "cut egg 7", "graft jug 4", "read 1"])
-    .starts_with(Tale.bell.title)
+    .starts_with(Native.bell.tale().title)
 }
 
 type Number = Int where 1 <= it <= 7
 
 test "whatever is grafted later, every tale and graft reads as it did" (
-  attempts: List<(Tale, Number, Tale, Number)>,
+  attempts: List<(Native, Number, Native, Number)>,
 ) {
   var visit = Session(), readings = Map<Text, Text?>()
-  for tale in Tale.all {
+  for tale in Native.all {
     readings["read {tale.name}"] = visit.answer("read {tale.name}")
   }
 
@@ -135,7 +137,7 @@ test "the orchard shows five endings on one opening" {
     """
 }
 
-table closing_words(donor: Tale) -> Str {
+table closing_words(donor: Native) -> Str {
   :bell    => "was hardly in it at all."
   :ember   => "for old times' sake."
   :spindle => "it is time they were in bed."
@@ -147,8 +149,8 @@ table closing_words(donor: Tale) -> Str {
 fn on_one_line(text: Str) -> Text { text.words().list().join(" ") }
 
 test "one opening bears five endings at once, and each is read from its start to its end" {
-  tale = each(Tale.all)
-  donors = Tale.all.filter(donor => donor != tale)
+  tale = each(Native.all)
+  donors = Native.all.filter(donor => donor != tale)
   var visit = Session()
   _ = visit.answer("cut {tale.name} 1")
   for donor in donors { _ = visit.answer("graft {donor.name} 2") }
@@ -156,7 +158,7 @@ test "one opening bears five endings at once, and each is read from its start to
   expect donors.size == 5
   for i, donor in donors {
     page = on_one_line(visit.answer("read {i + 1}") else "")
-    expect page.contains("= {tale.story().paragraphs()[0]} ")
+    expect page.contains("= {tale.tale().story().paragraphs()[0]} ")
     expect page.ends_with(closing_words(donor))
   }
 }

@@ -1,4 +1,4 @@
-// The tales that the orchard starts with.
+// A tale, and the six that the orchard starts with.
 import ./events { Event }
 import ./people { Part, Person }
 import ./things { Thing }
@@ -11,17 +11,30 @@ import ./tales/slate
 import ./tales/jug
 import ./tales/egg
 
-pub table Tale | title: Str {
-  bell         | "The Bell That Called the Tide"
-  ember        | "The Last Ember of Thornwick"
-  spindle      | "The Town That Could Not Sleep"
-  slate        | "The Tallyman's Slate"
-  jug          | "The Rain Jug"
-  egg          | "The Morning Egg"
+pub data Tale {
+  name: Text,
+  title: Text,
+  excuse: Text,  // why a stranger joins its branches, in the temper of its own friend
+  telling: Frozen<Story>,
 }
 
+pub table Native | title: Str                      | excuse: Str {
+  bell           | "The Bell That Called the Tide" | "knew exactly how such things should be done"
+  ember          | "The Last Ember of Thornwick"   | "disagreed about the route, and came along to go on disagreeing"
+  spindle        | "The Town That Could Not Sleep" | "was not following anybody, and kept two steps behind"
+  slate          | "The Tallyman's Slate"          | "had been waiting for someone to say which way to go"
+  jug            | "The Rain Jug"                  | "had nothing to offer but conversation"
+  egg            | "The Morning Egg"               | "did not like the look of this, and came along to say so"
+}
+
+pub fn Native.tale(self) -> Tale {
+  Tale { name: @name, title: @title, excuse: @excuse, telling: Frozen.of(planted[Int(self)]) }
+}
+
+pub fn natives() -> List<Tale> { Native.all.map(native => native.tale()) }
+
 // These are worked out with the build, so a tale that doesn't hold together stops it.
-const planted: List<Story> = Tale.all.list().map(tale => match tale {
+const planted: List<Story> = Native.all.list().map(tale => match tale {
   :bell => plant(bell.setting, bell.telling)
   :ember => plant(ember.setting, ember.telling)
   :spindle => plant(spindle.setting, spindle.telling)
@@ -34,7 +47,7 @@ fn plant(setting: Setting, telling: [Event]) -> Story {
   Story.of(setting, telling) else panic("a tale has an event that can't follow those before it")
 }
 
-pub fn Tale.story(self) -> read Story { planted[Int(self)] }
+pub fn Tale.story(self) -> read Story { @telling.value }
 
 pub fn Tale.length(self) -> Size { @story().events.size }
 

@@ -1,7 +1,7 @@
 import ./history { History }
 
 test "a tale has one person for each part, and one object of a kind at most" {
-  tale = each(Tale.all)
+  tale = each(Native.all).tale()
   parts = tale.cast().map(person => person.part)
   expect Part.all.all(part => parts.count(other => other == part) == 1)
 
@@ -10,13 +10,13 @@ test "a tale has one person for each part, and one object of a kind at most" {
 }
 
 test "nobody and nothing belongs to two tales, or to none" {
-  expect Person.all.all(person => Tale.all.count(tale => tale.cast().has(person)) == 1)
-  expect Thing.all.all(thing => Tale.all.count(tale => tale.props().has(thing)) == 1)
+  expect Person.all.all(person => natives().count(tale => tale.cast().has(person)) == 1)
+  expect Thing.all.all(thing => natives().count(tale => tale.props().has(thing)) == 1)
 }
 
 // A branch never includes an opening, so it relies on this of whichever one it grows on.
 test "every opening leaves the hero at home, and the prize in the rival's lair" {
-  tale = each(Tale.all)
+  tale = each(Native.all).tale()
   opening = History.after(tale.story().events[..1])
   rival = tale.player_of(:rival)
   expect opening.meets(:at(tale.player_of(:hero), :home))
@@ -28,7 +28,7 @@ const punctuation = ascii_set(`.,;:?!"'`)
 // The check on a story and the recasting see only slots. An opening is never recast.
 test "after its opening, a tale names people and objects only through slots" {
   names = Person.all.map(person => "{person.known_as}") + Thing.all.map(thing => "{thing.known_as}")
-  for event in each(Tale.all).story().events[1..] {
+  for event in each(Native.all).tale().story().events[1..] {
     for piece in event.words {
       :plain(text) = piece else continue
       spaced = " {text.split_in(punctuation).list().join(" ")} "
