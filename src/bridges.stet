@@ -4,7 +4,8 @@ import ./cuts { Branch, Trunk }
 import ./events { Consequence, Event, Need, Place }
 import ./history { History, is_met }
 import ./people { Person }
-import ./things { Kind }
+import ./things { Kind, Thing }
+import ./words { Piece, Roster }
 
 // Any more, and the gardener would be telling the story and not joining it.
 pub const max_sentences = 3
@@ -17,7 +18,7 @@ type Draft {
   casting: Casting,
   wants: List<Need>,  // the branch's, in terms of the trunk's characters
   so_far: History,    // includes what the bridge has done
-  sentences: List<Text> = [],
+  sentences: List<List<Piece>> = [],
   needs: List<Need> = [],
   consequences: List<Consequence> = [],
 }
@@ -53,11 +54,27 @@ pub fn draft(trunk: Trunk, branch: Branch, casting: Casting, wants: [Need]) -> B
   bridge.find_things()
   if bridge.sentences.is_empty() { return none }
 
-  event = Event("The bridge", bridge.needs, bridge.consequences, bridge.sentences.join(" "))
+  pieces = bridge.sentences.join([Piece.plain(" ")])
+  event = Event.of("The bridge", bridge.needs, bridge.consequences, pieces)
   Bridge { event, sentence_count: bridge.sentences.size }
 }
 
-fn Draft.add(edit self, sentence: Str, consequences: [Consequence]) {
+// The gardener's own words, with the slots <who>, <lead> and <what>. Nothing from a tale goes into
+// the template, since two tales may have the same keys, and an excuse may look like a slot.
+fn phrase(
+  template: Str,
+  who: Person? = none,
+  lead: Person? = none,
+  what: Thing? = none,
+) -> List<Piece> {
+  var roster = Roster {}
+  if who is some(person) { roster.people["who"] = person }
+  if lead is some(person) { roster.people["lead"] = person }
+  if what is some(thing) { roster.things["what"] = thing }
+  words.parse(template, roster) catch e { panic("a bridge has the bad slot {e.slot}") }
+}
+
+fn Draft.add(edit self, sentence: [Piece], consequences: [Consequence]) {
   @sentences.push(sentence)
   @consequences.extend(consequences)
   @so_far.past.extend(consequences)
@@ -85,19 +102,18 @@ fn Draft.steal_prize(edit self) {
   is_rival = thief.part is :rival
   if not @wants.has(:has(thief, prize)) or (is_rival and holder == thief) { return }
 
-  who = "<{thief.name}>"
   is_with_prize = @so_far.place_of(thief) == @so_far.place_of(holder)
   sentence = if is_rival {
     turn = if is_with_prize { "had a change of heart" } else { "came creeping after" }
-    "But that night {who} {turn}, stole <{prize.name}.taken> back, and carried it off to <lair>."
+    "But that night <who> {turn}, stole <what.taken> back, and carried it off to <lair>."
   } else {
     theft = if is_with_prize { "made off" } else { "came creeping up and made off" }
-    "But {who} had thought about <{prize.name}.mentioned> for too long, and one night {theft} "
+    "But <who> had thought about <what.mentioned> for too long, and one night {theft} "
       + "with it to <lair>, where there was a vacancy."
   }
 
   @needs.push(:has(holder, prize))
-  @add(sentence, [:gets(thief, prize), :moves(thief, :lair)])
+  @add(phrase(sentence, thief, what: prize), [:gets(thief, prize), :moves(thief, :lair)])
 }
 
 // A companion who has no role would otherwise drop out of the story without a word.
@@ -107,7 +123,7 @@ fn Draft.say_farewells(edit self) {
   idle = @trunk.tale.cast().filter(person => @is_idle(person))
   if idle.is_empty() { return }
   @add(
-    "Here {listed(idle)} said goodbye, having come quite far enough.",
+    [Piece.plain("Here ")] + tell_of(idle, "said goodbye, having come quite far enough"),
     idle.map(person => :moves(person, :wayside)),
   )
 }
@@ -133,7 +149,7 @@ fn Draft.travel(edit self) {
 
   for (from, to), party in parties {
     has_lead = party.any(person => @lead() == person)
-    @add("{listed(party)} {journey(from, to, has_lead)}.", party.map(person => :moves(person, to)))
+    @add(tell_of(party, journey(from, to, has_lead)), party.map(person => :moves(person, to)))
   }
 }
 
@@ -158,16 +174,16 @@ fn Draft.meet_strangers(edit self) {
     :at(person, place) = need else continue
     if not @so_far.meets(:stranger(person)) { continue }
 
-    stranger = "<{person.name}.introduced>"
     sentence = match place {
-      :home => "Meanwhile {stranger} came to stay in <home>, and heard so much about "
-        + "<{lead.name}> that <{person.name}.they> took to watching the road."
-      :lair => "Behind <{lead.name}> came {stranger}, who {@branch.tale.excuse}."
-      :road | :wayside =>
-        "On the way <{lead.name}> fell in with {stranger}, who {@branch.tale.excuse}."
+      :home => "Meanwhile <who.introduced> came to stay in <home>, and heard so much about "
+        + "<lead> that <who.they> took to watching the road."
+      :lair => "Behind <lead> came <who.introduced>,"
+      :road | :wayside => "On the way <lead> fell in with <who.introduced>,"
     }
 
-    @add(sentence, [:moves(person, place)])
+    var pieces = phrase(sentence, person, lead)
+    if place is not :home { pieces.push(:plain(" who {@branch.tale.excuse}.")) }
+    @add(pieces, [:moves(person, place)])
   }
 }
 
@@ -180,10 +196,9 @@ fn Draft.find_things(edit self) {
     if not @so_far.meets(:unseen(thing)) { continue }
 
     when = if last_finder is none { "Soon after" } else { "And farther on" }
-    who = if last_finder == person { "<{person.name}.they>" } else { "<{person.name}>" }
-    @add("{when}, {hiding_place(thing.kind)}, {who} found <{thing.name}.introduced>.", [
-      :gets(person, thing),
-    ])
+    who = if last_finder == person { "<who.they>" } else { "<who>" }
+    sentence = "{when}, {hiding_place(thing.kind)}, {who} found <what.introduced>."
+    @add(phrase(sentence, person, what: thing), [:gets(person, thing)])
     last_finder = person
   }
 }
@@ -197,4 +212,8 @@ table hiding_place(kind: Kind) -> Str {
   :mirror or :prize => "at the bottom of a puddle"
 }
 
-fn listed(party: [Person]) -> Text { party.map(person => "<{person.name}>").join(" and ") }
+// A sentence that says what the party did.
+fn tell_of(party: [Person], doing: Str) -> List<Piece> {
+  names = party.map(person => phrase("<who>", person))
+  names.join([Piece.plain(" and ")]) + [Piece.plain(" ")] + phrase("{doing}.")
+}

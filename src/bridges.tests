@@ -1,6 +1,4 @@
-import ./tales { Native }
-import ./things { Thing }
-import ./words
+import ./tales { Native, Tale }
 
 // The bridge that supplies these wants just after the bell's opening.
 fn bridge_for(wants: [Need]) -> Text {
@@ -14,6 +12,15 @@ test "a second finder is named" {
   expect bridge_for([:has(:maren, :rope), :has(:oda, :mirror)])
     == "Soon after, coiled behind a milestone, Maren found forty feet of good rope. And farther "
       + "on, at the bottom of a puddle, Oda found a mirror of polished copper."
+}
+
+test "an excuse is told as it was written, even if it looks like a slot" {
+  trunk = Trunk { tale: Native.bell.tale(), last: 2 }
+  branch = Branch { tale: Tale { ..Native.jug.tale(), excuse: "thought 2 < <who>" }, first: 4 }
+  casting = Casting().with_player(:suri, :maren) else panic("Maren is free")
+  bridge = draft(trunk, branch, casting, [:at(:pike, :road)]) else panic("Pike is missing")
+  expect words.render(bridge.event.words, trunk.tale.story().setting)
+    == "On the way Maren fell in with a one-legged heron called Pike, who thought 2 < <who>."
 }
 
 type Finder = Person where it is :maren | :oda | :salt_king

@@ -1,7 +1,7 @@
 // An event is a few words, with what it needs in order to happen and what comes of it.
 import ./people { Person }
 import ./things { Thing }
-import ./words { Piece }
+import ./words { Piece, Roster }
 
 // Travelers are on the road, and those whom they pass are by the wayside.
 pub type Place = home | road | wayside | lair
@@ -61,8 +61,15 @@ pub fn Event.of(
 
 // For the tales, which are built along with the program. A bad slot stops the build.
 pub fn Event.new(title: Str, needs: [Need], consequences: [Consequence], text: Str) -> Event {
-  pieces = words.parse(text) catch e { panic("a tale has the bad slot {e.slot}") }
+  pieces = words.parse(text, everyone()) catch e { panic("a tale has the bad slot {e.slot}") }
   Event.of(title, needs, consequences, pieces)
+}
+
+pub fn everyone() -> Roster {
+  Roster {
+    people: Map.of(Person.all, person => ("{person.name}", person)),
+    things: Map.of(Thing.all, thing => ("{thing.name}", thing)),
+  }
 }
 
 pub fn Event.needs_person(self, person: Person) -> Bool {

@@ -28,21 +28,26 @@ pub fn Setting.describe(self, backdrop: Backdrop) -> Str {
   }
 }
 
+// The people and objects that slots can name, by their keys.
+pub data Roster { people: Map<Text, Person> = Map(), things: Map<Text, Thing> = Map() }
+
 pub data BadSlot { slot: Text }
 
 // Reads words with slots such as <maren>, <maren.their>, <knife.introduced> and <home>. A line
 // break is just a space. <knife> and <knife.taken> have a user, who is the one person that the
 // sentence has named so far. If it has named several or none, the slot has to say who, as in
 // <knife by maren>.
-pub fn parse(template: Str) -> List<Piece> {
+pub fn parse(template: Str, roster: Roster) -> List<Piece> {
   one_line = template.words().list().join(" ")
-  var pieces = List<Piece>(), rest = one_line[..]
+  var pieces = List<Piece>(), named = List<Person>(), rest = one_line[..]
   loop {
     (before, after) = rest.cut('<')
     if not before.is_empty() { pieces.push(:plain(before)) }
+    if sentence_breaks.any(ending => before.contains(ending)) { named.clear() }
     opened = after else return pieces
     (slot, some(following)) = opened.cut('>') else fail BadSlot { slot: opened }
-    piece = parse_slot(slot, named_in_last_sentence(pieces)) else fail BadSlot { slot }
+    piece = parse_slot(slot, named, roster) else fail BadSlot { slot }
+    if piece is :person(person, _) { named.push_unique(person) }
     pieces.push(piece)
     rest = following
   }
@@ -51,41 +56,28 @@ pub fn parse(template: Str) -> List<Piece> {
 // A quoted question doesn't count as an ending, since its speaker usually follows it.
 const sentence_breaks: List<Text> = [". ", `." `, "? ", "! "]
 
-fn named_in_last_sentence(pieces: [Piece]) -> List<Person> {
-  var named = List<Person>()
-  for piece in pieces {
-    if piece is :plain(text) and sentence_breaks.any(ending => text.contains(ending)) {
-      named.clear()
-    }
-
-    if piece is :person(person, _) { named.push_unique(person) }
-  }
-
-  named
-}
-
-fn parse_slot(slot: Str, named: [Person]) -> Piece? {
+fn parse_slot(slot: Str, named: [Person], roster: Roster) -> Piece? {
   if Backdrop.from_name(slot) is some(backdrop) { return :backdrop(backdrop) }
   (head, user_name) = slot.cut_text(" by ")
   (name, suffix) = head.cut('.')
-  if Person.from_name(name) is some(person) and user_name is none {
+  if roster.people.get(name) is some(person) and user_name is none {
     return :person(person, try Form.from_name(suffix else "named"))
   }
 
-  thing = try Thing.from_name(name)
+  thing = try roster.things.get(name)
   match suffix else "used" {
     "introduced" if user_name is none => :thing(thing, :introduced)
     "mentioned" if user_name is none => :thing(thing, :mentioned)
-    "taken" => :thing(thing, :taken(try find_user(user_name, named)))
-    "used" => :thing(thing, :used(try find_user(user_name, named)))
+    "taken" => :thing(thing, :taken(try find_user(user_name, named, roster)))
+    "used" => :thing(thing, :used(try find_user(user_name, named, roster)))
     else => none
   }
 }
 
 // A slot may choose among the people whom its sentence has named, but can't overrule it.
-fn find_user(user_name: Str?, named: [Person]) -> Person? {
+fn find_user(user_name: Str?, named: [Person], roster: Roster) -> Person? {
   name = user_name else return if named is [only] { only } else { none }
-  user = try Person.from_name(name)
+  user = try roster.people.get(name)
   if named.is_empty() or named.has(user) { user } else { none }
 }
 

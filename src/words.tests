@@ -1,3 +1,7 @@
+import ./events
+
+fn parsed(template: Str) -> List<Piece> { parse(template, events.everyone()) }
+
 fn told(template: Str) -> Text {
   setting = Setting {
     home: "Gullhaven",
@@ -7,7 +11,7 @@ fn told(template: Str) -> Text {
     mending: "the tide came in",
   }
 
-  render(parse(template), setting)
+  render(parsed(template), setting)
 }
 
 test "slots are filled with names, pronouns, objects and places" {
@@ -27,15 +31,15 @@ test "a slot gets a capital only at the start of a sentence" {
 }
 
 test "a slot that means nothing is refused" {
-  expect parse("<nobody>") fails BadSlot { slot: "nobody" }
-  expect parse("<maren.whose>") fails BadSlot { slot: "maren.whose" }
-  expect parse("<knife.they>") fails BadSlot { slot: "knife.they" }
-  expect parse("and <maren") fails BadSlot { slot: "maren" }
+  expect parsed("<nobody>") fails BadSlot { slot: "nobody" }
+  expect parsed("<maren.whose>") fails BadSlot { slot: "maren.whose" }
+  expect parsed("<knife.they>") fails BadSlot { slot: "knife.they" }
+  expect parsed("and <maren") fails BadSlot { slot: "maren" }
 }
 
 // Returns what the words do with the last object in them.
 fn handling_in(template: Str) -> Handling? {
-  parse(template).filter_map(piece => if piece is :thing(_, how) { how } else { none }).last()
+  parsed(template).filter_map(piece => if piece is :thing(_, how) { how } else { none }).last()
 }
 
 test "an object's user is the one person whom its sentence has named" {
@@ -47,13 +51,13 @@ test "an object's user is the one person whom its sentence has named" {
 
 test "a slot has to say who, if its sentence names several people or nobody" {
   start = each("<maren> cut <oda> free with", "<oda> slept. They cut it with")
-  expect parse("{start} <knife>.") fails BadSlot { slot: "knife" }
-  expect parse("{start} <knife.taken>.") fails BadSlot { slot: "knife.taken" }
+  expect parsed("{start} <knife>.") fails BadSlot { slot: "knife" }
+  expect parsed("{start} <knife.taken>.") fails BadSlot { slot: "knife.taken" }
   expect handling_in("{start} <knife by maren>.") == :used(:maren)
   expect handling_in("{start} <knife.taken by maren>.") == :taken(:maren)
 }
 
 test "a slot can't name a user that its sentence doesn't bear out" {
   slot = each("knife by oda", "knife by nobody", "knife.mentioned by maren", "oda by maren")
-  expect parse("<maren> cut it with <{slot}>.") fails BadSlot { slot }
+  expect parsed("<maren> cut it with <{slot}>.") fails BadSlot { slot }
 }
