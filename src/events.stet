@@ -59,7 +59,7 @@ pub fn Event.of(
   Event { title, needs, consequences, words: pieces }
 }
 
-// For the tales, which are built along with the program. A bad slot stops the build.
+// For the tests. A bad slot stops them.
 pub fn Event.new(title: Str, needs: [Need], consequences: [Consequence], text: Str) -> Event {
   pieces = words.parse(text, everyone()) catch e { panic("a tale has the bad slot {e.slot}") }
   Event.of(title, needs, consequences, pieces)

@@ -5,7 +5,7 @@ import ./pages
 import ./people { Person }
 import ./stories
 import ./things { Thing }
-import ./words { Handling, Setting }
+import ./words { Handling, Roster, Setting }
 
 // Returns none if nothing is wrong.
 pub fn explain(earlier: [Event], event: Event, setting: Setting) -> Text? {
@@ -26,6 +26,22 @@ pub fn explain(earlier: [Event], event: Event, setting: Setting) -> Text? {
         + "{why_impossible(by_then, step, setting)}."
     }
   }
+}
+
+// Says what could be written in place of a slot that can't be read.
+pub fn explain_slot(slot: Str, roster: Roster) -> Text {
+  key = slot.cut('.').0.cut(' ').0
+  if roster.people.get(key) is some(person) {
+    return "<{slot}> isn't a slot for {person.known_as}. Write <{key}>, or add .introduced, .they, "
+      + ".them or .their to the key."
+  }
+
+  thing = roster.things.get(key)
+    else return "<{slot}> isn't a slot. It has to hold the key of a person or an object, or home, "
+      + "road, lair, trouble or mending."
+  "<{slot}> doesn't say what happens to {thing.known_as}. Write <{key}.introduced>, "
+    + "<{key}.mentioned>, <{key} by PERSON> or <{key}.taken by PERSON>. If the sentence has named "
+    + "anyone so far, PERSON has to be one of them."
 }
 
 fn why_unmet(so_far: History, need: Need, setting: Setting) -> Text {

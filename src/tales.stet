@@ -1,15 +1,9 @@
 // A tale, and the six that the orchard starts with.
-import ./events { Event }
+import ./events
+import ./manuscripts
 import ./people { Part, Person }
 import ./things { Thing }
 import ./stories { Story }
-import ./words { Setting }
-import ./tales/bell
-import ./tales/ember
-import ./tales/spindle
-import ./tales/slate
-import ./tales/jug
-import ./tales/egg
 
 pub data Tale {
   name: Text,
@@ -18,34 +12,16 @@ pub data Tale {
   telling: Frozen<Story>,
 }
 
-pub table Native | title: Str                      | excuse: Str {
-  bell           | "The Bell That Called the Tide" | "knew exactly how such things should be done"
-  ember          | "The Last Ember of Thornwick"   | "disagreed about the route, and came along to go on disagreeing"
-  spindle        | "The Town That Could Not Sleep" | "was not following anybody, and kept two steps behind"
-  slate          | "The Tallyman's Slate"          | "had been waiting for someone to say which way to go"
-  jug            | "The Rain Jug"                  | "had nothing to offer but conversation"
-  egg            | "The Morning Egg"               | "did not like the look of this, and came along to say so"
-}
+pub type Native = bell | ember | spindle | slate | jug | egg
+
+const files = embed "tales/"
 
 pub fn Native.tale(self) -> Tale {
-  Tale { name: @name, title: @title, excuse: @excuse, telling: Frozen.of(planted[Int(self)]) }
+  (_, file) = files.first_where(((name, _)) => name == "{@name}.tale") else panic("each has a file")
+  manuscripts.read(file) catch e { panic("{@name}.tale:{e.line}: {e.message}") }
 }
 
 pub fn natives() -> List<Tale> { Native.all.map(native => native.tale()) }
-
-// These are worked out with the build, so a tale that doesn't hold together stops it.
-const planted: List<Story> = Native.all.list().map(tale => match tale {
-  :bell => plant(bell.setting, bell.telling)
-  :ember => plant(ember.setting, ember.telling)
-  :spindle => plant(spindle.setting, spindle.telling)
-  :slate => plant(slate.setting, slate.telling)
-  :jug => plant(jug.setting, jug.telling)
-  :egg => plant(egg.setting, egg.telling)
-})
-
-fn plant(setting: Setting, telling: [Event]) -> Story {
-  Story.of(setting, telling) else panic("a tale has an event that can't follow those before it")
-}
 
 pub fn Tale.story(self) -> read Story { @telling.value }
 

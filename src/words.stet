@@ -31,7 +31,7 @@ pub fn Setting.describe(self, backdrop: Backdrop) -> Str {
 // The people and objects that slots can name, by their keys.
 pub data Roster { people: Map<Text, Person> = Map(), things: Map<Text, Thing> = Map() }
 
-pub data BadSlot { slot: Text }
+pub data BadSlot { slot: Text, is_closed: Bool = true }
 
 // Reads words with slots such as <maren>, <maren.their>, <knife.introduced> and <home>. A line
 // break is just a space. <knife> and <knife.taken> have a user, who is the one person that the
@@ -45,7 +45,7 @@ pub fn parse(template: Str, roster: Roster) -> List<Piece> {
     if not before.is_empty() { pieces.push(:plain(before)) }
     if sentence_breaks.any(ending => before.contains(ending)) { named.clear() }
     opened = after else return pieces
-    (slot, some(following)) = opened.cut('>') else fail BadSlot { slot: opened }
+    (slot, some(following)) = opened.cut('>') else fail BadSlot { slot: opened, is_closed: false }
     piece = parse_slot(slot, named, roster) else fail BadSlot { slot }
     if piece is :person(person, _) { named.push_unique(person) }
     pieces.push(piece)

@@ -31,10 +31,10 @@ test "a slot gets a capital only at the start of a sentence" {
 }
 
 test "a slot that means nothing is refused" {
-  expect parsed("<nobody>") fails BadSlot { slot: "nobody" }
-  expect parsed("<maren.whose>") fails BadSlot { slot: "maren.whose" }
-  expect parsed("<knife.they>") fails BadSlot { slot: "knife.they" }
-  expect parsed("and <maren") fails BadSlot { slot: "maren" }
+  expect parsed("<nobody>") fails BadSlot { slot: "nobody", is_closed: true }
+  expect parsed("<maren.whose>") fails BadSlot { slot: "maren.whose", is_closed: true }
+  expect parsed("<knife.they>") fails BadSlot { slot: "knife.they", is_closed: true }
+  expect parsed("and <maren") fails BadSlot { slot: "maren", is_closed: false }
 }
 
 // Returns what the words do with the last object in them.
@@ -51,13 +51,13 @@ test "an object's user is the one person whom its sentence has named" {
 
 test "a slot has to say who, if its sentence names several people or nobody" {
   start = each("<maren> cut <oda> free with", "<oda> slept. They cut it with")
-  expect parsed("{start} <knife>.") fails BadSlot { slot: "knife" }
-  expect parsed("{start} <knife.taken>.") fails BadSlot { slot: "knife.taken" }
+  expect parsed("{start} <knife>.") fails BadSlot { slot: "knife", is_closed: true }
+  expect parsed("{start} <knife.taken>.") fails BadSlot { slot: "knife.taken", is_closed: true }
   expect handling_in("{start} <knife by maren>.") == :used(:maren)
   expect handling_in("{start} <knife.taken by maren>.") == :taken(:maren)
 }
 
 test "a slot can't name a user that its sentence doesn't bear out" {
   slot = each("knife by oda", "knife by nobody", "knife.mentioned by maren", "oda by maren")
-  expect parsed("<maren> cut it with <{slot}>.") fails BadSlot { slot }
+  expect parsed("<maren> cut it with <{slot}>.") fails BadSlot { slot, is_closed: true }
 }

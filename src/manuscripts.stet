@@ -1,0 +1,165 @@
+// Reads a tale from the file in which it's written. README.md gives the layout.
+import ./events { Consequence, Deed, Event, Need, Place }
+import ./flaws
+import ./stories { Story }
+import ./tales { Tale }
+import ./words { Roster, Setting }
+
+// Lines are numbered from 1, and something that's missing is blamed on the first.
+pub data Fault { line: Int, message: Text }
+
+type Label = tale | title | excuse | home | road | lair | trouble | mending | event | needs | then
+
+// A line that has no label is part of an event's words.
+data Line { number: Int, label: Label?, text: Text }
+
+fn Line.fault(self, message: Str) -> Fault { Fault { line: @number, message } }
+
+// What the lines before the first event say.
+data Heading { facts: Map<Label, Text> = Map(), roster: Roster = Roster {} }
+
+pub fn read(file: [u8]) -> Tale {
+  lines = read_lines(file.utf8_lossy())
+  var starts = List<Int>()
+  for at, line in lines {
+    if line.label == :event { starts.push(at) }
+  }
+
+  heading = read_heading(lines[..starts.first() else lines.size])
+  name = heading.fact(:tale)
+  title = heading.fact(:title)
+  setting = Setting {
+    home: heading.fact(:home),
+    road: heading.fact(:road),
+    lair: heading.fact(:lair),
+    trouble: heading.fact(:trouble),
+    mending: heading.fact(:mending),
+  }
+
+  var all = List<Event>()
+  for i, start in starts {
+    event = read_event(lines[start], lines[start + 1..starts.get(i + 1) else lines.size], heading)
+    if flaws.explain(all, event, setting) is some(why) { fail lines[start].fault(why) }
+    all.push(event)
+  }
+
+  story = Story.of(setting, all) else panic("each event has been checked")
+  excuse = heading.facts.get(:excuse) else "had nothing better to do"
+  Tale { name, title, excuse, telling: Frozen.of(story) }
+}
+
+// Leaves out blank lines and comments, and extra spaces in the others.
+fn read_lines(file: Str) -> List<Line> {
+  var lines = List<Line>()
+  for i, written in file.lines() {
+    text = written.words().list().join(" ")
+    if text.is_empty() or text.starts_with("#") { continue }
+    if text.cut(':') is (head, some(rest)) and Label.from_name(head) is some(label) {
+      lines.push(Line { number: i + 1, label, text: rest.trim() })
+    } else {
+      lines.push(Line { number: i + 1, label: none, text })
+    }
+  }
+
+  lines
+}
+
+fn read_heading(lines: [Line]) -> Heading {
+  var heading = Heading { roster: events.everyone() }
+  for line in lines {
+    label = line.label else fail line.fault(
+      "Before the first event, a line has to begin with a label such as title: or person:."
+    )
+    if label is :needs | :then {
+      fail line.fault("A {label.name}: line belongs under an event.")
+    }
+
+    if heading.facts.has(label) { fail line.fault("There's a {label.name}: line already.") }
+    if line.text.is_empty() { fail line.fault("The {label.name}: line is empty.") }
+    heading.facts[label] = line.text
+  }
+
+  heading
+}
+
+fn Heading.fact(self, label: Label) -> Text {
+  @facts.get(label) else fail Fault { line: 1, message: "The {label.name}: line is missing." }
+}
+
+fn read_event(top: Line, body: [Line], heading: Heading) -> Event {
+  if top.text.is_empty() { fail top.fault("This event has no title.") }
+  var needs = List<Need>(), consequences = List<Consequence>(), prose = List<Text>()
+  for i, line in body {
+    label = line.label else {
+      prose.push(line.text)
+      continue
+    }
+
+    if label is not :needs | :then {
+      fail line.fault("A {label.name}: line belongs before the first event.")
+    }
+
+    if not prose.is_empty() or body[..i].any(earlier => earlier.label == label) {
+      fail line.fault("An event has one {label.name}: line at most, and it comes before the words.")
+    }
+
+    if line.text.is_empty() { continue }
+    for item in line.text.split(',') {
+      if label is :needs {
+        needs.push(heading.read_need(line, item.trim()))
+      } else {
+        consequences.push(heading.read_consequence(line, item.trim()))
+      }
+    }
+  }
+
+  if prose.is_empty() { fail top.fault("This event has no words.") }
+  pieces = words.parse(prose.join(" "), heading.roster) catch e {
+    if not e.is_closed {
+      fail top.fault("The slot <{e.slot.first_bytes(20)} has no closing >.")
+    }
+
+    fail top.fault(flaws.explain_slot(e.slot, heading.roster))
+  }
+
+  Event.of(top.text, needs, consequences, pieces)
+}
+
+fn Heading.read_need(self, line: Line, item: Str) -> Need {
+  match item.words().list() {
+    [who, "at", place] => :at(find(@roster.people, who, "person", line), read_place(place, line))
+    [who, "has", what] =>
+      :has(find(@roster.people, who, "person", line), find(@roster.things, what, "object", line))
+    ["after", deed] =>
+      :after(Deed.from_name(deed) else fail line.fault("No deed has the key \"{deed}\"."))
+    else => fail line.fault(
+      "\"{item}\" isn't a need. Write PERSON at PLACE, PERSON has OBJECT or after DEED."
+    )
+  }
+}
+
+fn Heading.read_consequence(self, line: Line, item: Str) -> Consequence {
+  match item.words().list() {
+    [who, "at", place] => :moves(find(@roster.people, who, "person", line), read_place(place, line))
+    [who, "has", what] =>
+      :gets(find(@roster.people, who, "person", line), find(@roster.things, what, "object", line))
+    [who, "gone"] if @roster.people.get(who) is some(person) => :leaves(person)
+    [what, "gone"] if @roster.things.get(what) is some(thing) => :spends(thing)
+    ["did", deed] =>
+      :does(Deed.from_name(deed) else fail line.fault("No deed has the key \"{deed}\"."))
+    [key, "gone"] => fail line.fault("No person or object has the key \"{key}\".")
+    else => fail line.fault(
+      "\"{item}\" isn't a consequence. Write PERSON at PLACE, PERSON has OBJECT, PERSON gone, "
+        + "OBJECT gone or did DEED."
+    )
+  }
+}
+
+fn find<T: Copy + Owned>(declared: Map<Text, T>, key: Str, sort: Str, line: Line) -> T {
+  declared.get(key) else fail line.fault("No {sort} has the key \"{key}\".")
+}
+
+fn read_place(name: Str, line: Line) -> Place {
+  Place.from_name(name)
+    else fail line.fault("\"{name}\" isn't a place. Write home, road, wayside or lair.")
+}

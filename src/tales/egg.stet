@@ -1,102 +1,0 @@
-import ../events { Event }
-import ../words { Setting }
-
-pub const setting = Setting {
-  home: "Eastering",
-  road: "the owl road",
-  lair: "Jackdaw Castle",
-  trouble: "it was always four o'clock at night",
-  mending: "the sun came up like a shout, with every rooster in the county behind it",
-}
-
-pub const telling: List<Event> = [
-  Event(
-    "The short straw",
-    needs: [],
-    consequences: [
-      :moves(:corin, :home),
-      :moves(:tuckett, :home),
-      :moves(:magpie, :lair),
-      :gets(:magpie, :morning_egg),
-    ],
-    text: """
-      Each day in <home> was hatched from <morning_egg.introduced>, which <tuckett.introduced> kept
-      warm in her apron. It shone so that <magpie.introduced> had to have it, and she bore it off to
-      <lair>. After that <trouble>. They drew straws in the dark for who should go, and the short
-      one went to <corin.introduced>, who had never owned a thing in his life.
-      """,
-  ),
-  Event(
-    "A loan",
-    needs: [:at(:corin, :home), :at(:tuckett, :home)],
-    consequences: [:gets(:corin, :sickle), :moves(:corin, :road)],
-    text: """
-      All <home> turned out to cheer, though nobody offered to come. <tuckett> pushed through the
-      crowd with <sickle.introduced>. "This is a loan," said <tuckett>. "Mind you bring back what
-      isn't yours." <corin> promised, and set out along <road>.
-      """,
-  ),
-  Event(
-    "The thorn hedge",
-    needs: [:at(:corin, :road), :has(:corin, :sickle)],
-    consequences: [:moves(:patience, :road)],
-    text: """
-      A hedge of thorns had grown across the way, and stuck fast in the middle was
-      <patience.introduced>. <corin> hacked with <sickle> until they were both through, and then
-      hacked some more. "I had better come too," said <patience>. "You look like someone who needs
-      telling when to stop."
-      """,
-  ),
-  Event(
-    "Putting things down",
-    needs: [:at(:corin, :road), :at(:patience, :road)],
-    consequences: [:moves(:osk, :wayside), :gets(:corin, :pie)],
-    text: """
-      <corin> and <patience> shared a ditch with <osk.introduced>, who had once been rich, and had
-      hated every hour of it. "Getting is easy," said <osk>. "It's the putting down that wants
-      practice." To show how it was done, <osk.they> gave <corin> <pie.introduced>, and it took
-      <osk.them> only three tries.
-      """,
-  ),
-  Event(
-    "The heap",
-    needs: [
-      :at(:corin, :road),
-      :at(:patience, :road),
-      :at(:magpie, :lair),
-      :has(:magpie, :morning_egg),
-      :has(:corin, :pie),
-    ],
-    consequences: [:spends(:pie), :gets(:corin, :morning_egg), :leaves(:magpie)],
-    text: """
-      Seven dogs guarded <lair>. <corin> threw them <pie>, and walked in with <patience>, and found
-      <magpie> sitting on top of everything that <magpie.they> had ever taken. <corin> pulled
-      <morning_egg.taken> from the very bottom of the heap. The heap thought about it, and came
-      down, and that was the end of <magpie>. It took the two of them a day to dig their way out to
-      <road>.
-      """,
-  ),
-  Event(
-    "One more look",
-    needs: [:at(:corin, :road), :at(:patience, :road), :has(:corin, :morning_egg)],
-    consequences: [:leaves(:patience), :does(:quarrel)],
-    text: """
-      That night <corin> unwrapped <morning_egg>, only to see that it was safe. The next night
-      <corin.they> looked for longer. "They lost it once," <corin.they> said. "They would only lose
-      it again." <patience> said what a friend has to say, and said it three times, and then went
-      away over the hill for good.
-      """,
-  ),
-  Event(
-    "The new keeper",
-    needs: [:at(:corin, :road), :at(:tuckett, :home), :has(:corin, :morning_egg), :after(:quarrel)],
-    consequences: [:moves(:corin, :wayside)],
-    text: """
-      <corin> built a wall around <morning_egg>, just for the time being, and then a roof, and then
-      a door with a lock. People have a new name for <corin.them> now, and they use it to frighten
-      children. In <home>, year after year, <trouble>, and at last even <tuckett> gave up watching
-      the road. But they say that somebody young set out from there last week, so it may be that the
-      tale is only beginning.
-      """,
-  ),
-]
