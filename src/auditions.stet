@@ -66,5 +66,5 @@ fn stand_in(trunk: Trunk, branch: Branch, casting: Casting, thing: Thing) -> Thi
       and trunk.history().holder_of(alike) == casting.player(role)
   })
 
-  if thing.kind is :prize or is_at_hand { alike } else { thing }
+  if thing.is_prize() or is_at_hand { alike } else { thing }
 }

@@ -1,3 +1,4 @@
+import ./helpers { what, who }
 import ./tales { Native }
 
 fn best(tale: Native, last: Int, donor: Native, first: Int) -> Casting {
@@ -5,19 +6,22 @@ fn best(tale: Native, last: Int, donor: Native, first: Int) -> Casting {
 }
 
 test "like is cast for like" {
-  expect best(:bell, 4, :ember, 5).players
-    == Map.of_pairs([(:tobin, :maren), (:bramble, :pike), (:frost, :salt_king)])
+  expect best(:bell, 4, :ember, 5).players == Map.of_pairs([
+    (who("tobin"), who("maren")),
+    (who("bramble"), who("pike")),
+    (who("frost"), who("salt_king")),
+  ])
 }
 
 test "someone else steps in for a person who is gone" {
-  expect best(:spindle, 4, :bell, 5).player(:pike) == :grebe
-  expect best(:ember, 4, :bell, 5).player(:oda) == :jory
-  expect best(:slate, 6, :spindle, 6).player(:ilse) == :monday
+  expect best(:spindle, 4, :bell, 5).player(who("pike")) == who("grebe")
+  expect best(:ember, 4, :bell, 5).player(who("oda")) == who("jory")
+  expect best(:slate, 6, :spindle, 6).player(who("ilse")) == who("monday")
 }
 
 test "a role that's met in the branch goes to someone who hasn't been met" {
-  expect best(:bell, 3, :ember, 4).player(:jory) == :whelk
-  expect best(:bell, 4, :ember, 4) fails NobodyToPlay { role: :jory }
+  expect best(:bell, 3, :ember, 4).player(who("jory")) == who("whelk")
+  expect best(:bell, 4, :ember, 4) fails NobodyToPlay { role: who("jory") }
 }
 
 test "five roles can't go to the four who are left" {
@@ -25,10 +29,13 @@ test "five roles can't go to the four who are left" {
 }
 
 test "the trunk's objects are used if they're at hand, and the branch's if not" {
-  expect best(:slate, 2, :bell, 5).props
-    == Map.of_pairs([(:tide_bell, :naming_slate), (:lantern, :candle), (:knife, :knife)])
-  expect best(:slate, 1, :bell, 5).prop(:lantern) == :lantern
-  expect best(:slate, 2, :bell, 4).prop(:lantern) == :lantern
+  expect best(:slate, 2, :bell, 5).props == Map.of_pairs([
+    (what("tide_bell"), what("naming_slate")),
+    (what("lantern"), what("candle")),
+    (what("knife"), what("knife")),
+  ])
+  expect best(:slate, 1, :bell, 5).prop(what("lantern")) == what("lantern")
+  expect best(:slate, 2, :bell, 4).prop(what("lantern")) == what("lantern")
 }
 
 test "the hero and the rival keep their own roles, and have understudies only once they're gone" {

@@ -4,7 +4,7 @@ import ./cuts { Branch, Trunk }
 import ./events { Consequence, Event, Need, Place }
 import ./history { History, is_met }
 import ./people { Person }
-import ./things { Kind, Thing }
+import ./things { Thing }
 import ./words { Piece, Roster }
 
 // Any more, and the gardener would be telling the story and not joining it.
@@ -203,13 +203,14 @@ fn Draft.find_things(edit self) {
   }
 }
 
-table hiding_place(kind: Kind) -> Str {
-  :blade            => "stuck in a gatepost"
-  :light            => "in the window of an empty house"
-  :cord             => "coiled behind a milestone"
-  :food             => "on a stile where it had been left for the fairies"
-  :pipe             => "in last year's crow's nest"
-  :mirror or :prize => "at the bottom of a puddle"
+table hiding_place(kind: Str) -> Str {
+  "blade"  => "stuck in a gatepost"
+  "light"  => "in the window of an empty house"
+  "cord"   => "coiled behind a milestone"
+  "food"   => "on a stile where it had been left for the fairies"
+  "pipe"   => "in last year's crow's nest"
+  "mirror" => "at the bottom of a puddle"
+  else     => "under a hedge"
 }
 
 // A sentence that says what the party did.

@@ -1,3 +1,4 @@
+import ./helpers { all_people, all_things, what, who }
 import ./tales { Native, Tale }
 
 // The bridge that supplies these wants just after the bell's opening.
@@ -9,7 +10,7 @@ fn bridge_for(wants: [Need]) -> Text {
 }
 
 test "a second finder is named" {
-  expect bridge_for([:has(:maren, :rope), :has(:oda, :mirror)])
+  expect bridge_for([:has(who("maren"), what("rope")), :has(who("oda"), what("mirror"))])
     == "Soon after, coiled behind a milestone, Maren found forty feet of good rope. And farther "
       + "on, at the bottom of a puddle, Oda found a mirror of polished copper."
 }
@@ -17,23 +18,25 @@ test "a second finder is named" {
 test "an excuse is told as it was written, even if it looks like a slot" {
   trunk = Trunk { tale: Native.bell.tale(), last: 2 }
   branch = Branch { tale: Tale { ..Native.jug.tale(), excuse: "thought 2 < <who>" }, first: 4 }
-  casting = Casting().with_player(:suri, :maren) else panic("Maren is free")
-  bridge = draft(trunk, branch, casting, [:at(:pike, :road)]) else panic("Pike is missing")
+  casting = Casting().with_player(who("suri"), who("maren")) else panic("Maren is free")
+  bridge = draft(trunk, branch, casting, [:at(who("pike"), :road)]) else panic("Pike is missing")
   expect words.render(bridge.event.words, trunk.tale.story().setting)
     == "On the way Maren fell in with a one-legged heron called Pike, who thought 2 < <who>."
 }
 
-type Finder = Person where it is :maren | :oda | :salt_king
+type Finder = maren | oda | salt_king
+type ThingNumber = Int where 0 <= it < 18
 
 test "a reader takes each object to be found by the one who wanted it" (
-  finds: List<(Thing, Finder)>,
+  finds: List<(ThingNumber, Finder)>,
 ) {
-  finders = Map.of_pairs(finds.filter(((thing, _)) => thing.kind is not :prize))
+  pairs = finds.map(((number, finder)) => (all_things()[number], who(finder.name)))
+  finders = Map.of_pairs(pairs.filter(((thing, _)) => not thing.is_prize()))
   text = bridge_for(finders.map((thing, finder) => Need.has(finder, thing)))
   for thing, finder in finders {
     (before, some(_)) = text.cut_text(thing.introduction) else panic("nobody finds {thing}")
     since_named = before.split_text(finder.known_as).list()[1..].last()
       else panic("{finder} isn't named in: {text}")
-    expect not Person.all.any(other => since_named.contains(other.known_as))
+    expect not all_people().any(other => since_named.contains(other.known_as))
   }
 }

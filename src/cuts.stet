@@ -1,7 +1,7 @@
 // The two halves of a graft: the opening of one tale, and the ending of another.
 import ./events { Consequence, Event, Need }
 import ./history { History }
-import ./tales { Native, Tale }
+import ./tales { Tale }
 
 // A tale up to and including event number `last`. Events are numbered from 1.
 pub data Trunk { tale: Tale, last: Int } where 1 <= last < tale.length()
@@ -49,17 +49,4 @@ fn settles(step: Consequence, need: Need) -> Bool {
     :gets(_, thing) | :spends(thing) => need.thing() == thing
     :does(deed) => need == :after(deed)
   }
-}
-
-test "a branch wants only what it doesn't supply" {
-  expect Branch { tale: Native.spindle.tale(), first: 4 }.wants() == [
-    :at(:ilse, :road),
-    :at(:thimble, :road),
-    :stranger(:grebe),
-    :unseen(:line),
-    :at(:tock, :lair),
-    :has(:tock, :sleep_spindle),
-    :has(:ilse, :whistle),
-    :at(:wick, :home),
-  ]
 }

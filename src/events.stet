@@ -1,19 +1,13 @@
 // An event is a few words, with what it needs in order to happen and what comes of it.
 import ./people { Person }
 import ./things { Thing }
-import ./words { Piece, Roster }
+import ./words { Piece }
 
 // Travelers are on the road, and those whom they pass are by the wayside.
 pub type Place = home | road | wayside | lair
 
 // Something that a later event may look back on. No bridge can supply one.
-pub table Deed | known_as: Str {
-  invitation   | "the invitation"
-  long_way     | "the long way home"
-  bargain      | "the bargain at the scales"
-  locking_up   | "the locking of the cellar"
-  quarrel      | "the last quarrel"
-}
+pub data Deed { key: Text, tale: Text, known_as: Text }
 
 pub type Need =
   | stranger(Person)  // hasn't appeared yet
@@ -21,14 +15,14 @@ pub type Need =
   | at(Person, Place)
   | unseen(Thing)  // hasn't appeared yet
   | has(Person, Thing)
-  | after(Deed)
+  | after(Frozen<Deed>)
 
 pub type Consequence =
   | moves(Person, Place)
   | leaves(Person)  // for good
   | gets(Person, Thing)
   | spends(Thing)  // for good
-  | does(Deed)
+  | does(Frozen<Deed>)
 
 pub data Event {
   title: Text,
@@ -59,19 +53,6 @@ pub fn Event.of(
   Event { title, needs, consequences, words: pieces }
 }
 
-// For the tests. A bad slot stops them.
-pub fn Event.new(title: Str, needs: [Need], consequences: [Consequence], text: Str) -> Event {
-  pieces = words.parse(text, everyone()) catch e { panic("a tale has the bad slot {e.slot}") }
-  Event.of(title, needs, consequences, pieces)
-}
-
-pub fn everyone() -> Roster {
-  Roster {
-    people: Map.of(Person.all, person => ("{person.name}", person)),
-    things: Map.of(Thing.all, thing => ("{thing.name}", thing)),
-  }
-}
-
 pub fn Event.needs_person(self, person: Person) -> Bool {
   @needs.any(need => need.person() == person)
 }
@@ -100,15 +81,4 @@ pub fn people_in(all: [Event]) -> List<Person> {
 // Every object that these events need, in order.
 pub fn things_in(all: [Event]) -> List<Thing> {
   Set.of(all.flat_map(event => event.needs.filter_map(need => need.thing()))).keys()
-}
-
-test "an event needs whatever its words take for granted" {
-  event = Event(
-    "A gift",
-    needs: [:at(:maren, :road)],
-    consequences: [],
-    text: "<maren> met <pike.introduced>. <pike> had <knife.introduced> from <oda>.",
-  )
-
-  expect event.needs == [:at(:maren, :road), :stranger(:pike), :unseen(:knife), :known(:oda)]
 }

@@ -1,4 +1,5 @@
 import ./events { Consequence }
+import ./helpers { all_people, all_things, deed, what, who }
 import ./tales { Native }
 import ./things { Thing }
 import ./words { Backdrop }
@@ -16,10 +17,10 @@ test "an ending is retold with the trunk's people, prize, places and trouble" {
 
 test "a join that won't take is refused with the reason" {
   expect grafted(:bell, 3, :bell, 4) fails :same_tale
-  expect grafted(:bell, 4, :ember, 4) fails :nobody_to_play(:jory)
-  expect grafted(:bell, 4, :egg, 6) fails :missing(:has(:maren, :tide_bell))
-  expect grafted(:bell, 5, :egg, 7) fails :missing(:after(:quarrel))
-  expect grafted(:egg, 1, :slate, 7) fails :missing(:after(:bargain))
+  expect grafted(:bell, 4, :ember, 4) fails :nobody_to_play(who("jory"))
+  expect grafted(:bell, 4, :egg, 6) fails :missing(:has(who("maren"), what("tide_bell")))
+  expect grafted(:bell, 5, :egg, 7) fails :missing(:after(deed("quarrel")))
+  expect grafted(:egg, 1, :slate, 7) fails :missing(:after(deed("bargain")))
 }
 
 fn bridge_of(tale: Native, last: Int, donor: Native, first: Int) -> Text {
@@ -55,7 +56,7 @@ test "a thief comes after the prize only if she isn't with it already" {
 }
 
 test "nobody becomes the rival without stealing the prize" {
-  expect grafted(:jug, 5, :bell, 6) fails :nobody_to_play(:salt_king)
+  expect grafted(:jug, 5, :bell, 6) fails :nobody_to_play(who("salt_king"))
 }
 
 test "a bridge is short" { expect grafted(:ember, 2, :bell, 5) fails :too_far(4) }
@@ -70,7 +71,7 @@ fn every_graft_on(tale: Tale) -> List<Graft> {
 test "no event names a person who is gone, or one from another tale" {
   tale = each(Native.all).tale()
   for joined in every_graft_on(tale) {
-    var absent = Person.all.filter(person => not tale.cast().has(person))
+    var absent = all_people().filter(person => not tale.cast().has(person))
     for i, text in joined.story.paragraphs() {
       for person in absent {
         expect not text.contains(person.known_as.trim_prefix("the "))
@@ -101,7 +102,7 @@ test "an object is introduced once, and is named only while it's held, and used 
     var holders = Map<Thing, Person>(), introduced = Set<Thing>()
     for i, text in joined.story.paragraphs() {
       event = joined.story.events[i]
-      for thing in Thing.all {
+      for thing in all_things() {
         if event.words.has(:thing(thing, :introduced)) {
           expect introduced.add(thing)
         } else if text.contains(thing.known_as) {
@@ -205,7 +206,7 @@ test "nothing in a bridge could be left out" {
 test "a bridge says goodbye to just those companions who would drop out of the story" {
   for joined in every_graft_on(each(Native.all).tale()) {
     at_cut = joined.trunk.history()
-    for person in Person.all {
+    for person in all_people() {
       place = at_cut.place_of(person)
       is_companion = place == :road or (place is not none and person.part is :friend)
       is_needed = ending_of(joined).any(event => event.needs_person(person))
@@ -222,7 +223,7 @@ test "a bridge does no deed, loses nothing, and gives the prize only to the riva
     rival = joined.casting.players.get(joined.branch.tale.player_of(:rival))
     for step in steps {
       expect step is :moves(_, _) | :gets(_, _)
-      if step is :gets(person, thing) and thing.kind is :prize { expect rival == person }
+      if step is :gets(person, thing) and thing.is_prize() { expect rival == person }
     }
 
     if rival is some(thief) and thief.part is not :rival {

@@ -1,14 +1,30 @@
 // Reads a tale from the file in which it's written. README.md gives the layout.
 import ./events { Consequence, Deed, Event, Need, Place }
 import ./flaws
+import ./people { Character, Part, Pronouns }
 import ./stories { Story }
 import ./tales { Tale }
-import ./words { Roster, Setting }
+import ./things { Item }
+import ./words { Backdrop, Roster, Setting }
 
 // Lines are numbered from 1, and something that's missing is blamed on the first.
 pub data Fault { line: Int, message: Text }
 
-type Label = tale | title | excuse | home | road | lair | trouble | mending | event | needs | then
+type Label =
+  | tale
+  | title
+  | excuse
+  | home
+  | road
+  | lair
+  | trouble
+  | mending
+  | person
+  | object
+  | deed
+  | event
+  | needs
+  | then
 
 // A line that has no label is part of an event's words.
 data Line { number: Int, label: Label?, text: Text }
@@ -16,7 +32,12 @@ data Line { number: Int, label: Label?, text: Text }
 fn Line.fault(self, message: Str) -> Fault { Fault { line: @number, message } }
 
 // What the lines before the first event say.
-data Heading { facts: Map<Label, Text> = Map(), roster: Roster = Roster {} }
+data Heading {
+  facts: Map<Label, Text> = Map(),
+  roster: Roster = Roster {},
+  deeds: Map<Text, Frozen<Deed>> = Map(),
+  key_lines: Map<Text, Int> = Map(),  // where each key is declared
+}
 
 pub fn read(file: [u8]) -> Tale {
   lines = read_lines(file.utf8_lossy())
@@ -65,7 +86,7 @@ fn read_lines(file: Str) -> List<Line> {
 }
 
 fn read_heading(lines: [Line]) -> Heading {
-  var heading = Heading { roster: events.everyone() }
+  var heading = Heading {}
   for line in lines {
     label = line.label else fail line.fault(
       "Before the first event, a line has to begin with a label such as title: or person:."
@@ -74,12 +95,74 @@ fn read_heading(lines: [Line]) -> Heading {
       fail line.fault("A {label.name}: line belongs under an event.")
     }
 
+    if label is :person | :object | :deed { continue }
     if heading.facts.has(label) { fail line.fault("There's a {label.name}: line already.") }
     if line.text.is_empty() { fail line.fault("The {label.name}: line is empty.") }
     heading.facts[label] = line.text
   }
 
+  tale = heading.fact(:tale)
+  for line in lines {
+    if line.label == :person { heading.declare_person(line, tale) }
+    if line.label == :object { heading.declare_thing(line, tale) }
+    if line.label == :deed { heading.declare_deed(line, tale) }
+  }
+
   heading
+}
+
+fn Heading.declare_person(edit self, line: Line, tale: Str) {
+  [key, part_name, pronoun, known_as, calling] = line.columns()
+    else fail line.fault("Write a person as: person: KEY | PART | she or he | NAME | CALLING")
+  @declare_key(key, line)
+  part = Part.from_name(part_name) else fail line.fault(
+    "\"{part_name}\" isn't a part. Write hero, rival, elder, friend or wayfarer."
+  )
+  pronouns = Pronouns.from_name(pronoun)
+    else fail line.fault("{known_as} has to be she or he, and not \"{pronoun}\".")
+  @roster.people[key] = Frozen.of(Character { key, tale, part, pronouns, known_as, calling })
+}
+
+fn Heading.declare_thing(edit self, line: Line, tale: Str) {
+  [key, kind, known_as, introduction] = line.columns()
+    else fail line.fault("Write an object as: object: KEY | KIND | NAME | INTRODUCTION")
+  @declare_key(key, line)
+  if kind.has(' ') {
+    fail line.fault("The kind of {known_as} has to be one word.")
+  }
+
+  @roster.things[key] = Frozen.of(Item { key, tale, kind, known_as, introduction })
+}
+
+fn Heading.declare_deed(edit self, line: Line, tale: Str) {
+  [key, known_as] = line.columns() else fail line.fault("Write a deed as: deed: KEY | NAME")
+  @declare_key(key, line)
+  @deeds[key] = Frozen.of(Deed { key, tale, known_as })
+}
+
+fn Line.columns(self) -> List<Text> {
+  columns = @text.split('|').map(column => "{column.trim()}")
+  if columns.has("") {
+    fail @fault("There has to be something on each side of every |.")
+  }
+
+  columns
+}
+
+fn Heading.declare_key(edit self, key: Str, line: Line) {
+  if not key.bytes.all(c => c is 'a'..='z' | '_') {
+    fail line.fault("The key \"{key}\" has to be lower-case letters and underscores.")
+  }
+
+  if Backdrop.from_name(key) is not none {
+    fail line.fault("\"{key}\" can't be a key, since <{key}> is a slot already.")
+  }
+
+  if @key_lines.get(key) is some(first) {
+    fail line.fault("The key \"{key}\" is used already, on line {first}.")
+  }
+
+  @key_lines[key] = line.number
 }
 
 fn Heading.fact(self, label: Label) -> Text {
@@ -130,8 +213,7 @@ fn Heading.read_need(self, line: Line, item: Str) -> Need {
     [who, "at", place] => :at(find(@roster.people, who, "person", line), read_place(place, line))
     [who, "has", what] =>
       :has(find(@roster.people, who, "person", line), find(@roster.things, what, "object", line))
-    ["after", deed] =>
-      :after(Deed.from_name(deed) else fail line.fault("No deed has the key \"{deed}\"."))
+    ["after", deed] => :after(find(@deeds, deed, "deed", line))
     else => fail line.fault(
       "\"{item}\" isn't a need. Write PERSON at PLACE, PERSON has OBJECT or after DEED."
     )
@@ -145,8 +227,7 @@ fn Heading.read_consequence(self, line: Line, item: Str) -> Consequence {
       :gets(find(@roster.people, who, "person", line), find(@roster.things, what, "object", line))
     [who, "gone"] if @roster.people.get(who) is some(person) => :leaves(person)
     [what, "gone"] if @roster.things.get(what) is some(thing) => :spends(thing)
-    ["did", deed] =>
-      :does(Deed.from_name(deed) else fail line.fault("No deed has the key \"{deed}\"."))
+    ["did", deed] => :does(find(@deeds, deed, "deed", line))
     [key, "gone"] => fail line.fault("No person or object has the key \"{key}\".")
     else => fail line.fault(
       "\"{item}\" isn't a consequence. Write PERSON at PLACE, PERSON has OBJECT, PERSON gone, "

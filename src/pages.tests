@@ -1,6 +1,7 @@
 // These tests type every cut with every branch, and hold the pages against each other. They know
 // a graft only by what's printed about it.
 import ./events
+import ./helpers { all_people, all_things }
 import ./session { Session }
 import ./tales { Native }
 import ./things { Thing }
@@ -22,12 +23,12 @@ fn unwrapped(text: Str) -> Text { text.words().list().join(" ") }
 fn paragraphs_in(page: Str) -> List<Text> { page.split_text("\n\n").map(text => unwrapped(text)) }
 
 fn person_called(name: Str) -> Person {
-  Person.all.first_where(person => person.known_as.equals_no_case_ascii(name))
+  all_people().first_where(person => person.known_as.equals_no_case_ascii(name))
     else panic("nobody is called {name}")
 }
 
 fn thing_called(name: Str) -> Thing {
-  Thing.all.first_where(thing => thing.known_as.equals_no_case_ascii(name))
+  all_things().first_where(thing => thing.known_as.equals_no_case_ascii(name))
     else panic("nothing is called {name}")
 }
 

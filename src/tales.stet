@@ -38,5 +38,5 @@ pub fn Tale.player_of(self, part: Part) -> Person {
 }
 
 pub fn Tale.prize(self) -> Thing {
-  @props().first_where(thing => thing.kind is :prize) else panic("every tale has a prize")
+  @props().first_where(thing => thing.is_prize()) else panic("every tale has a prize")
 }

@@ -1,3 +1,4 @@
+import ./helpers { all_people, all_things }
 import ./history { History }
 
 test "a tale has one person for each part, and one object of a kind at most" {
@@ -6,12 +7,12 @@ test "a tale has one person for each part, and one object of a kind at most" {
   expect Part.all.all(part => parts.count(other => other == part) == 1)
 
   kinds = tale.props().map(thing => thing.kind)
-  expect kinds.has(:prize) and Set.of(kinds).size == kinds.size
+  expect kinds.has("prize") and Set.of(kinds).size == kinds.size
 }
 
 test "nobody and nothing belongs to two tales, or to none" {
-  expect Person.all.all(person => natives().count(tale => tale.cast().has(person)) == 1)
-  expect Thing.all.all(thing => natives().count(tale => tale.props().has(thing)) == 1)
+  expect all_people().all(person => natives().count(tale => tale.cast().has(person)) == 1)
+  expect all_things().all(thing => natives().count(tale => tale.props().has(thing)) == 1)
 }
 
 // A branch never includes an opening, so it relies on this of whichever one it grows on.
@@ -27,7 +28,8 @@ const punctuation = ascii_set(`.,;:?!"'`)
 
 // The check on a story and the recasting see only slots. An opening is never recast.
 test "after its opening, a tale names people and objects only through slots" {
-  names = Person.all.map(person => "{person.known_as}") + Thing.all.map(thing => "{thing.known_as}")
+  names =
+    all_people().map(person => "{person.known_as}") + all_things().map(thing => "{thing.known_as}")
   for event in each(Native.all).tale().story().events[1..] {
     for piece in event.words {
       :plain(text) = piece else continue

@@ -1,6 +1,6 @@
-import ./events
+import ./helpers { everyone, who }
 
-fn parsed(template: Str) -> List<Piece> { parse(template, events.everyone()) }
+fn parsed(template: Str) -> List<Piece> { parse(template, everyone()) }
 
 fn told(template: Str) -> Text {
   setting = Setting {
@@ -43,9 +43,9 @@ fn handling_in(template: Str) -> Handling? {
 }
 
 test "an object's user is the one person whom its sentence has named" {
-  expect handling_in("<maren> cut it with <knife>, said <oda>.") == :used(:maren)
-  expect handling_in("<oda> slept. <maren> wiped <maren.their> <knife>.") == :used(:maren)
-  expect handling_in(`<oda> said, "Here." <maren.they> took <knife.taken>.`) == :taken(:maren)
+  expect handling_in("<maren> cut it with <knife>, said <oda>.") == :used(who("maren"))
+  expect handling_in("<oda> slept. <maren> wiped <maren.their> <knife>.") == :used(who("maren"))
+  expect handling_in(`<oda> said, "Here." <maren.they> took <knife.taken>.`) == :taken(who("maren"))
   expect handling_in("<maren> and <oda> longed for <knife.mentioned>.") == :mentioned
 }
 
@@ -53,8 +53,8 @@ test "a slot has to say who, if its sentence names several people or nobody" {
   start = each("<maren> cut <oda> free with", "<oda> slept. They cut it with")
   expect parsed("{start} <knife>.") fails BadSlot { slot: "knife", is_closed: true }
   expect parsed("{start} <knife.taken>.") fails BadSlot { slot: "knife.taken", is_closed: true }
-  expect handling_in("{start} <knife by maren>.") == :used(:maren)
-  expect handling_in("{start} <knife.taken by maren>.") == :taken(:maren)
+  expect handling_in("{start} <knife by maren>.") == :used(who("maren"))
+  expect handling_in("{start} <knife.taken by maren>.") == :taken(who("maren"))
 }
 
 test "a slot can't name a user that its sentence doesn't bear out" {

@@ -6,6 +6,14 @@ lair: the Salt House
 trouble: the boats lay on their sides in the mud
 mending: the tide came running up the harbor and lifted every boat
 excuse: knew exactly how such things should be done
+person: maren | hero | she | Maren | a net-mender
+person: salt_king | rival | he | the Salt King | a dry old miser
+person: oda | elder | she | Oda | a fisherman's widow
+person: pike | friend | he | Pike | a one-legged heron
+person: whelk | wayfarer | she | Dame Whelk | a retired pirate
+object: tide_bell | prize | the tide bell | the tide bell
+object: knife | blade | the knife | a knife worn thin as a willow leaf
+object: lantern | light | the lantern | a little horn lantern
 
 event: The tide is stolen
 then: maren at home, oda at home, salt_king at lair, salt_king has tide_bell

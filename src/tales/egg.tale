@@ -6,6 +6,15 @@ lair: Jackdaw Castle
 trouble: it was always four o'clock at night
 mending: the sun came up like a shout, with every rooster in the county behind it
 excuse: did not like the look of this, and came along to say so
+person: corin | hero | he | Corin | a ploughboy
+person: magpie | rival | she | the Magpie Queen | a glittering thief
+person: tuckett | elder | she | Nan Tuckett | a henwife
+person: patience | friend | she | Patience | a plain-spoken donkey
+person: osk | wayfarer | he | Osk | a cheerful beggar
+object: morning_egg | prize | the morning egg | the morning egg
+object: sickle | blade | the sickle | a sickle as bright as the new moon
+object: pie | food | the pie | a cold mutton pie
+deed: quarrel | the last quarrel
 
 event: The short straw
 then: corin at home, tuckett at home, magpie at lair, magpie has morning_egg

@@ -6,6 +6,15 @@ lair: the White Hall
 trouble: the soup froze in the bowls
 mending: every hearth woke at once, and all the kettles began to sing
 excuse: disagreed about the route, and came along to go on disagreeing
+person: tobin | hero | he | Tobin | a chimney sweep
+person: frost | rival | she | Widow Frost | a tall pale woman
+person: ash | elder | he | Gaffer Ash | an old charcoal burner
+person: bramble | friend | she | Bramble | a nanny goat
+person: jory | wayfarer | he | Jory | a tinker
+object: ember_pot | prize | the ember pot | one small ember pot
+object: loaf | food | the loaf | a round barley loaf
+object: flute | pipe | the flute | a flute of alder wood
+deed: invitation | the invitation
 
 event: The fires go out
 then: tobin at home, ash at home, frost at lair, frost has ember_pot

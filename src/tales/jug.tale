@@ -6,6 +6,15 @@ lair: the Glass Palace
 trouble: not a drop of rain fell
 mending: the rain came down, and people stood about in it with their mouths open
 excuse: had nothing to offer but conversation
+person: suri | hero | she | Suri | a well-digger's apprentice
+person: duchess | rival | she | the Duchess of Dust | a great lady
+person: bashir | elder | he | Uncle Bashir | a careful headman
+person: ambrose | friend | he | Ambrose | a very large toad
+person: lark | wayfarer | she | Lark | an acrobat
+object: rain_jug | prize | the rain jug | a blue rain jug
+object: rope | cord | the rope | forty feet of good rope
+object: mirror | mirror | the mirror | a mirror of polished copper
+deed: locking_up | the locking of the cellar
 
 event: No more Thursdays
 then: suri at home, bashir at home, duchess at lair, duchess has rain_jug

@@ -6,6 +6,15 @@ lair: the Counting House
 trouble: everyone was called You There
 mending: the names came home like rooks at evening, each to its own roof
 excuse: had been waiting for someone to say which way to go
+person: anselm | hero | he | Anselm | a foundling
+person: tallyman | rival | he | the Tallyman | a collector of debts
+person: pell | elder | she | Miss Pell | a schoolmistress
+person: monday | friend | he | Monday | a scarecrow
+person: hesper | wayfarer | she | Hesper | a beekeeper
+object: naming_slate | prize | the naming slate | the naming slate
+object: candle | light | the candle | a candle that no wind could put out
+object: cake | food | the honey cake | a honey cake wrapped in a dock leaf
+deed: bargain | the bargain at the scales
 
 event: An old debt
 then: anselm at home, pell at home, tallyman at lair, tallyman has naming_slate

@@ -6,6 +6,15 @@ lair: the Clock Tower
 trouble: nobody could sleep a wink
 mending: one great yawn went from house to house, and the whole town slept until Sunday
 excuse: was not following anybody, and kept two steps behind
+person: ilse | hero | she | Ilse | a lamplighter's daughter
+person: tock | rival | he | Doctor Tock | a clockmaker
+person: wick | elder | she | Mother Wick | a midwife
+person: thimble | friend | she | Thimble | a gray cat
+person: grebe | wayfarer | he | Grebe | a long-faced eel catcher
+object: sleep_spindle | prize | the sleep spindle | the sleep spindle
+object: whistle | pipe | the whistle | a whistle made from an owl's bone
+object: line | cord | the fishing line | a fishing line with a silver hook
+deed: long_way | the long way home
 
 event: Nine nights awake
 then: ilse at home, wick at home, tock at lair, tock has sleep_spindle

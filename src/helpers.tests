@@ -1,0 +1,46 @@
+// The six tales' people, objects and deeds, for the tests to name by their keys.
+import ./events { Consequence, Deed, Event, Need }
+import ./people { Character, Person }
+import ./tales
+import ./things { Item, Thing }
+import ./words { Roster }
+
+// Reading the tales for each key would be slow, and a constant can't hold a Frozen.
+const characters: List<Character> =
+  tales.natives().flat_map(tale => tale.cast().map(person => copy person.value))
+
+const items: List<Item> =
+  tales.natives().flat_map(tale => tale.props().map(thing => copy thing.value))
+
+pub fn all_people() -> List<Person> { characters.map(character => Frozen.of(character)) }
+pub fn all_things() -> List<Thing> { items.map(item => Frozen.of(item)) }
+
+pub fn who(key: Str) -> Person {
+  Frozen.of(characters.first_where(character => character.key == key) else panic("no {key}"))
+}
+
+pub fn what(key: Str) -> Thing {
+  Frozen.of(items.first_where(item => item.key == key) else panic("no {key}"))
+}
+
+pub fn deed(key: Str) -> Frozen<Deed> {
+  steps =
+    tales.natives().flat_map(tale => tale.story().events.flat_map(event => event.consequences))
+  for step in steps {
+    if step is :does(done) and done.key == key { return done }
+  }
+
+  panic("no {key}")
+}
+
+pub fn everyone() -> Roster {
+  Roster {
+    people: Map.of(all_people(), person => (person.key, person)),
+    things: Map.of(all_things(), thing => (thing.key, thing)),
+  }
+}
+
+pub fn written(title: Str, needs: [Need], consequences: [Consequence], text: Str) -> Event {
+  pieces = words.parse(text, everyone()) catch e { panic("a test has the bad slot {e.slot}") }
+  Event.of(title, needs, consequences, pieces)
+}
