@@ -14,7 +14,7 @@ pub fn explain(earlier: [Event], event: Event, setting: Setting) -> Text? {
     :unmet(need) => why_unmet(so_far, need, setting)
     :misspoken(at) => match event.words[at] {
       :thing(thing, handling) => why_misspoken(so_far, event, thing, handling)
-      :person(person, _) => "{person.known_as} is gone."
+      :person(person, _) => "{words.capitalized(person.known_as)} is gone."
       :plain(_) | :backdrop(_) => panic("plain words and places always fit")
     }
     :unlisted(step) => "The then: line says that {pages.outcome(step, setting)}, but "
@@ -65,9 +65,11 @@ fn why_misspoken(so_far: History, event: Event, thing: Thing, handling: Handling
   match handling {
     :introduced => "The words introduce {name}, but the then: line gives it to nobody."
     :mentioned => "The words name {name} before they introduce it."
-    :taken(user) => "{user.known_as} takes {name}, so it has to have been introduced, and the "
-      + "then: line has to give it to each taker, ending with the last."
-    :used(user) => "{user.known_as} uses {name} without having it, or having taken it."
+    :taken(user) =>
+      "{words.capitalized(user.known_as)} takes {name}, so it has to have been introduced, and the "
+        + "then: line has to give it to each taker, ending with the last."
+    :used(user) =>
+      "{words.capitalized(user.known_as)} uses {name} without having it, or having taken it."
   }
 }
 

@@ -5,6 +5,8 @@ import ./tales
 import ./things { Item, Thing }
 import ./words { Roster }
 
+pub const comb: Str = embed "../examples/comb.tale"
+
 // Reading the tales for each key would be slow, and a constant can't hold a Frozen.
 const characters: List<Character> =
   tales.natives().flat_map(tale => tale.cast().map(person => copy person.value))

@@ -1,11 +1,17 @@
 // Reads a tale from the file in which it's written. README.md gives the layout.
 import ./events { Consequence, Deed, Event, Need, Place }
 import ./flaws
-import ./people { Character, Part, Pronouns }
+import ./people { Character, Part, Person, Pronouns }
 import ./stories { Story }
 import ./tales { Tale }
-import ./things { Item }
+import ./things { Item, Thing }
 import ./words { Backdrop, Roster, Setting }
+
+const max_name_size = 12
+const min_events = 2
+const max_events = 15
+const max_people = 7
+const max_things = 12
 
 // Lines are numbered from 1, and something that's missing is blamed on the first.
 pub data Fault { line: Int, message: Text }
@@ -39,14 +45,15 @@ data Heading {
   key_lines: Map<Text, Int> = Map(),  // where each key is declared
 }
 
-pub fn read(file: [u8]) -> Tale {
-  lines = read_lines(file.utf8_lossy())
+// The tale has to be named differently from those that are `growing` already.
+pub fn read(file: [u8], growing: [Tale]) -> Tale {
+  lines = read_lines(decode(file))
   var starts = List<Int>()
   for at, line in lines {
     if line.label == :event { starts.push(at) }
   }
 
-  heading = read_heading(lines[..starts.first() else lines.size])
+  heading = read_heading(lines[..starts.first() else lines.size], growing)
   name = heading.fact(:tale)
   title = heading.fact(:title)
   setting = Setting {
@@ -57,16 +64,37 @@ pub fn read(file: [u8]) -> Tale {
     mending: heading.fact(:mending),
   }
 
+  heading.check_leads()
+  if starts.size < min_events {
+    fail Fault { line: 1, message: "A tale needs at least {min_events} events." }
+  }
+
+  if starts.get(max_events) is some(start) {
+    fail lines[start].fault("A tale can have {max_events} events at most.")
+  }
+
   var all = List<Event>()
   for i, start in starts {
     event = read_event(lines[start], lines[start + 1..starts.get(i + 1) else lines.size], heading)
-    if flaws.explain(all, event, setting) is some(why) { fail lines[start].fault(why) }
+    slip = if i == 0 { heading.find_unintroduced(event) } else { heading.find_spelled_out(event) }
+    if (slip else flaws.explain(all, event, setting)) is some(why) { fail lines[start].fault(why) }
     all.push(event)
   }
 
+  heading.check_all_appear(all)
   story = Story.of(setting, all) else panic("each event has been checked")
   excuse = heading.facts.get(:excuse) else "had nothing better to do"
   Tale { name, title, excuse, telling: Frozen.of(story) }
+}
+
+fn decode(file: [u8]) -> Text {
+  text = file.utf8() else {
+    good_lines = file.split('\n').list().find_where(line => line.utf8() is none)
+      else panic("no character is split by a line end")
+    fail Fault { line: good_lines + 1, message: "This line isn't UTF-8 text." }
+  }
+
+  text
 }
 
 // Leaves out blank lines and comments, and extra spaces in the others.
@@ -85,7 +113,7 @@ fn read_lines(file: Str) -> List<Line> {
   lines
 }
 
-fn read_heading(lines: [Line]) -> Heading {
+fn read_heading(lines: [Line], growing: [Tale]) -> Heading {
   var heading = Heading {}
   for line in lines {
     label = line.label else fail line.fault(
@@ -98,6 +126,7 @@ fn read_heading(lines: [Line]) -> Heading {
     if label is :person | :object | :deed { continue }
     if heading.facts.has(label) { fail line.fault("There's a {label.name}: line already.") }
     if line.text.is_empty() { fail line.fault("The {label.name}: line is empty.") }
+    if label is :tale { check_name(line, growing) }
     heading.facts[label] = line.text
   }
 
@@ -111,6 +140,17 @@ fn read_heading(lines: [Line]) -> Heading {
   heading
 }
 
+fn check_name(line: Line, growing: [Tale]) {
+  name = line.text
+  if name.size > max_name_size or not name.bytes.all(c => c is 'a'..='z') {
+    fail line.fault("The name \"{name}\" has to be 1 to {max_name_size} lower-case letters.")
+  }
+
+  if growing.any(tale => tale.name == name) {
+    fail line.fault("A tale named {name} grows here already. Give this one another name.")
+  }
+}
+
 fn Heading.declare_person(edit self, line: Line, tale: Str) {
   [key, part_name, pronoun, known_as, calling] = line.columns()
     else fail line.fault("Write a person as: person: KEY | PART | she or he | NAME | CALLING")
@@ -118,8 +158,25 @@ fn Heading.declare_person(edit self, line: Line, tale: Str) {
   part = Part.from_name(part_name) else fail line.fault(
     "\"{part_name}\" isn't a part. Write hero, rival, elder, friend or wayfarer."
   )
-  pronouns = Pronouns.from_name(pronoun)
-    else fail line.fault("{known_as} has to be she or he, and not \"{pronoun}\".")
+  pronouns = Pronouns.from_name(pronoun) else fail line.fault(
+    "{words.capitalized(known_as)} has to be she or he, and not \"{pronoun}\"."
+  )
+  if part is :hero | :rival and @player_of(part) is some(first) {
+    fail line.fault(
+      "{words.capitalized(known_as)} can't be the {part.name}, since {first.known_as} is already."
+    )
+  }
+
+  if @roster.people.any((_, other) => words.is_same_name(other.known_as, known_as)) {
+    fail line.fault("Two people are called {known_as}.")
+  }
+
+  if @roster.people.size == max_people {
+    fail line.fault(
+      "{words.capitalized(known_as)} is one too many. A tale can have {max_people} people at most."
+    )
+  }
+
   @roster.people[key] = Frozen.of(Character { key, tale, part, pronouns, known_as, calling })
 }
 
@@ -131,7 +188,24 @@ fn Heading.declare_thing(edit self, line: Line, tale: Str) {
     fail line.fault("The kind of {known_as} has to be one word.")
   }
 
-  @roster.things[key] = Frozen.of(Item { key, tale, kind, known_as, introduction })
+  thing = Frozen.of(Item { key, tale, kind, known_as, introduction })
+  if thing.is_prize() and @prize() is some(first) {
+    fail line.fault(
+      "{words.capitalized(known_as)} can't be the prize, since {first.known_as} is already."
+    )
+  }
+
+  if @roster.things.any((_, other) => words.is_same_name(other.known_as, known_as)) {
+    fail line.fault("Two objects are called {known_as}.")
+  }
+
+  if @roster.things.size == max_things {
+    fail line.fault(
+      "{words.capitalized(known_as)} is one too many. A tale can have {max_things} objects at most."
+    )
+  }
+
+  @roster.things[key] = thing
 }
 
 fn Heading.declare_deed(edit self, line: Line, tale: Str) {
@@ -167,6 +241,58 @@ fn Heading.declare_key(edit self, key: Str, line: Line) {
 
 fn Heading.fact(self, label: Label) -> Text {
   @facts.get(label) else fail Fault { line: 1, message: "The {label.name}: line is missing." }
+}
+
+fn Heading.player_of(self, part: Part) -> Person? {
+  @roster.people.values().first_where(person => person.part == part)
+}
+
+fn Heading.prize(self) -> Thing? {
+  @roster.things.values().first_where(thing => thing.is_prize())
+}
+
+fn Heading.check_leads(self) {
+  for part in [Part.hero, :rival] {
+    if @player_of(part) is none {
+      fail Fault { line: 1, message: "The tale has no {part.name}." }
+    }
+  }
+
+  if @prize() is none { fail Fault { line: 1, message: "The tale has no prize." } }
+}
+
+// A branch never includes an opening, so it relies on this of whichever one it grows on.
+fn Heading.find_unintroduced(self, opening: Event) -> Text? {
+  for key, person in @roster.people {
+    if person.part is :hero | :rival and not opening.needs.has(:stranger(person)) {
+      return "The first event has to introduce {person.known_as}, the {person.part.name}, with "
+        + "<{key}.introduced>."
+    }
+  }
+
+  prize = try @prize()
+  if opening.needs.has(:unseen(prize)) { return none }
+  "The first event has to introduce {prize.known_as}, the prize, with <{prize.key}.introduced>."
+}
+
+fn Heading.find_spelled_out(self, event: Event) -> Text? {
+  slots = @roster.people.map((key, person) => (key, person.known_as))
+    + @roster.things.map((key, thing) => (key, thing.known_as))
+    + [Label.home, :road, :lair].map(place => ("{place.name}", @facts[place]))
+  (key, name) = try slots.first_where(((_, name)) => words.spells_out(event.words, name))
+  "The words spell out {name}, which couldn't be recast. Write <{key}> instead."
+}
+
+fn Heading.check_all_appear(self, all: [Event]) {
+  for key, line in @key_lines {
+    if @roster.people.get(key) is some(person) and not events.people_in(all).has(person) {
+      fail Fault { line, message: "{words.capitalized(person.known_as)} never appears." }
+    }
+
+    if @roster.things.get(key) is some(thing) and not events.things_in(all).has(thing) {
+      fail Fault { line, message: "{words.capitalized(thing.known_as)} never appears." }
+    }
+  }
 }
 
 fn read_event(top: Line, body: [Line], heading: Heading) -> Event {

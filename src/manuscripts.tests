@@ -1,15 +1,19 @@
+import ./helpers { comb }
+
 const bell: Str = embed "tales/bell.tale"
+
+fn tale_in(file: [u8]) -> Tale { read(file, []) }
 
 // Returns "LINE: message" for this file with one change, or "none".
 fn fault_with(file: Str, original: Str, changed: Str) -> Text {
   expect file.contains(original)
-  _ = read(file.replace(original, changed)) catch e { return "{e.line}: {e.message}" }
+  _ = tale_in(file.replace(original, changed)) catch e { return "{e.line}: {e.message}" }
   "none"
 }
 
 test "blank lines, comments, extra spaces and Windows line ends are harmless" {
-  expect read(bell.replace("\n", each("\r\n", "\n\n# event: No\n", " \n\t"))) == read(bell)
-  expect read("\u{feff}{bell}") == read(bell.trim())
+  expect tale_in(bell.replace("\n", each("\r\n", "\n\n# event: No\n", " \n\t"))) == tale_in(bell)
+  expect tale_in("\u{feff}{bell}") == tale_in(bell.trim())
 }
 
 test "a fault is blamed on its line, or on the first if something is missing" {
@@ -33,11 +37,135 @@ test "a declaration has all its columns, and a key of its own" {
 }
 
 test "a tale's people, objects and deeds are its own" {
-  twin = read(bell.replace("tale: bell", "tale: twin"))
-  expect not twin.cast().any(person => read(bell).cast().has(person))
-  expect not twin.props().any(thing => read(bell).props().has(thing))
+  twin = tale_in(bell.replace("tale: bell", "tale: twin"))
+  expect not twin.cast().any(person => tale_in(bell).cast().has(person))
+  expect not twin.props().any(thing => tale_in(bell).props().has(thing))
   expect fault_with(bell, "then: pike at road", "then: tobin at road")
     == `34: No person has the key "tobin".`
   expect fault_with(bell, "then: pike at road", "then: did quarrel")
     == `34: No deed has the key "quarrel".`
+}
+
+test "a fault of the story is blamed on its event, and names who or what is wrong" {
+  expect fault_with(comb, "comb, wren has shears", "comb")
+    == "26: The words name the shears, but the needs: line doesn't say that Wren has the shears."
+  expect fault_with(comb, "did promise", "did promise, dob gone")
+    == "33: This event assumes that Dob is on the chalk road, but Dob is gone."
+  expect fault_with(comb, "<dob> saw", "Dob saw")
+    == "33: The words spell out Dob, which couldn't be recast. Write <dob> instead."
+  expect fault_with(comb, "<dob> saw", "<bob> saw").starts_with("33: <bob> isn't a slot. It has")
+  expect fault_with(comb, "<dob> saw", "<dob.it> saw")
+    .starts_with("33: <dob.it> isn't a slot for Dob")
+  expect fault_with(comb, "<dob> saw", "<comb> saw").starts_with("33: <comb> doesn't say what")
+  expect fault_with(comb, "<dob> saw", "<dob saw").starts_with("33: The slot <dob saw")
+}
+
+test "after the first event, a name is a mistake in whole words, as declared or capitalized" {
+  spelled = each(
+    "Dob's",
+    "(Dob)",
+    "Dobbin, Dob",
+    "Lord\nHush",
+    "The shears",
+    "the wind comb",
+    "Millbrook",
+    "The chalk road",
+    "the Still House",
+  )
+  expect fault_with(comb, "were quiet.", "were quiet. {spelled}").starts_with("33: The words spell")
+  expect fault_with(comb, "to grind.", "to grind. {spelled}") == "none"
+}
+
+test "other words aren't taken for a name" {
+  other =
+    each("Dobbin", "Dobé", "éDob", "dob", "Hush", "shears", "bathe shears", "the mill stood idle")
+  expect fault_with(comb, "were quiet.", "were quiet. {other}") == "none"
+}
+
+test "a tale has one hero, rival and prize, and its first event introduces them" {
+  expect fault_with(comb, "| friend", "| hero")
+    == "10: Dob can't be the hero, since Wren is already."
+  expect fault_with(comb, "| friend", "| rival").starts_with("10: Dob can't be the rival")
+  expect fault_with(comb, "| blade", "| prize").starts_with("12: The shears can't be the prize")
+  expect fault_with(comb, "| hero", "| friend") == "1: The tale has no hero."
+  expect fault_with(comb, "| rival", "| elder") == "1: The tale has no rival."
+  expect fault_with(comb, "| prize", "| comb") == "1: The tale has no prize."
+  expect fault_with(comb, "<wren.introduced>", "nobody")
+    .starts_with("15: The first event has to introduce Wren, the hero")
+  expect fault_with(comb, "<hush.introduced>", "Someone").contains("introduce Lord Hush")
+  expect fault_with(comb, "<comb.introduced>", "it").contains("introduce the wind comb")
+}
+
+test "everyone and everything appears, and under a name of their own" {
+  extra = "deed: promise | the promise"
+  expect fault_with(comb, extra, "{extra}\nperson: al | elder | he | Al | a man")
+    == "14: Al never appears."
+  expect fault_with(comb, extra, "{extra}\nobject: cup | cup | the cup | a cup")
+    == "14: The cup never appears."
+  expect fault_with(comb, "| Dob |", "| lord  HUSH |") == "10: Two people are called lord HUSH."
+  expect fault_with(comb.replace("| Wren |", "| Élise |"), "| Dob |", "| éLISE |")
+    .starts_with("10: Two")
+  expect fault_with(comb, "| the shears |", "| The Wind Comb |").starts_with("12: Two objects")
+}
+
+test "a tale's name is short, in lower case and not in use" {
+  expect fault_with(comb, "tale: comb", "tale: {each("a", "abcdefghijkl")}") == "none"
+  bad = each("", "abcdefghijklm", "Comb", "my comb", "my_comb", "7", "cömb")
+  expect fault_with(comb, "tale: comb", "\ntale: {bad}").starts_with("2: ")
+  expect read(comb, [tale_in(comb)]) fails Fault { line: 1, .. }
+}
+
+// The comb's tale, made up to this size.
+fn comb_with(people: Int, things: Int, event_count: Int) -> Text {
+  var heading = "", slots = "", gains = ""
+  for i in 3..people {
+    key = "p".repeat(i)
+    heading.add("person: {key} | friend | he | P{i} | a man\n")
+    slots.add(" <{key}.introduced>")
+  }
+
+  for i in 2..things {
+    key = "t".repeat(i)
+    heading.add("object: {key} | toy | toy {i} | a toy\n")
+    slots.add(" <{key}.introduced>")
+    gains.add(", wren has {key}")
+  }
+
+  comb
+      .replace("deed:", "{heading}deed:")
+      .replace("to grind.", "to grind.{slots}")
+      .replace("hush at lair, hush has comb\n", "hush at lair, hush has comb{gains}\n")
+    + "event: More\nTime passed.\n".repeat(event_count - 4)
+}
+
+test "a tale has 2 to 15 events, and at most 7 people and 12 objects" {
+  largest = tale_in(comb_with(7, 12, 15))
+  expect largest.cast().size == 7 and largest.props().size == 12 and largest.length() == 15
+  expect tale_in(comb_with(8, 2, 4)) fails Fault { line: 17, .. }
+  expect tale_in(comb_with(3, 13, 4)) fails Fault { line: 23, .. }
+  expect tale_in(comb_with(3, 2, 16)) fails Fault { line: 60, .. }
+  expect tale_in(comb.cut_text("event: A quiet").0).length() == 2
+  expect tale_in(comb.cut_text(each("event: Setting", "event:", "tale:")).0) fails Fault {
+    line: 1,
+    ..,
+  }
+}
+
+test "an event has a title, its needs and consequences, and then its words" {
+  expect fault_with(comb, "event: Full sail", "event:") == "33: This event has no title."
+  expect fault_with(comb, "were quiet.", "were quiet.\nevent: Hush")
+    == "38: This event has no words."
+  expect fault_with(comb, "were quiet.", "were quiet.\nHe said: good night.") == "none"
+  expect fault_with(comb, "then: wren at home, dob at home", each("", "then:")) == "none"
+  expect fault_with(comb, "then: wren at home, dob", "needs: dob")
+    .starts_with("35: An event has one")
+  expect fault_with(comb, "were quiet.", "were quiet.\n{each("then: dob gone", "deed: a | b")}")
+    .starts_with("38: ")
+  item = each("dob", "dob at sea", "comb at home", "dob has wren", "promise gone", "after dob", "")
+  expect fault_with(comb, "after promise", "after promise, {item}").starts_with("34: ")
+  expect fault_with(comb, "dob at home", "dob at home, {item}").starts_with("35: ")
+}
+
+test "a file that isn't UTF-8 is refused at the first line that isn't" {
+  expect tale_in(concat([comb, "# caf", [0xe9], "\n", [0xff]])) fails Fault { line: 38, .. }
 }

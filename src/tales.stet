@@ -18,7 +18,7 @@ const files = embed "tales/"
 
 pub fn Native.tale(self) -> Tale {
   (_, file) = files.first_where(((name, _)) => name == "{@name}.tale") else panic("each has a file")
-  manuscripts.read(file) catch e { panic("{@name}.tale:{e.line}: {e.message}") }
+  manuscripts.read(file, []) catch e { panic("{@name}.tale:{e.line}: {e.message}") }
 }
 
 pub fn natives() -> List<Tale> { Native.all.map(native => native.tale()) }

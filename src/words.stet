@@ -1,4 +1,5 @@
 // An event's words, kept with slots for people, objects and places so that they can be recast.
+import unicode
 import ./people { Person }
 import ./things { Thing }
 
@@ -117,6 +118,33 @@ fn is_between_sentences(text: Str) -> Bool {
 }
 
 pub fn capitalized(text: Str) -> Text {
-  first = text.first_bytes(1)
-  "{first.upper_ascii()}{text[first.size..]}"
+  (first, size) = text.decode_char(0) else return ""
+  "{unicode.title_char(first)}{text[size..]}"
 }
+
+pub fn is_same_name(name: Str, other: Str) -> Bool {
+  unicode.name_key(name) == unicode.name_key(other)
+}
+
+// Whether the name is there outside a slot, in whole words, as it's given or with a capital.
+pub fn spells_out(pieces: [Piece], name: Str) -> Bool {
+  pieces.any(piece => {
+    piece is :plain(text) and (has_words(text, name) or has_words(text, capitalized(name)))
+  })
+}
+
+fn has_words(text: Str, wanted: Str) -> Bool {
+  var previous = ' '
+  for (at, c) in unicode.char_indices(text) {
+    if not is_in_word(previous) and text[at..].strip_prefix(wanted) is some(rest) {
+      (next, _) = rest.decode_char(0) else return true
+      if not is_in_word(next) { return true }
+    }
+
+    previous = c
+  }
+
+  false
+}
+
+fn is_in_word(c: Char) -> Bool { unicode.is_letter(c) or unicode.is_digit(c) }

@@ -30,6 +30,12 @@ test "a slot gets a capital only at the start of a sentence" {
     == `"Go." He went. "Why?" he asked.`
 }
 
+test capitalized {
+  "the knife" => "The knife"
+  "élise"     => "Élise"
+  ""          => ""
+}
+
 test "a slot that means nothing is refused" {
   expect parsed("<nobody>") fails BadSlot { slot: "nobody", is_closed: true }
   expect parsed("<maren.whose>") fails BadSlot { slot: "maren.whose", is_closed: true }
