@@ -12,7 +12,7 @@ pub fn castings(trunk: Trunk, branch: Branch) -> List<Casting> {
   var found: List<Casting> = [Casting()]
   roles = events.people_in(branch.events())
   for i, role in roles {
-    candidates = trunk.tale.cast().filter(player => can_play(trunk, player, branch, role))
+    candidates = candidates_for(trunk, branch, role)
     found =
       found.flat_map(partial => candidates.filter_map(player => partial.with_player(role, player)))
     if found.is_empty() {
@@ -22,10 +22,9 @@ pub fn castings(trunk: Trunk, branch: Branch) -> List<Casting> {
 
   for edit casting in found {
     for thing in events.things_in(branch.events()) {
-      // If two objects have the same stand-in, the second stays as it is.
-      is_cast = casting.set_prop(thing, stand_in(trunk, branch, casting, thing))
-        or casting.set_prop(thing, thing)
-      if not is_cast { panic("no object belongs to two tales") }
+      if not casting.set_prop(thing, stand_in(trunk, branch, casting, thing)) {
+        panic("a stand-in is free, and no object belongs to two tales")
+      }
     }
   }
 
@@ -33,16 +32,31 @@ pub fn castings(trunk: Trunk, branch: Branch) -> List<Casting> {
 }
 
 // These roles can't all be filled. The last may be empty only because its usual player has had to
-// cover for someone else, so this finds one whose usual player can't take it.
+// cover for someone else, so this looks for one that no usual player can take. If there's none, the
+// branch has more roles of some part than the trunk has people.
 fn role_to_blame(trunk: Trunk, branch: Branch, roles: [Person]) -> Person {
-  roles.last_where(role => not can_play(trunk, trunk.tale.player_of(role.part), branch, role))
-    else panic("casting like for like would have filled them")
+  roles.last_where(
+    role => candidates_for(trunk, branch, role).all(player => player.part != role.part)
+  ) else roles[roles.size - 1]
+}
+
+// In order of appearance. If the trunk's tale has nobody of that part, the role's own character
+// comes as a guest.
+fn candidates_for(trunk: Trunk, branch: Branch, role: Person) -> List<Person> {
+  cast = trunk.tale.cast()
+  if cast.all(player => player.part != role.part) { return [role] }
+  cast.filter(player => can_play(trunk, player, branch, role))
 }
 
 fn can_play(trunk: Trunk, player: Person, branch: Branch, role: Person) -> Bool {
   so_far = trunk.history()
-  if so_far.is_gone(player) { return false }
-  if branch.wants().has(:stranger(role)) { return so_far.meets(:stranger(player)) }
+
+  // Nobody is introduced twice, and nobody plays who is gone or was never given a place.
+  if trunk.has_met(player)
+      and (branch.wants().has(:stranger(role)) or not so_far.meets(:known(player))) {
+    return false
+  }
+
   if role.part == player.part { return true }
   if player.part is :hero | :rival { return false }
 
@@ -57,14 +71,18 @@ fn can_play(trunk: Trunk, player: Person, branch: Branch, role: Person) -> Bool 
 }
 
 // The prize is always the trunk's. So is any other object that the branch starts with, if its user
-// already has one of that kind.
+// has one of that kind to spare.
 fn stand_in(trunk: Trunk, branch: Branch, casting: Casting, thing: Thing) -> Thing {
-  alike = trunk.tale.props().first_where(prop => prop.kind == thing.kind) else return thing
-  is_at_hand = branch.wants().any(need => {
-    need is :has(role, wanted)
-      and wanted == thing
-      and trunk.history().holder_of(alike) == casting.player(role)
-  })
+  if thing.is_prize() { return trunk.tale.prize() }
+  for need in branch.wants() {
+    if need is :has(role, wanted) and wanted == thing {
+      return trunk.tale.props().first_where(prop => {
+        prop.kind == thing.kind
+          and not casting.has_prop(prop)
+          and trunk.history().holder_of(prop) == casting.player(role)
+      }) else thing
+    }
+  }
 
-  if thing.is_prize() or is_at_hand { alike } else { thing }
+  thing
 }

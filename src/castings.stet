@@ -29,7 +29,7 @@ pub fn Casting.with_player(self, role: Person, player: Person) -> Casting? {
 
 // Returns false if the stand-in is already in use.
 pub fn Casting.set_prop(edit self, thing: Thing, stand_in: Thing) -> Bool {
-  if @props.any((_, prop) => prop == stand_in) { return false }
+  if @has_prop(stand_in) { return false }
   @props[thing] = stand_in
   true
 }
@@ -37,6 +37,8 @@ pub fn Casting.set_prop(edit self, thing: Thing, stand_in: Thing) -> Bool {
 pub fn Casting.has_player(self, person: Person) -> Bool {
   @players.any((_, player) => player == person)
 }
+
+pub fn Casting.has_prop(self, thing: Thing) -> Bool { @props.any((_, prop) => prop == thing) }
 
 pub fn Casting.player(self, role: Person) -> Person {
   @players.get(role) else panic("every role is cast")

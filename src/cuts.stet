@@ -1,6 +1,7 @@
 // The two halves of a graft: the opening of one tale, and the ending of another.
 import ./events { Consequence, Event, Need }
 import ./history { History }
+import ./people { Person }
 import ./tales { Tale }
 
 // A tale up to and including event number `last`. Events are numbered from 1.
@@ -12,6 +13,10 @@ pub data Branch { tale: Tale, first: Int } where 2 <= first <= tale.length()
 pub fn Trunk.events(self) -> [Event] { @tale.story().events[..@last] }
 pub fn Trunk.history(self) -> History { History.after(@events()) }
 pub fn Branch.events(self) -> [Event] { @tale.story().events[@first - 1..] }
+
+pub fn Trunk.has_met(self, person: Person) -> Bool {
+  @events().any(event => event.needs_person(person))
+}
 
 // A cut falls just after the event that it names, and nothing is lost or repeated across it.
 pub proof fn cuts_cleanly(trunk: Trunk, rest: Branch) {

@@ -1,11 +1,23 @@
 // The six tales' people, objects and deeds, for the tests to name by their keys.
 import ./events { Consequence, Deed, Event, Need }
+import ./manuscripts
 import ./people { Character, Person }
-import ./tales
+import ./tales { Tale }
 import ./things { Item, Thing }
 import ./words { Roster }
 
 pub const comb: Str = embed "../examples/comb.tale"
+
+// The tale in this file, with each of these changes made to it.
+pub fn changed(file: Str, changes: [(Str, Str)]) -> Tale {
+  var text = "{file}"
+  for (original, replacement) in changes {
+    expect text.contains(original)
+    text = text.replace(original, replacement)
+  }
+
+  manuscripts.read(text, []) catch e { panic("{e.line}: {e.message}") }
+}
 
 // Reading the tales for each key would be slow, and a constant can't hold a Frozen.
 const characters: List<Character> =

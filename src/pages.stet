@@ -2,7 +2,7 @@
 import unicode
 import unicode/wrapping
 import ./bridges
-import ./cuts { Trunk }
+import ./cuts { Branch, Trunk }
 import ./events { Consequence, Need, Place }
 import ./people { Person }
 import ./gardener { Graft, Refusal }
@@ -80,7 +80,8 @@ pub fn cut(trunk: Trunk, donors: [Tale]) -> Text {
 fn standing(trunk: Trunk, person: Person) -> Text {
   so_far = trunk.history()
   if so_far.is_gone(person) { return "is gone" }
-  place = so_far.place_of(person) else return "hasn't appeared yet"
+  if not trunk.has_met(person) { return "hasn't appeared yet" }
+  place = so_far.place_of(person) else return "has been met, but has no place"
   held = trunk.tale.props().filter(thing => so_far.holder_of(thing) == person)
   carrying = if held.is_empty() { "" } else { ", with {listed(held.map(thing => thing.known_as))}" }
   "is {whereabouts(place, trunk.tale.story().setting)}{carrying}"
@@ -94,9 +95,8 @@ fn listed(names: [Str]) -> Text {
 pub fn new_graft(number: Int, graft: Graft) -> Text {
   var page = "The join takes.\n"
   for role, player in graft.casting.players {
-    page.add(
-      "  {words.capitalized(player.known_as)} plays {role.known_as}, the {role.part.name}.\n"
-    )
+    playing = if player == role { "comes as a guest" } else { "plays {role.known_as}" }
+    page.add("  {words.capitalized(player.known_as)} {playing}, the {role.part.name}.\n")
   }
 
   for thing, prop in graft.casting.props {
@@ -115,11 +115,10 @@ pub fn new_graft(number: Int, graft: Graft) -> Text {
   page + "To read the whole story, type: read {number}\n"
 }
 
-pub fn refusal(trunk: Trunk, reason: Refusal) -> Text {
+pub fn refusal(trunk: Trunk, branch: Branch, reason: Refusal) -> Text {
   why = match reason {
     :same_tale => "The branch has to come from another tale."
-    :nobody_to_play(role) =>
-      "Nobody is free to play {role.known_as}, the {role.part.name}.{why_so_few(trunk, role)}"
+    :nobody_to_play(role) => "Nobody is free to play {role.known_as}, the {role.part.name}.{why_so_few(trunk, branch, role)}"
     :missing(need) => "The branch assumes that {condition(need, trunk.tale.story().setting)}, and no bridge can do so much."
     :too_far(count) => "Too much is missing. The bridge would run to {count} sentences, and "
       + "{bridges.max_sentences} is all that it can bear."
@@ -128,20 +127,20 @@ pub fn refusal(trunk: Trunk, reason: Refusal) -> Text {
   paragraph("The join won't take. {why}")
 }
 
-fn why_so_few(trunk: Trunk, role: Person) -> Text {
+fn why_so_few(trunk: Trunk, branch: Branch, role: Person) -> Text {
   so_far = trunk.history()
   var text = ""
   for person in trunk.tale.cast() {
     if so_far.is_gone(person) {
       text.add(" {words.capitalized(person.known_as)} is gone.")
     } else if person.part == role.part
-        and so_far.meets(:known(person))
-        and role.part is :friend | :wayfarer {
+        and trunk.has_met(person)
+        and (branch.wants().has(:stranger(role)) or not so_far.meets(:known(person))) {
       text.add(" {words.capitalized(person.known_as)} has been met already.")
     }
   }
 
-  text
+  if text.is_empty() { " There are too few people to go round." } else { text }
 }
 
 pub fn condition(need: Need, setting: Setting) -> Text {

@@ -90,7 +90,7 @@ fn Session.graft(edit self, tale: Tale, number: Str) -> Text {
   grown = @orchard.graft(trunk, branch) catch e {
     return match e {
       AlreadyGrowing(twin) => "That branch already grows here, as graft {twin.number}.\n"
-      Refusal(refusal) => pages.refusal(trunk, refusal)
+      Refusal(refusal) => pages.refusal(trunk, branch, refusal)
     }
   }
 
