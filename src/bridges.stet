@@ -169,22 +169,32 @@ table journey(from: Place, to: Place, has_lead: Bool) -> Str {
 fn Draft.meet_strangers(edit self) {
   claim if (old self).is_needless() { identical(self, old self) }
 
-  lead = @lead() else return
   for need in @missing() {
-    :at(person, place) = need else continue
+    (:at(person, _) | :known(person) | :has(person, _)) = need else continue
     if not @so_far.meets(:stranger(person)) { continue }
 
-    sentence = match place {
-      :home => "Meanwhile <who.introduced> came to stay in <home>, and heard so much about "
-        + "<lead> that <who.they> took to watching the road."
-      :lair => "Behind <lead> came <who.introduced>,"
-      :road | :wayside => "On the way <lead> fell in with <who.introduced>,"
-    }
-
-    var pieces = phrase(sentence, person, lead)
+    place = if need is :at(_, wanted) { wanted } else { @usual_place(person) }
+    lead = if @lead() is some(hero) and @so_far.meets(:known(hero)) { hero } else { none }
+    var pieces = phrase(arrival(place, lead is not none), person, lead)
     if place is not :home { pieces.push(:plain(" who {@branch.tale.excuse}.")) }
     @add(pieces, [:moves(person, place)])
   }
+}
+
+// Where the player's role stood as the branch began, in its own tale.
+fn Draft.usual_place(self, player: Person) -> Place {
+  role = @casting.players.keys().first_where(role => @casting.player(role) == player)
+    else panic("only players are wanted")
+  @branch.history().place_of(role) else panic("a tale meets its own branch's wants")
+}
+
+table arrival(place: Place, has_lead: Bool) -> Str {
+  :home | true  => "Meanwhile <who.introduced> came to stay in <home>, and heard so much about <lead> that <who.they> took to watching the road."
+  :home | false => "Meanwhile <who.introduced> came to stay in <home>."
+  :lair | true  => "Behind <lead> came <who.introduced>,"
+  :lair | false => "To <lair> came <who.introduced>,"
+  _     | true  => "On the way <lead> fell in with <who.introduced>,"
+  _     | false => "Along <road> came <who.introduced>,"
 }
 
 fn Draft.find_things(edit self) {

@@ -14,6 +14,9 @@ pub fn Trunk.events(self) -> [Event] { @tale.story().events[..@last] }
 pub fn Trunk.history(self) -> History { History.after(@events()) }
 pub fn Branch.events(self) -> [Event] { @tale.story().events[@first - 1..] }
 
+// How things stood in the branch's own tale, just before it.
+pub fn Branch.history(self) -> History { History.after(@tale.story().events[..@first - 1]) }
+
 pub fn Trunk.has_met(self, person: Person) -> Bool {
   @events().any(event => event.needs_person(person))
 }

@@ -1,5 +1,5 @@
 import ./events { Consequence }
-import ./helpers { all_people, all_things, deed, what, who }
+import ./helpers { all_people, all_things, bell, changed, comb, deed, what, who }
 import ./tales { Native }
 import ./things { Thing }
 import ./words { Backdrop }
@@ -60,6 +60,40 @@ test "nobody becomes the rival without stealing the prize" {
 }
 
 test "a bridge is short" { expect grafted(:ember, 2, :bell, 5) fails :too_far(4) }
+
+// The bridge from the comb's first event to this ending, which follows the bell's fourth.
+fn bridge_to(ending: Str) -> Text {
+  file = "{bell.cut_text("event: The wager").0}event: The end\n{ending}"
+  donor = changed(file, [])
+  joined = graft(Trunk { tale: changed(comb, []), last: 1 }, Branch { tale: donor, first: 5 })
+  words.render((joined.bridge else return "").words, joined.story.setting)
+}
+
+test "a bridge introduces a guest who is only named, at the place where she stood in her own tale" {
+  expect bridge_to("<maren> thought of <oda>.")
+    == "Meanwhile a fisherman's widow called Oda came to stay in Millbrook, and heard so much "
+      + "about Wren that she took to watching the road."
+}
+
+test "a bridge introduces strangers to a branch that has no hero" {
+  expect bridge_to("<oda> wrote to <whelk>.")
+    == "Meanwhile a fisherman's widow called Oda came to stay in Millbrook. Along the chalk road "
+      + "came a retired pirate called Dame Whelk, who knew exactly how such things should be done."
+}
+
+test "a stranger is introduced before finding anything, even an object of a new kind" {
+  donor = changed(comb, [
+    ("| blade", "| charm"),
+    ("wren has shears, dob at road", "dob at road, dob has shears"),
+    ("wren at road, dob at road, hush at lair, hush has comb, wren has", "hush has comb, dob has"),
+    ("<wren> snipped", "<dob> snipped"),
+    ("wren at road, dob at road, wren has comb", "wren has comb"),
+  ])
+  joined = graft(Trunk { tale: Native.bell.tale(), last: 2 }, Branch { tale: donor, first: 3 })
+  expect words.render(joined.bridge?.words else [], joined.story.setting)
+    == "On the way Maren fell in with a one-legged heron called Pike, who had nothing better to "
+      + "do. Soon after, under a hedge, Pike found a pair of sheep shears."
+}
 
 // The tests below try every cut of every tale with every branch. They go by the printed words where
 // they can, and keep their own account of who has what.

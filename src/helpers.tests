@@ -6,6 +6,7 @@ import ./tales { Tale }
 import ./things { Item, Thing }
 import ./words { Roster }
 
+pub const bell: Str = embed "tales/bell.tale"
 pub const comb: Str = embed "../examples/comb.tale"
 
 // The tale in this file, with each of these changes made to it.

@@ -1,6 +1,4 @@
-import ./helpers { comb }
-
-const bell: Str = embed "tales/bell.tale"
+import ./helpers { bell, comb }
 
 fn tale_in(file: [u8]) -> Tale { read(file, []) }
 
