@@ -8,11 +8,13 @@ import ./history { History }
 import ./people { Person }
 import ./stories { Story }
 import ./tales { Tale }
+import ./words { Piece }
 
 pub type Refusal =
   | same_tale
   | nobody_to_play(role: Person)
   | missing(Need)
+  | shared_name(Text)
   | too_far(sentence_count: Int)
 
 pub type Graft {
@@ -75,6 +77,14 @@ fn wants_of(branch: Branch, casting: Casting) -> List<Need> {
   branch.wants().map(need => casting.recast_need(need))
 }
 
+// A slot for everyone and everything that the grafted story would have in it.
+fn roll_call(trunk: Trunk, casting: Casting) -> List<Piece> {
+  people = events.people_in(trunk.events()) + casting.players.values()
+  things = events.things_in(trunk.events()) + casting.props.values()
+  people.map(person => Piece.person(person, :named))
+    + things.map(thing => Piece.thing(thing, :mentioned))
+}
+
 fn join(trunk: Trunk, branch: Branch, casting: Casting) -> Graft {
   wants = wants_of(branch, casting)
   bridge = bridges.draft(trunk, branch, casting, wants)
@@ -86,6 +96,10 @@ fn join(trunk: Trunk, branch: Branch, casting: Casting) -> Graft {
 
   // A missing deed is named first, since it rules the branch out whatever else is mended.
   if unmet.min_by(need => need is not :after(_)) is some(need) { fail Refusal.missing(need) }
+  if stories.find_shared_name(roll_call(trunk, casting)) is some(name) {
+    fail Refusal.shared_name(name)
+  }
+
   if bridge is some(drafted) and drafted.sentence_count > bridges.max_sentences {
     fail Refusal.too_far(drafted.sentence_count)
   }

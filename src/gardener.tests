@@ -95,6 +95,36 @@ test "a stranger is introduced before finding anything, even an object of a new 
       + "do. Soon after, under a hedge, Pike found a pair of sheep shears."
 }
 
+test "a join that would give two objects one name is refused with the name" {
+  trunk = Trunk { tale: Native.bell.tale(), last: 3 }
+  name = each("the knife", "THE Knife", "the tide bell")
+  donor = changed(comb, [("blade | the shears", "charm | {name}")])
+  expect graft(trunk, Branch { tale: donor, first: 3 }) fails :shared_name(name)
+}
+
+test "a name is shared only if both who bear it are in the story" {
+  trunk = Trunk { tale: Native.bell.tale(), last: 3 }
+  columns = each("blade | the knife", "charm | the lantern", "charm | Maren")
+  donor = changed(comb, [("blade | the shears", columns), ("| Dob |", "| Oda |")])
+  expect graft(trunk, Branch { tale: donor, first: 3 }) succeeds
+}
+
+test "a guest can't join a namesake, so another casting is used if there is one" {
+  branch = Branch { tale: Native.bell.tale(), first: 5 }
+  expect graft(
+    Trunk { tale: changed(comb, [("| Dob |", "| oda |")]), last: 2 },
+    branch,
+  ) fails :shared_name("Oda")
+
+  two_friends = changed(comb, [
+    ("| Dob |", "| Oda |"),
+    ("deed:", "person: al | friend | he | Al | a mole\ndeed:"),
+    ("were quiet.", "were quiet, and so did <al.introduced>."),
+  ])
+  joined = graft(Trunk { tale: two_friends, last: 1 }, Branch { ..branch, first: 2 })
+  expect joined.casting.player(who("pike")).known_as == "Al"
+}
+
 // The tests below try every cut of every tale with every branch. They go by the printed words where
 // they can, and keep their own account of who has what.
 

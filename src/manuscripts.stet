@@ -82,7 +82,7 @@ pub fn read(file: [u8], growing: [Tale]) -> Tale {
   }
 
   heading.check_all_appear(all)
-  story = Story.of(setting, all) else panic("each event has been checked")
+  story = Story.of(setting, all) else panic("each name and each event has been checked")
   excuse = heading.facts.get(:excuse) else "had nothing better to do"
   Tale { name, title, excuse, telling: Frozen.of(story) }
 }

@@ -120,6 +120,7 @@ pub fn refusal(trunk: Trunk, branch: Branch, reason: Refusal) -> Text {
     :same_tale => "The branch has to come from another tale."
     :nobody_to_play(role) => "Nobody is free to play {role.known_as}, the {role.part.name}.{why_so_few(trunk, branch, role)}"
     :missing(need) => "The branch assumes that {condition(need, trunk.tale.story().setting)}, and no bridge can do so much."
+    :shared_name(name) => "The story would have two called {name}, and no way to tell them apart."
     :too_far(count) => "Too much is missing. The bridge would run to {count} sentences, and "
       + "{bridges.max_sentences} is all that it can bear."
   }

@@ -1,4 +1,5 @@
 // A story is a run of events that holds together. Tales and grafts are both told from one.
+import unicode
 import ./events { Consequence, Event, Need }
 import ./history { History, can_happen, got_last, is_gain, is_in_hand, is_met }
 import ./people { Person }
@@ -7,6 +8,7 @@ import ./words { Piece, Setting }
 
 pub type Story { pub readonly setting: Setting, pub readonly events: List<Event> }
   claim holds_together(@events)
+  claim has_no_namesakes(@events.flat_map(event => event.words))
   // Once an event has sent someone away or used something up, no later event speaks of them.
   claim every i, event in @events {
     every j in 0..i {
@@ -138,15 +140,51 @@ spec fn lists_thing(needs: [Need], thing: Thing) -> Bool {
   any need in needs { need is :unseen(what) | :has(_, what) and what == thing }
 }
 
-// Returns none unless every event can follow those before it.
+// No two people, and no two objects, have the same name, whatever its case.
+spec fn has_no_namesakes(pieces: [Piece]) -> Bool {
+  every piece in pieces {
+    every other in pieces {
+      (if piece is :person(a, _) and other is :person(b, _) and a != b {
+        unicode.name_key(a.known_as) != unicode.name_key(b.known_as)
+      })
+        and (if piece is :thing(a, _) and other is :thing(b, _) and a != b {
+          unicode.name_key(a.known_as) != unicode.name_key(b.known_as)
+        })
+    }
+  }
+}
+
+// Returns a name that two people share, or two objects.
+pub fn find_shared_name(pieces: [Piece]) -> Text? {
+  claim (result is none) == has_no_namesakes(pieces)
+
+  var people = Map<Text, Person>(), things = Map<Text, Thing>()
+  for piece in pieces {
+    if piece is :person(person, _) {
+      first = people.get_or_insert(unicode.name_key(person.known_as), person)
+      if first != person { return person.known_as }
+    }
+
+    if piece is :thing(thing, _) {
+      first = things.get_or_insert(unicode.name_key(thing.known_as), thing)
+      if first != thing { return thing.known_as }
+    }
+  }
+
+  none
+}
+
+// Returns none unless every event can follow those before it, and no name is shared.
 pub fn Story.of(setting: Setting, all: [Event]) -> Story? {
-  claim (result is not none) == holds_together(all)
+  claim (result is not none)
+    == (holds_together(all) and has_no_namesakes(all.flat_map(event => event.words)))
   claim if result is some(story) { story.setting == setting and story.events == all }
 
   for i, event in all {
     if not is_possible(all[..i], event) { return none }
   }
 
+  if find_shared_name(all.flat_map(event => event.words)) is not none { return none }
   Story { setting, events: all }
 }
 

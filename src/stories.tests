@@ -1,4 +1,5 @@
 import ./helpers { deed, what, who, written }
+import ./people { Character }
 
 // Says whether such an event can follow these consequences. They're taken on trust, so that a
 // refusal is always about the event itself.
@@ -185,4 +186,15 @@ test "a story is refused if any of its events is, even the last" {
   expect Story.of(setting, [arrival, gift]) is not none
   expect Story.of(setting, [gift, arrival]) is none
   expect Story.of(setting, [arrival, meal]) is none
+}
+
+test "a story is refused if two of its people have one name" {
+  setting = Setting { home: "", road: "", lair: "", trouble: "", mending: "" }
+  name = each("Oda", "ODA", "Odo")
+  other = Frozen.of(Character { ..who("pike").value, known_as: name })
+  arrivals = [who("oda"), other].map(person => {
+    Event.of("Arrival", [], [:moves(person, :home)], [:person(person, :introduced)])
+  })
+
+  expect (Story.of(setting, arrivals) is not none) == (name == "Odo")
 }
