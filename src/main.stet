@@ -4,12 +4,14 @@ import io
 import ./session { Session }
 
 // Cut one folk tale and graft another's ending onto it. Type help for the commands.
-data Options {}
+data Options {
+  files: List<cli.File>,  // tales of your own, to plant first
+}
 
-Options is cli.Cli
+Options is cli.Cli { files as "FILE" }
 
-fn converse() {
-  var input = io.stdin(), visit = Session()
+fn converse(edit visit: Session) {
+  var input = io.stdin()
   io.write_stdout("{visit.welcome()}\n")
   while input.read_line() is some(line) {
     page = visit.answer(line.utf8_lossy()) else return
@@ -18,7 +20,15 @@ fn converse() {
 }
 
 fn main() -> u8 {
-  _ = cli.read<Options>("orchard") catch e { return cli.report(e) }
-  converse() catch e { return io.report(1, "orchard: {e}") }
+  options = cli.read<Options>("orchard") catch e { return cli.report(e) }
+  var visit = Session()
+  for file in options.files {
+    _ = visit.plant(file.text()) catch trouble {
+      io.print_error(trouble.message)
+      return 1
+    }
+  }
+
+  converse(edit visit) catch e { return io.report(1, "orchard: {e}") }
   0
 }

@@ -1,6 +1,7 @@
 // These tests run the real main on a simulated machine.
 import tasks
-import server/scenarios { becomes_true, run_command, start_command }
+import server/scenarios { becomes_true, run_command, start_command, write_file }
+import ./helpers { comb }
 
 // Returns what the program prints after its welcome.
 fn printed(input: [u8]) -> Text {
@@ -40,5 +41,32 @@ test "each line is answered as it's typed" with scenarios {
     expect becomes_true(1s, () => process.stdout().contains("No such tale grows here."))
     process.type_text("quit\n")
     expect process.wait_for_exit(1s) == 0
+  })
+}
+
+test "files on the command line are planted in order, before the welcome" with scenarios {
+  scenarios.run(main, autostart: false, () => {
+    write_file("comb.tale", comb)
+    write_file("brush.tale", comb.replace("tale: comb", "tale: brush"))
+    outcome = run_command("comb.tale brush.tale", input: "cut bell 3\n")
+    expect outcome.exit_code == 0 and outcome.stderr == ""
+    expect outcome.stdout.starts_with("The Orchard of Grafted Tales\n")
+    expect outcome.stdout.contains(
+      "The Morning Egg\n  comb     The Comb of the Wind\n  brush    The Comb of the Wind\n"
+    )
+    expect outcome.stdout.ends_with("  graft comb     2 or 3*\n  graft brush    2 or 3*\n\n")
+  })
+}
+
+test "a file on the command line that can't be planted ends the program" with scenarios {
+  scenarios.run(main, autostart: false, () => {
+    write_file("good.tale", comb.replace("tale: comb", "tale: good"))
+    write_file("comb.tale", comb.replace("| friend", "| hero"))
+    (file, message) = each(
+      ("comb.tale", "comb.tale:10: Dob can't be the hero, since Wren is already.\n"),
+      ("no.tale", "Can't read no.tale: no such file or folder. Check the name, and try again.\n"),
+    )
+    outcome = run_command("good.tale {file}", input: "tales\n")
+    expect outcome.exit_code == 1 and outcome.stdout == "" and outcome.stderr == message
   })
 }

@@ -2,19 +2,32 @@
 // made.
 import ./cuts { Branch, Trunk }
 import ./gardener { Graft }
+import ./manuscripts
 import ./tales { Tale }
 
 pub type Orchard { pub readonly tales: List<Tale>, pub readonly grafts: List<Graft> = [] }
-  claim every method { keeps(old @grafts, @grafts) }
+  claim every method { keeps(old @grafts, @grafts) and keeps(old @tales, @tales) }
 
-// Every graft that was there is still there, unchanged and under the same number.
-pub spec fn keeps(before: [Graft], after: [Graft]) -> Bool {
-  before.size <= after.size and every i, graft in before { identical(after[i], graft) }
+// Every graft or tale that was there is still there, unchanged and in the same position.
+pub spec fn keeps<T: Exact>(before: [T], after: [T]) -> Bool {
+  before.size <= after.size and every i, grown in before { identical(after[i], grown) }
 }
 
 pub data AlreadyGrowing { number: Int }
 
 pub fn Orchard.new() -> Orchard { Orchard { tales: tales.natives() } }
+
+// Adds the tale that's written in this file, after the others.
+pub fn Orchard.plant(edit self, file: [u8]) -> Tale {
+  claim if fails { identical(self, old self) }
+  claim if succeeds {
+    @tales == old @tales + [result] and identical(@grafts, old @grafts)
+  }
+
+  tale = manuscripts.read(file, @tales)
+  @tales.push(tale)
+  tale
+}
 
 // Returns the new graft's number.
 pub fn Orchard.graft(edit self, trunk: Trunk, branch: Branch) -> Int {

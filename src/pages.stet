@@ -21,7 +21,7 @@ pub fn paragraph(text: Str, label: Str = "") -> Text {
   page
 }
 
-fn heading(title: Str) -> Text { "{title}\n{"=".repeat(title.size)}\n" }
+fn heading(title: Str) -> Text { "{title}\n{"=".repeat(unicode.display_width(title))}\n" }
 
 pub fn list_of_tales(all: [Tale]) -> Text {
   unicode.format_table(all.map(tale => ["  {tale.name}", "{tale.title}"]), [])
@@ -39,13 +39,15 @@ pub fn needs_and_consequences(told: Tale) -> Text {
   var page = heading(told.title)
   for i, event in told.story().events {
     page.add("\n{i + 1}  {event.title}\n")
-    page.add(paragraph(event.needs.map(need => condition(need, setting)).join("; "), "   needs: "))
-    page.add(
-      paragraph(event.consequences.map(step => outcome(step, setting)).join("; "), "   then:  ")
-    )
+    page.add(clauses(event.needs.map(need => condition(need, setting)), "   needs: "))
+    page.add(clauses(event.consequences.map(step => outcome(step, setting)), "   then:  "))
   }
 
   page
+}
+
+fn clauses(all: [Text], label: Str) -> Text {
+  paragraph(if all.is_empty() { "nothing" } else { all.join("; ") }, label)
 }
 
 // The whole story, with nothing to show where the join is.
@@ -64,6 +66,7 @@ pub fn cut(trunk: Trunk, donors: [Tale]) -> Text {
   }
 
   prospects = gardener.prospects(trunk, donors)
+  if prospects.is_empty() { return page + "No branch would take here.\n" }
   page.add("These branches would take. A star means that no bridge is needed.\n")
   for donor in donors {
     starts = prospects

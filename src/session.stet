@@ -1,5 +1,7 @@
 // Answers the storyteller, one line at a time.
+import printf
 import ./cuts { Trunk }
+import ./files { Trouble }
 import ./gardener { Refusal }
 import ./orchards { AlreadyGrowing, Orchard }
 import ./pages
@@ -13,6 +15,7 @@ const help = """
     graft TALE N      attach another tale at the cut, from event N to its end
     read N            read graft N as a whole story
     orchard           see what has grown where
+    plant FILE        add a tale of your own, written as README.md shows
     help              show these commands
     quit              leave the orchard
   """
@@ -32,14 +35,21 @@ pub fn Session.welcome(self) -> Text {
 // Returns whole lines, or none when the storyteller leaves.
 pub fn Session.answer(edit self, line: Str) -> Text? {
   claim orchards.keeps(old @orchard.grafts, @orchard.grafts)
+  claim orchards.keeps(old @orchard.tales, @orchard.tales)
 
   lowered = line.lower_ascii()
   typed = lowered.words().list()
   if typed is ["quit"] { return none }
-  @obey(typed) catch mistake { pages.paragraph(mistake.advice) }
+  @obey(typed, line) catch e {
+    match e {
+      Mistake(mistake) => pages.paragraph(mistake.advice)
+      Trouble(trouble) => "{trouble.message}\n"
+    }
+  }
 }
 
-fn Session.obey(edit self, typed: [Str]) -> Text {
+// `typed` is the words of the line, in lower case.
+fn Session.obey(edit self, typed: [Str], line: Str) -> Text {
   // A mistaken command changes nothing.
   claim if fails { identical(self, old self) }
 
@@ -52,10 +62,28 @@ fn Session.obey(edit self, typed: [Str]) -> Text {
     ["events", name] => pages.needs_and_consequences(@find_tale(name))
     ["cut", name, number] => @cut(@find_tale(name), number)
     ["graft", name, number] => @graft(@find_tale(name), number)
+    ["plant", _, ..] => @plant(after_first_word(line))
+    ["plant"] => fail Mistake { advice: "Name a file, as in: plant comb.tale" }
     ["cut", ..] => fail Mistake { advice: "Name a tale and an event, as in: cut bell 3" }
     ["graft", ..] => fail Mistake { advice: "Name a tale and an event, as in: graft jug 4" }
     else => fail Mistake { advice: "The gardener doesn't follow. Type help to see the commands." }
   }
+}
+
+fn after_first_word(text: Str) -> Str {
+  trimmed = text.trim()
+  trimmed.trim_prefix(trimmed.words().first() else "").trim()
+}
+
+pub fn Session.plant(edit self, file: Str) -> Text {
+  claim if fails { identical(self, old self) }
+
+  contents = files.load(file)
+  tale = @orchard.plant(contents) catch fault {
+    fail Trouble { message: "{file}:{fault.line}: {printf.replace_control_chars(fault.message)}" }
+  }
+
+  "Planted {tale.name}: {tale.title}, {tale.length()} events.\n"
 }
 
 fn Session.read(self, name: Str) -> Text {
