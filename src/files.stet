@@ -13,3 +13,22 @@ pub fn load(name: Str) -> List<u8> {
     fail Trouble { message: "Can't read {name}: {e.reason}. Check the name, and try again." }
   }
 }
+
+// Returns what to tell the storyteller. If it fails, no file has been made or changed.
+pub fn save(name: Str, text: Str) -> Text {
+  path = system.any_path(name)
+  io.save_new(path, text) catch e {
+    if e.reason is :exists {
+      fail Trouble { message: "{name} exists already. Choose another name." }
+    }
+
+    // A disk can fail after the whole file is in its place, and then the save wasn't refused.
+    if e.reason is :other and (io.read_text(path, text.size) catch _ { "" }) == text {
+      return "Saved {name}. The disk reported an error, so save it somewhere else too.\n"
+    }
+
+    fail Trouble { message: "Can't write {name}: {e.reason}. Check the name, and try again." }
+  }
+
+  "Saved {name}.\n"
+}

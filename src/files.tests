@@ -2,6 +2,7 @@
 import system { FakeDisk }
 import ./helpers { comb }
 import ./session { Session }
+import ./tales { Native }
 
 fn disk_with_comb() -> FakeDisk {
   var disk = FakeDisk.new()
@@ -108,4 +109,78 @@ test "the pages say so when there's nothing to list" {
   expect last_answer(["plant comb.tale", "events comb"])
     .ends_with("Calm needs: nothing then: nothing")
   expect last_answer(["plant comb.tale", "cut comb 3"]).ends_with("No branch would take here.")
+}
+
+test "a saved tale can be renamed and planted, and grafted back onto its original" {
+  expect last_answer(["save bell My Bell.tale"]) == "Saved My Bell.tale."
+  change("My Bell.tale", "tale: bell", "tale: twin")
+  var visit = Session()
+  expect ask(edit visit, "plant My Bell.tale").starts_with("Planted twin")
+  _ = ask(edit visit, "cut bell 3")
+  expect ask(edit visit, "graft twin 4").contains("it needs no bridge")
+  paragraphs =
+    ask(edit visit, "read 1").split_text("\n\n").map(text => text.words().list().join(" "))
+  expect paragraphs[1..] == Native.bell.tale().story().paragraphs()
+}
+
+test "a saved tale, renamed and planted, reads and grafts just as its original does" {
+  names = Native.all.map(native => "{native.name}") + ["comb"]
+  name = each(names)
+  var first = Session(), second = Session()
+  _ = ask(edit first, "plant comb.tale")
+  _ = ask(edit first, "SAVE {name.upper_ascii()} twin.tale")
+  change("twin.tale", "tale: {name}", "tale: twin")
+  for file in ["comb.tale", "twin.tale"] { _ = ask(edit second, "plant {file}") }
+
+  // Each command is typed for the original in one session, and for its twin in the other.
+  var commands: List<Text> = ["read @", "events @"]
+  for other in names.filter(other => other != name) {
+    for (trunk, donor) in [("@", other[..]), (other[..], "@")] {
+      for last in 1..=6 {
+        commands.push("cut {trunk} {last}")
+        for start in 2..=7 { commands.push("graft {donor} {start}") }
+      }
+    }
+  }
+
+  for command in commands + List.filled_by(200, i => "read {i + 1}") {
+    original = ask(edit first, command.replace("@", name))
+    twin = ask(edit second, command.replace("@", "twin"))
+    expect original.cut_text("These branches").0 == twin.cut_text("These branches").0
+  }
+}
+
+test "a graft is saved as it's read, and a refused save or plant changes nothing" {
+  var visit = Session()
+  for line in ["cut spindle 4", "graft jug 5"] { _ = ask(edit visit, line) }
+  story = ask(edit visit, "read 1")
+  expect ask(edit visit, "save 1 story.txt") == "Saved story.txt.\n"
+  expect ask(edit visit, "save {each("1", "bell")} story.txt")
+    == "story.txt exists already. Choose another name.\n"
+  expect io.read_text("story.txt") == story
+  expect ask(edit visit, "save 2 other.txt") == "There's no graft 2.\n"
+  expect ask(edit visit, "save oak other.txt").starts_with("No such tale grows here.")
+  expect ask(edit visit, "save 1").starts_with("Name a graft or a tale, and a file")
+  expect ask(edit visit, "save 1 no/other.txt").starts_with("Can't write no/other.txt: ")
+  expect ask(edit visit, "plant nowhere.tale").starts_with("Can't read nowhere.tale: ")
+  expect Fs.files.keys().sorted() == ["comb.tale", "story.txt"]
+
+  expect ask(edit visit, "plant comb.tale").starts_with("Planted")
+  expect ask(edit visit, "read 1") == story
+  expect ask(edit visit, "graft comb 3").contains("Mother Wick plays Dob")
+}
+
+test "a save that doesn't fit on the disk leaves no file" {
+  Fs.free_bytes = each(0, 100)
+  expect last_answer(["save bell bell.tale"]).starts_with("Can't write bell.tale: ")
+  expect Fs.files.keys() == ["comb.tale"]
+}
+
+test "a save is all or nothing, wherever the disk fails" {
+  Fs.failing_changes = [each(0..8)]
+  is_saved = last_answer(["save bell bell.tale"]).starts_with("Saved bell.tale.")
+  expect Fs.files.has("bell.tale") == is_saved
+  if is_saved {
+    expect io.read_text("bell.tale") == Native.bell.tale().manuscript.value
+  }
 }

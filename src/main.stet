@@ -3,6 +3,9 @@ import cli
 import io
 import ./session { Session }
 
+// No file is ever replaced or removed.
+claim never uses files except [files.read, io.save_new]
+
 // Cut one folk tale and graft another's ending onto it. Type help for the commands.
 data Options {
   files: List<cli.File>,  // tales of your own, to plant first

@@ -84,7 +84,7 @@ pub fn read(file: [u8], growing: [Tale]) -> Tale {
   heading.check_all_appear(all)
   story = Story.of(setting, all) else panic("each name and each event has been checked")
   excuse = heading.facts.get(:excuse) else "had nothing better to do"
-  Tale { name, title, excuse, telling: Frozen.of(story) }
+  Tale { name, title, excuse, telling: Frozen.of(story), manuscript: Frozen.of(fair_copy(lines)) }
 }
 
 fn decode(file: [u8]) -> Text {
@@ -111,6 +111,18 @@ fn read_lines(file: Str) -> List<Line> {
   }
 
   lines
+}
+
+// A file that has just these lines, with a blank one before each event.
+fn fair_copy(lines: [Line]) -> Text {
+  var file = ""
+  for line in lines {
+    if line.label == :event { file.add("\n") }
+    if line.label is some(label) { file.add("{label.name}: ") }
+    file.add("{line.text}\n")
+  }
+
+  file
 }
 
 fn read_heading(lines: [Line], growing: [Tale]) -> Heading {

@@ -16,6 +16,8 @@ const help = """
     read N            read graft N as a whole story
     orchard           see what has grown where
     plant FILE        add a tale of your own, written as README.md shows
+    save N FILE       write graft N to a new file, as read prints it
+    save TALE FILE    write a tale to a new file, to change and plant
     help              show these commands
     quit              leave the orchard
   """
@@ -64,6 +66,10 @@ fn Session.obey(edit self, typed: [Str], line: Str) -> Text {
     ["graft", name, number] => @graft(@find_tale(name), number)
     ["plant", _, ..] => @plant(after_first_word(line))
     ["plant"] => fail Mistake { advice: "Name a file, as in: plant comb.tale" }
+    ["save", name, _, ..] => @save(name, after_first_word(after_first_word(line)))
+    ["save", ..] => fail Mistake {
+      advice: "Name a graft or a tale, and a file, as in: save 1 story.txt",
+    }
     ["cut", ..] => fail Mistake { advice: "Name a tale and an event, as in: cut bell 3" }
     ["graft", ..] => fail Mistake { advice: "Name a tale and an event, as in: graft jug 4" }
     else => fail Mistake { advice: "The gardener doesn't follow. Type help to see the commands." }
@@ -84,6 +90,11 @@ pub fn Session.plant(edit self, file: Str) -> Text {
   }
 
   "Planted {tale.name}: {tale.title}, {tale.length()} events.\n"
+}
+
+fn Session.save(self, name: Str, file: Str) -> Text {
+  text = if name.to_int() is none { copy @find_tale(name).manuscript.value } else { @read(name) }
+  files.save(file, text)
 }
 
 fn Session.read(self, name: Str) -> Text {

@@ -10,6 +10,7 @@ pub data Tale {
   title: Text,
   excuse: Text,  // why a stranger joins its branches, in the temper of its own friend
   telling: Frozen<Story>,
+  manuscript: Frozen<Text>,  // a file that plants it
 }
 
 pub type Native = bell | ember | spindle | slate | jug | egg
