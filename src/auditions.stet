@@ -1,7 +1,7 @@
 // Finds the ways in which a trunk's characters could play a branch's roles.
 import ./castings { Casting }
 import ./cuts { Branch, Trunk }
-import ./events
+import ./events { Need }
 import ./people { Person }
 import ./things { Thing }
 
@@ -20,9 +20,19 @@ pub fn castings(trunk: Trunk, branch: Branch) -> List<Casting> {
     }
   }
 
+  things = events.things_in(branch.events())
+  wants = branch.wants()
+  so_far = trunk.history()
+  holders = Map.of(trunk.tale.things, prop => (prop, so_far.holder_of(prop)))
   for edit casting in found {
-    for thing in events.things_in(branch.events()) {
-      if not casting.set_prop(thing, stand_in(trunk, branch, casting, thing)) {
+    for thing in things {
+      prop = if thing.is_prize() {
+        trunk.tale.prize()
+      } else {
+        stand_in(thing, wants, holders, casting)
+      }
+
+      if not casting.set_prop(thing, prop) {
         panic("a stand-in is free, and no object belongs to two tales")
       }
     }
@@ -43,7 +53,7 @@ fn role_to_blame(trunk: Trunk, branch: Branch, roles: [Person]) -> Person {
 // In order of appearance. If the trunk's tale has nobody of that part, the role's own character
 // comes as a guest.
 fn candidates_for(trunk: Trunk, branch: Branch, role: Person) -> List<Person> {
-  cast = trunk.tale.cast()
+  cast = trunk.tale.people
   if cast.all(player => player.part != role.part) { return [role] }
   cast.filter(player => can_play(trunk, player, branch, role))
 }
@@ -70,18 +80,13 @@ fn can_play(trunk: Trunk, player: Person, branch: Branch, role: Person) -> Bool 
   }
 }
 
-// The prize is always the trunk's. So is any other object that the branch starts with, if its user
-// has one of that kind to spare.
-fn stand_in(trunk: Trunk, branch: Branch, casting: Casting, thing: Thing) -> Thing {
-  if thing.is_prize() { return trunk.tale.prize() }
-  for need in branch.wants() {
-    if need is :has(role, wanted) and wanted == thing {
-      return trunk.tale.props().first_where(prop => {
-        prop.kind == thing.kind
-          and not casting.has_prop(prop)
-          and trunk.history().holder_of(prop) == casting.player(role)
-      }) else thing
-    }
+// An object that the branch starts with is replaced if its user has one of that kind to spare.
+// `holders` has the trunk's objects in order of appearance.
+fn stand_in(thing: Thing, wants: [Need], holders: Map<Thing, Person?>, casting: Casting) -> Thing {
+  some(:has(role, _)) = wants.first_where(need => need.thing() == thing) else return thing
+  user = casting.player(role)
+  for prop, holder in holders {
+    if prop.kind == thing.kind and holder == user and not casting.has_prop(prop) { return prop }
   }
 
   thing

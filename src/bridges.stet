@@ -120,7 +120,7 @@ fn Draft.steal_prize(edit self) {
 fn Draft.say_farewells(edit self) {
   claim if (old self).is_needless() { identical(self, old self) }
 
-  idle = @trunk.tale.cast().filter(person => @is_idle(person))
+  idle = @trunk.tale.people.filter(person => @is_idle(person))
   if idle.is_empty() { return }
   @add(
     [Piece.plain("Here ")] + tell_of(idle, "said goodbye, having come quite far enough"),

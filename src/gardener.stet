@@ -4,10 +4,10 @@ import ./bridges { lacks_nothing }
 import ./castings { Casting }
 import ./cuts { Branch, Trunk }
 import ./events { Event, Need }
-import ./history { History }
 import ./people { Person }
 import ./stories { Story }
 import ./tales { Tale }
+import ./things { Thing }
 import ./words { Piece }
 
 pub type Refusal =
@@ -49,14 +49,22 @@ pub fn graft(trunk: Trunk, branch: Branch) -> Graft {
 
   // There's a bridge only if something is missing.
   claim if succeeds and result.bridge is not none {
-    not lacks_nothing(trunk.history().past, result.casting, wants_of(branch, result.casting))
+    not lacks_nothing(
+      trunk.history().past,
+      result.casting,
+      wants_of(branch.wants(), result.casting),
+    )
   }
 
   if trunk.tale == branch.tale { fail Refusal.same_tale }
   castings = auditions.castings(trunk, branch) catch e { fail Refusal.nobody_to_play(e.role) }
+
+  // There can be over a hundred castings, so what they share is worked out once.
+  own_wants = branch.wants()
+  present = roll_call(events.people_in(trunk.events()), events.things_in(trunk.events()))
   var refusals = List<Refusal>()
   for casting in castings {
-    return join(trunk, branch, casting) catch refusal {
+    return join(trunk, branch, casting, own_wants, present) catch refusal {
       refusals.push(refusal)
       continue
     }
@@ -73,37 +81,40 @@ pub fn prospects(trunk: Trunk, donors: [Tale]) -> List<Graft> {
 }
 
 // What the branch brings to the join, in terms of the trunk's characters.
-fn wants_of(branch: Branch, casting: Casting) -> List<Need> {
-  branch.wants().map(need => casting.recast_need(need))
+fn wants_of(own_wants: [Need], casting: Casting) -> List<Need> {
+  own_wants.map(need => casting.recast_need(need))
 }
 
-// A slot for everyone and everything that the grafted story would have in it.
-fn roll_call(trunk: Trunk, casting: Casting) -> List<Piece> {
-  people = events.people_in(trunk.events()) + casting.players.values()
-  things = events.things_in(trunk.events()) + casting.props.values()
+// A slot for each of these people and objects.
+fn roll_call(people: [Person], things: [Thing]) -> List<Piece> {
   people.map(person => Piece.person(person, :named))
     + things.map(thing => Piece.thing(thing, :mentioned))
 }
 
-fn join(trunk: Trunk, branch: Branch, casting: Casting) -> Graft {
-  wants = wants_of(branch, casting)
+// `own_wants` are the branch's, and `present` is the roll call of the trunk.
+fn join(
+  trunk: Trunk,
+  branch: Branch,
+  casting: Casting,
+  own_wants: [Need],
+  present: [Piece],
+) -> Graft {
+  wants = wants_of(own_wants, casting)
   bridge = bridges.draft(trunk, branch, casting, wants)
-  var all = copy trunk.events()
-  if bridge is some(drafted) { all.push(drafted.event) }
-
-  so_far = History.after(all)
+  var so_far = trunk.history()
+  if bridge is some(drafted) { so_far.past.extend(drafted.event.consequences) }
   unmet = wants.filter(need => not so_far.meets(need))
 
   // A missing deed is named first, since it rules the branch out whatever else is mended.
   if unmet.min_by(need => need is not :after(_)) is some(need) { fail Refusal.missing(need) }
-  if stories.find_shared_name(roll_call(trunk, casting)) is some(name) {
-    fail Refusal.shared_name(name)
-  }
-
+  everyone = present + roll_call(casting.players.values(), casting.props.values())
+  if stories.find_shared_name(everyone) is some(name) { fail Refusal.shared_name(name) }
   if bridge is some(drafted) and drafted.sentence_count > bridges.max_sentences {
     fail Refusal.too_far(drafted.sentence_count)
   }
 
+  var all = copy trunk.events()
+  if bridge is some(drafted) { all.push(drafted.event) }
   all.append(branch.events().map(event => casting.recast(event)))
   story = Story.of(trunk.tale.story().setting, all)
     else panic("a branch that has all it wants holds together")

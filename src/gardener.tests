@@ -1,7 +1,6 @@
 import ./events { Consequence }
 import ./helpers { all_people, all_things, bell, changed, comb, deed, what, who }
 import ./tales { Native }
-import ./things { Thing }
 import ./words { Backdrop }
 
 fn grafted(tale: Native, last: Int, donor: Native, first: Int) -> Graft {
@@ -135,7 +134,7 @@ fn every_graft_on(tale: Tale) -> List<Graft> {
 test "no event names a person who is gone, or one from another tale" {
   tale = each(Native.all).tale()
   for joined in every_graft_on(tale) {
-    var absent = all_people().filter(person => not tale.cast().has(person))
+    var absent = all_people().filter(person => not tale.people.has(person))
     for i, text in joined.story.paragraphs() {
       for person in absent {
         expect not text.contains(person.known_as.trim_prefix("the "))

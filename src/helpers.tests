@@ -22,10 +22,10 @@ pub fn changed(file: Str, changes: [(Str, Str)]) -> Tale {
 
 // Reading the tales for each key would be slow, and a constant can't hold a Frozen.
 const characters: List<Character> =
-  tales.natives().flat_map(tale => tale.cast().map(person => copy person.value))
+  tales.natives().flat_map(tale => tale.people.map(person => copy person.value))
 
 const items: List<Item> =
-  tales.natives().flat_map(tale => tale.props().map(thing => copy thing.value))
+  tales.natives().flat_map(tale => tale.things.map(thing => copy thing.value))
 
 pub fn all_people() -> List<Person> { characters.map(character => Frozen.of(character)) }
 pub fn all_things() -> List<Thing> { items.map(item => Frozen.of(item)) }

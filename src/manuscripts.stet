@@ -81,10 +81,20 @@ pub fn read(file: [u8], growing: [Tale]) -> Tale {
     all.push(event)
   }
 
-  heading.check_all_appear(all)
+  people = events.people_in(all)
+  things = events.things_in(all)
+  heading.check_all_appear(people, things)
   story = Story.of(setting, all) else panic("each name and each event has been checked")
   excuse = heading.facts.get(:excuse) else "had nothing better to do"
-  Tale { name, title, excuse, telling: Frozen.of(story), manuscript: Frozen.of(fair_copy(lines)) }
+  Tale {
+    name,
+    title,
+    excuse,
+    people,
+    things,
+    telling: Frozen.of(story),
+    manuscript: Frozen.of(fair_copy(lines)),
+  }
 }
 
 fn decode(file: [u8]) -> Text {
@@ -295,13 +305,13 @@ fn Heading.find_spelled_out(self, event: Event) -> Text? {
   "The words spell out {name}, which couldn't be recast. Write <{key}> instead."
 }
 
-fn Heading.check_all_appear(self, all: [Event]) {
+fn Heading.check_all_appear(self, people: [Person], things: [Thing]) {
   for key, line in @key_lines {
-    if @roster.people.get(key) is some(person) and not events.people_in(all).has(person) {
+    if @roster.people.get(key) is some(person) and not people.has(person) {
       fail Fault { line, message: "{words.capitalized(person.known_as)} never appears." }
     }
 
-    if @roster.things.get(key) is some(thing) and not events.things_in(all).has(thing) {
+    if @roster.things.get(key) is some(thing) and not things.has(thing) {
       fail Fault { line, message: "{words.capitalized(thing.known_as)} never appears." }
     }
   }

@@ -36,8 +36,8 @@ test "a declaration has all its columns, and a key of its own" {
 
 test "a tale's people, objects and deeds are its own" {
   twin = tale_in(bell.replace("tale: bell", "tale: twin"))
-  expect not twin.cast().any(person => tale_in(bell).cast().has(person))
-  expect not twin.props().any(thing => tale_in(bell).props().has(thing))
+  expect not twin.people.any(person => tale_in(bell).people.has(person))
+  expect not twin.things.any(thing => tale_in(bell).things.has(thing))
   expect fault_with(bell, "then: pike at road", "then: tobin at road")
     == `34: No person has the key "tobin".`
   expect fault_with(bell, "then: pike at road", "then: did quarrel")
@@ -138,7 +138,7 @@ fn comb_with(people: Int, things: Int, event_count: Int) -> Text {
 
 test "a tale has 2 to 15 events, and at most 7 people and 12 objects" {
   largest = tale_in(comb_with(7, 12, 15))
-  expect largest.cast().size == 7 and largest.props().size == 12 and largest.length() == 15
+  expect largest.people.size == 7 and largest.things.size == 12 and largest.length() == 15
   expect tale_in(comb_with(8, 2, 4)) fails Fault { line: 17, .. }
   expect tale_in(comb_with(3, 13, 4)) fails Fault { line: 23, .. }
   expect tale_in(comb_with(3, 2, 16)) fails Fault { line: 60, .. }

@@ -1,6 +1,5 @@
 // These tests make up tales at random, plant them, and try every join between them.
 import random { Rng }
-import ./history { History }
 import ./pages
 import ./people { Part, Person }
 import ./events
@@ -107,7 +106,7 @@ fn check_graft(joined: Graft) {
   objects = events.things_in(all).map(thing => thing.known_as.lower_ascii())
   expect Set.of(names).size == names.size and Set.of(objects).size == objects.size
 
-  cast = joined.trunk.tale.cast()
+  cast = joined.trunk.tale.people
   for role, player in joined.casting.players {
     expect if cast.any(person => person.part == role.part) {
       cast.has(player)

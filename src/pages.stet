@@ -61,7 +61,7 @@ pub fn story(graft: Graft) -> Text {
 pub fn cut(trunk: Trunk, donors: [Tale]) -> Text {
   last_event = trunk.events()[trunk.last - 1]
   var page = "You cut {trunk.tale.title} after event {trunk.last}, \"{last_event.title}\".\n"
-  for person in trunk.tale.cast() {
+  for person in trunk.tale.people {
     page.add(paragraph("{words.capitalized(person.known_as)} {standing(trunk, person)}.", "  "))
   }
 
@@ -85,7 +85,7 @@ fn standing(trunk: Trunk, person: Person) -> Text {
   if so_far.is_gone(person) { return "is gone" }
   if not trunk.has_met(person) { return "hasn't appeared yet" }
   place = so_far.place_of(person) else return "has been met, but has no place"
-  held = trunk.tale.props().filter(thing => so_far.holder_of(thing) == person)
+  held = trunk.tale.things.filter(thing => so_far.holder_of(thing) == person)
   carrying = if held.is_empty() { "" } else { ", with {listed(held.map(thing => thing.known_as))}" }
   "is {whereabouts(place, trunk.tale.story().setting)}{carrying}"
 }
@@ -134,7 +134,7 @@ pub fn refusal(trunk: Trunk, branch: Branch, reason: Refusal) -> Text {
 fn why_so_few(trunk: Trunk, branch: Branch, role: Person) -> Text {
   so_far = trunk.history()
   var text = ""
-  for person in trunk.tale.cast() {
+  for person in trunk.tale.people {
     if so_far.is_gone(person) {
       text.add(" {words.capitalized(person.known_as)} is gone.")
     } else if person.part == role.part

@@ -1,5 +1,4 @@
 // A tale, and the six that the orchard starts with.
-import ./events
 import ./manuscripts
 import ./people { Part, Person }
 import ./things { Thing }
@@ -8,7 +7,9 @@ import ./stories { Story }
 pub data Tale {
   name: Text,
   title: Text,
-  excuse: Text,  // why a stranger joins its branches, in the temper of its own friend
+  excuse: Text,          // why a stranger joins its branches, in the temper of its own friend
+  people: List<Person>,  // in order of appearance
+  things: List<Thing>,   // in order of appearance
   telling: Frozen<Story>,
   manuscript: Frozen<Text>,  // a file that plants it
 }
@@ -28,16 +29,10 @@ pub fn Tale.story(self) -> read Story { @telling.value }
 
 pub fn Tale.length(self) -> Size { @story().events.size }
 
-// The tale's people, in order of appearance.
-pub fn Tale.cast(self) -> List<Person> { events.people_in(@story().events) }
-
-// The tale's objects, in order of appearance.
-pub fn Tale.props(self) -> List<Thing> { events.things_in(@story().events) }
-
 pub fn Tale.player_of(self, part: Part) -> Person {
-  @cast().first_where(person => person.part == part) else panic("every part is played")
+  @people.first_where(person => person.part == part) else panic("every part is played")
 }
 
 pub fn Tale.prize(self) -> Thing {
-  @props().first_where(thing => thing.is_prize()) else panic("every tale has a prize")
+  @things.first_where(thing => thing.is_prize()) else panic("every tale has a prize")
 }

@@ -3,16 +3,16 @@ import ./history { History }
 
 test "a tale has one person for each part, and one object of a kind at most" {
   tale = each(Native.all).tale()
-  parts = tale.cast().map(person => person.part)
+  parts = tale.people.map(person => person.part)
   expect Part.all.all(part => parts.count(other => other == part) == 1)
 
-  kinds = tale.props().map(thing => thing.kind)
+  kinds = tale.things.map(thing => thing.kind)
   expect kinds.has("prize") and Set.of(kinds).size == kinds.size
 }
 
 test "nobody and nothing belongs to two tales, or to none" {
-  expect all_people().all(person => natives().count(tale => tale.cast().has(person)) == 1)
-  expect all_things().all(thing => natives().count(tale => tale.props().has(thing)) == 1)
+  expect all_people().all(person => natives().count(tale => tale.people.has(person)) == 1)
+  expect all_things().all(thing => natives().count(tale => tale.things.has(thing)) == 1)
 }
 
 // A branch never includes an opening, so it relies on this of whichever one it grows on.

@@ -1,0 +1,72 @@
+#!/bin/sh
+# Plants ten of the largest tales in the built program, $PROGRAM, and times their cuts. Then tries
+# files that are huge or have no end.
+set -eu
+
+friends='al bo cy di ed'
+things='a b c d e f g h i j k'
+
+# Any of the five friends can play any other, so a join has 120 castings to try. Every event moves
+# everyone and passes every object on. With $2 set to "late", each tale's first event leaves out
+# the friends and the objects, and then most joins are refused only after every casting is tried.
+largest() {
+  printf 'tale: %s\ntitle: Large\nhome: Home\nroad: Road\nlair: Lair\n' "$1"
+  printf 'trouble: all was ill\nmending: all was well\n'
+  echo "person: hero | hero | she | Hero $1 | a girl"
+  echo "person: rival | rival | he | Rival $1 | a man"
+  for who in $friends; do echo "person: $who | friend | he | Friend $who $1 | a man"; done
+  echo "object: prize | prize | the prize | a prize"
+  for what in $things; do echo "object: $what | $3 | the thing $what $1 | a thing"; done
+
+  needs='' holder='' place=home
+  for event in $(seq 15); do
+    printf 'event: Number %s\nneeds: %s\n' "$event" "$needs"
+    then='' words='' form=''
+    if [ "$event" = 1 ]; then
+      words='<hero.introduced>, <rival.introduced> and <prize.introduced>.'
+      if [ "$2" = late ]; then
+        printf 'then: hero at home, rival at lair, rival has prize\n%s\n' "$words"
+        needs='rival has prize'
+        continue
+      fi
+    fi
+
+    if [ -z "$holder" ]; then form=.introduced; fi
+    case $holder in al) holder=bo place=road ;; bo) holder=cy place=wayside ;; *) holder=al place=home ;; esac
+    for who in $friends; do
+      then="$then, $who at $place" words="$words Along came <$who$form>, and <$who.they> sang."
+    done
+
+    for what in $things; do
+      then="$then, $holder has $what"
+      words="$words There lay <$what${form:-.mentioned}>. <$holder> took <$what.taken>."
+    done
+
+    needs="hero at $place, rival at lair, rival has prize$then"
+    printf 'then: %s\n%s <hero> saw <rival>.\n' "$needs" "$words"
+  done
+}
+
+for start in early late; do
+  for kind in blade own; do
+    rm -f ./*.tale
+    for name in a b c d e f g h i j; do
+      largest "$name" "$start" "$(echo $kind | sed "s/own/$name/")" > "$name.tale"
+    done
+
+    for cut in 'a 1' 'a 13' 'a 14' 'bell 3'; do
+      echo "cut $cut" | timeout 5 "$PROGRAM" ./*.tale > out
+      grep -q '^You cut' out
+    done
+  done
+done
+
+# A tale of 20 MB is planted, grafted, saved and planted again.
+{ cat "$(dirname "$0")/../examples/comb.tale"; yes 'And so on.' | head -n 2000000; } > long.tale
+printf 'cut bell 3\ngraft comb 3\nsave 1 story\nsave comb copy\n' | "$PROGRAM" long.tale > out
+test "$(grep -c '^Saved' out)" = 2
+test "$(wc -c < story)" -gt 20000000
+cmp long.tale copy
+
+printf 'plant /dev/zero\nplant .\n' | "$PROGRAM" > out
+test "$(grep -c "^Can't read" out)" = 2
