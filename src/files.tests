@@ -111,6 +111,23 @@ test "the pages say so when there's nothing to list" {
   expect last_answer(["plant comb.tale", "cut comb 3"]).ends_with("No branch would take here.")
 }
 
+test "a refusal says when a tale has too few people for a branch" {
+  Fs.files["two.tale"] = comb.replace("tale: comb", "tale: two").into_bytes()
+  change("two.tale", "deed:", "person: al | friend | he | Al | a mole\ndeed:")
+  change("two.tale", "were quiet.", "were quiet, and so did <al.introduced>.")
+  expect last_answer(["plant comb.tale", "plant two.tale", "cut comb 1", "graft two 2"])
+    == "The join won't take. Nobody is free to play Al, the friend. There are too few people to go round."
+}
+
+test "someone who was introduced without a place has been met" {
+  change("comb.tale", "deed:", "person: al | elder | he | Al | a mole\ndeed:")
+  change("comb.tale", "to grind.", "to grind for <al.introduced>.")
+  expect last_answer(["plant comb.tale", "cut comb 1"])
+    .contains("Al has been met, but has no place.")
+  expect last_answer(["plant comb.tale", "cut comb 1", "graft bell 5"])
+    .ends_with("Nobody is free to play Oda, the elder. Al has been met already.")
+}
+
 test "a saved tale can be renamed and planted, and grafted back onto its original" {
   expect last_answer(["save bell My Bell.tale"]) == "Saved My Bell.tale."
   change("My Bell.tale", "tale: bell", "tale: twin")

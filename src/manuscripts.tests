@@ -23,6 +23,8 @@ test "a fault is blamed on its line, or on the first if something is missing" {
 
 test "a declaration has all its columns, and a key of its own" {
   expect fault_with(bell, " | a net-mender", "").starts_with("9: Write a person as")
+  expect fault_with(comb, "| the shears", "").starts_with("12: Write an object as")
+  expect fault_with(comb, "| the promise", "| the | promise").starts_with("13: Write a deed as")
   expect fault_with(bell, "| Maren |", "| |").starts_with("9: There has to be something")
   expect fault_with(bell, "| hero |", "| heroine |").starts_with(`9: "heroine" isn't a part.`)
   expect fault_with(bell, "she | Oda", "it | Oda") == `11: Oda has to be she or he, and not "it".`
@@ -150,6 +152,7 @@ test "a tale has 2 to 15 events, and at most 7 people and 12 objects" {
 }
 
 test "an event has a title, its needs and consequences, and then its words" {
+  expect fault_with(comb, "event: The wind drops", "") == "16: A then: line belongs under an event."
   expect fault_with(comb, "event: Full sail", "event:") == "33: This event has no title."
   expect fault_with(comb, "were quiet.", "were quiet.\nevent: Hush")
     == "38: This event has no words."

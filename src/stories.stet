@@ -163,13 +163,16 @@ pub fn find_shared_name(pieces: [Piece]) -> Text? {
     invariant every done in pieces[..at] {
       if done is :person(person, _) { people.get(unicode.name_key(person.known_as)) == person }
     }
+
     invariant every done in pieces[..at] {
       if done is :thing(thing, _) { things.get(unicode.name_key(thing.known_as)) == thing }
     }
+
     invariant every key, person in people {
       key == unicode.name_key(person.known_as)
         and any done in pieces { done is :person(named, _) and named == person }
     }
+
     invariant every key, thing in things {
       key == unicode.name_key(thing.known_as)
         and any done in pieces { done is :thing(named, _) and named == thing }
