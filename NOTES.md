@@ -7,6 +7,9 @@
 - Which line does a fault get, where the ticket doesn't say? A line that can't be understood, repeats
   something or is one too many gets its own, and so does the declaration of someone who never
   appears. Anything wrong in an event's words gets the `event:` line.
+- How big may a file be? The ticket gives no limit, but no file may crash the program, so one of over
+  100 MB gets advice. Should names have a limit too? They have none, so a name of a megabyte in a
+  hundred thousand slots makes a story that `read` can't hold in memory.
 - Should files on the command line answer `Planted …`? They don't, since the welcome lists them.
 
 ## Rules that must always hold
@@ -51,6 +54,8 @@
   for the hero, or makes up a deed that the branch looks back on.
 - Commands ignore case and extra spaces, except within a file's name. A mistaken one gets advice,
   and changes nothing.
+- A saved tale has its file's lines, without comments or extra spaces. A saved graft has no blank
+  line at its end. If the disk fails once a file is in place, `save` says `Saved FILE.` with a warning.
 - Only an event's words are searched for a spelled-out name, and not its title.
 - A faulty file gets one message, for the first fault found. On the command line, it or a file that
   can't be read ends the program with status 1, before anything is printed on standard output.

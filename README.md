@@ -3,6 +3,7 @@
 Cut one folk tale and graft another's ending onto it. A gardener gives the ending's roles to the
 opening's characters, adds a short bridge if something is missing, and tells you when a join won't
 take. There are six invented tales, and each one's first event can bear the other five endings.
+You can plant tales of your own beside them, and save the stories that grow.
 
 ## Running it
 
@@ -26,14 +27,117 @@ Here the cat has been lost in the river, so the eel catcher takes her place:
 
 | Command | What it does |
 |-|-|
-| `tales` | Lists the tales: bell, ember, spindle, slate, jug and egg. |
+| `tales` | Lists the tales: bell, ember, spindle, slate, jug and egg, and then yours. |
 | `read bell` | Prints a tale, with its events numbered. |
 | `events bell` | Shows what each event needs, and what comes of it. |
 | `cut bell 3` | Cuts after event 3, and shows how things stand and which branches would take. |
 | `graft jug 4` | Attaches that tale from event 4 to its end. The cut stays open for more. |
 | `read 1` | Prints the first graft as a whole story. |
 | `orchard` | Draws what has grown where. |
-| `help`, `quit` | Shows the commands, or leaves. Nothing is saved. |
+| `plant comb.tale` | Adds a tale of your own, which every command then treats like the six. |
+| `save 1 story.txt` | Writes the first graft to a new file, as `read 1` prints it. |
+| `save bell my.tale` | Writes a tale to a new file, which you can rename on its `tale:` line, change and plant. |
+| `help`, `quit` | Shows the commands, or leaves. Only what you've saved is kept. |
+
+A file's name is the rest of the line, and `save` refuses one that exists. Files that you name on the
+command line are planted first, as in `tmp/main examples/comb.tale`.
+
+## Writing a tale
+
+A tale is a UTF-8 text file. This is examples/comb.tale, and the six are in src/tales/.
+
+    tale: comb
+    title: The Comb of the Wind
+    home: Millbrook
+    road: the chalk road
+    lair: the Still House
+    trouble: the mill stood idle
+    mending: the wind got up and every sail turned
+    person: wren | hero | she | Wren | a miller's girl
+    person: hush | rival | he | Lord Hush | a light sleeper
+    person: dob | friend | he | Dob | a lame fox
+    object: comb | prize | the wind comb | the wind comb
+    object: shears | blade | the shears | a pair of sheep shears
+    deed: promise | the promise
+
+    event: The wind drops
+    then: wren at home, hush at lair, hush has comb
+    <hush.introduced> took <comb.introduced> away to <lair>.
+    In <home> <trouble>, and <wren.introduced> had nothing to grind.
+
+    event: Setting out
+    needs: wren at home
+    then: wren at road, wren has shears, dob at road
+    <wren> packed <shears.introduced> and set out along <road>.
+    There <wren.they> met <dob.introduced>, who knew the way.
+
+    event: A quiet word
+    needs: wren at road, dob at road, hush at lair, hush has comb, wren has shears
+    then: wren has comb, did promise
+    At <lair>, <wren> snipped the bell pull with <shears>.
+    "No more noise at night," <dob> promised.
+    <hush> yawned, and <wren> picked up <comb.taken by wren>.
+
+    event: Full sail
+    needs: wren at road, dob at road, wren has comb, after promise
+    then: wren at home, dob at home
+    <wren> carried <comb> into <home>, and <mending>.
+    <dob> saw to it that the nights were quiet.
+
+Blank lines, and lines that begin with `#`, are ignored. If something is wrong, `plant` says so in a
+message such as `comb.tale:33: The words spell out Dob, which couldn't be recast. Write <dob>
+instead.` For a fault of the story, that's the number of the event's `event:` line, and for something
+that's missing it's 1. Mend it, and plant again.
+
+### The heading
+
+| Line | What it says |
+|-|-|
+| `tale:` | The name that you'll type: 1 to 12 lower-case letters, and not one in use. |
+| `title:` | What's printed above it. |
+| `home:`, `road:`, `lair:` | What it calls its places, to follow "in", "on" and "at". |
+| `trouble:`, `mending:` | What is wrong at home without the prize, and how that ends. Use these slots in your last event, and it can settle any tale's opening. |
+| `excuse:` | Optional. Why a stranger joins its branches, to follow "who". By default, "had nothing better to do". |
+| `person:` | Key, part, `she` or `he`, name and calling. The parts are hero, rival, elder, friend and wayfarer. |
+| `object:` | Key, kind, name and the words that introduce it. A kind is any word, and an object can stand in for another of its kind. The six use prize, blade, light, cord, food, pipe and mirror. |
+| `deed:` | Key and name of something that a later event looks back on. |
+
+A key is lower-case letters and underscores. It's used once in the file, means nothing in any other
+tale, and can't be home, road, lair, trouble or mending.
+
+A tale has at most 7 people and 12 objects, who all appear. No two people have the same name, and no
+two objects. There's exactly one hero, one rival and one prize, and the first event introduces all
+three. The other parts may be missing or repeated. If a branch needs a part that your tale lacks, its
+own character comes as a guest.
+
+### The events
+
+There are 2 to 15. Each has its `event:` line, then a `needs:` and a `then:` line if it wants them,
+and then its words, which make one paragraph. No line of the words can begin with one of these
+labels, such as `home:`.
+
+- `needs:` lists what has to be so as it begins: `wren at road`, `wren has comb` or `after promise`.
+  The places are home, road, wayside and lair. Say who has each object that the event names or
+  changes, unless it's new. List anyone whom it changes and the words don't name.
+- `then:` lists what comes of it, in order: `wren at home`, `wren has comb`, `hush gone`,
+  `shears gone` or `did promise`. Give each newcomer a place, before giving them anything else.
+  Whoever is gone never returns, and what they held goes with them.
+
+### The slots
+
+Anyone may come to play a role, so after the first event, name your people, objects and places only
+through slots. Spelling one out is a mistake. Use slots for pronouns too, though nothing checks that.
+
+| Slot | What it means |
+|-|-|
+| `<home>`, `<road>`, `<lair>`, `<trouble>`, `<mending>` | Those of the tale that the story began with. |
+| `<wren.introduced>` | "a miller's girl called Wren", where she first appears. |
+| `<wren>`, `<wren.they>`, `<wren.them>`, `<wren.their>` | "Wren", "she", "her" and "her", from then on. |
+| `<shears.introduced>` | It's new to the story, and `then:` has to give it to someone. |
+| `<shears>` | It's used or held by the one person whom the sentence has named so far. |
+| `<shears.taken>` | That person gets it here, as `then:` has to say too. The last to take it has to be the last to get it. |
+| `<shears by wren>`, `<shears.taken by wren>` | The same, where the sentence has named several people or nobody. If it has named any, Wren has to be one. |
+| `<shears.mentioned>` | It's only spoken of or wished for, so someone else may have it. |
 
 ## What's proved, and what's tested
 
@@ -46,6 +150,7 @@ Checked on every tale and every graft, by a check that's proved right and that n
   begin the next event with it.
 - The words name an object only if someone began the event with it, or they have introduced it and
   someone gets it in that event.
+- No two people in its words have the same name, whatever its case, and no two objects.
 
 Proved:
 - A grafted story is its trunk's events unchanged, then one bridge at most, then the whole branch.
@@ -53,15 +158,17 @@ Proved:
   keeps the same stand-in, and no two of a branch's objects become the same one.
 - There's a bridge only if the opening lacks something that the branch wants, a companion has no
   role, or someone new takes over as the rival. Working out what a branch wants is only tested.
-- No command changes, removes or renumbers an earlier graft. A mistaken command changes nothing, and
-  nor does a graft that's refused or repeated. The tales themselves are constants.
+- No command changes, removes or renumbers an earlier graft or tale. A mistaken command changes
+  nothing in the orchard, and nor does a refused `plant` or `save`, or a graft that's refused or
+  repeated.
+- The program writes files only by the one call that makes a new file and refuses one that exists.
 
 The proofs are about events and their slots, and stop short of the printed page. Only tested, on
-every cut with every branch:
+every cut of the six tales with every branch of theirs:
 - The gardener's joins pass the check, and a cut offers just the branches that take.
 - The hero and the rival play no other role, and are replaced only once they're gone. If nobody can
   play a role, the refusal says that its usual player is gone or has been met already.
-- Each tale's first event takes five different endings, and every cut at least three. Endings are
+- Each one's first event takes five different endings, and every cut at least three. Endings are
   told apart by their own words, whoever is cast in them.
 - A bridge is short, and the story would fall apart without it, unless it's only a goodbye. It never
   wins the prize for the hero or makes up a deed. Its thief comes for the prize only from elsewhere.
@@ -69,6 +176,12 @@ every cut with every branch:
   reads the same after later grafts.
 - The printed words name nobody absent and no other tale's places, and the last paragraph returns
   to the opening's trouble.
+- A saved tale, renamed and planted, reads and grafts just as its original does.
+
+Tales made up at random test that no join crashes the program, that guests come only for a part that
+the trunk lacks, and that a bridge is short and introduces nobody twice. Examples and damaged files
+test how a file is read and what its faults say. A failing disk tests that a refused `save` leaves no
+file, and test/largest.sh that `cut` answers within five seconds with ten of the largest tales.
 
 Generated wants test that a bridge names the right finder. Examples test how slots and their users
 are read, the choice among players, the other refusals and the pages.
@@ -76,22 +189,3 @@ are read, the choice among players, the other refusals and the pages.
 Nothing checks what the words between the slots mean. So it's up to an event's author that an object
 called "it", or marked as only mentioned or introduced, isn't used by the wrong person, and that
 nobody acts and nothing is used after the words of that same event have done away with them.
-
-## Adding a tale
-
-Write its events in src/tales/, and add its rows to src/tales.stet, src/people.stet,
-src/things.stet and the excuses in src/bridges.stet. Anyone may come to play a role, so after the
-opening, mention people, objects and places only through slots such as `<maren.their>` and `<lair>`.
-
-An object's slot also says what happens to it. If a tale breaks these rules, the build stops.
-
-| Slot | What it means |
-|-|-|
-| `<knife.introduced>` | It's new to the story, and the event's consequences have to give it to someone. |
-| `<knife>` | It's used or held by the one person whom the sentence has named so far. |
-| `<knife.taken>` | That person gets it here, as the event's consequences have to say too. The last to take it has to be the last to get it. |
-| `<knife by maren>`, `<knife.taken by maren>` | The same, where the sentence has named several people or nobody. If it has named any, Maren has to be one. |
-| `<knife.mentioned>` | It's only spoken of or wished for, so someone else may have it. |
-
-An event's needs, along with those that its slots imply, have to list everyone and everything that
-its consequences change.
