@@ -1,16 +1,11 @@
 # Notes
 
 ## Open questions
-- Has someone appeared if the words introduce them, but no `then:` line gives them a place? It's
-  taken that they have, so the tale plants. They can play no role at a cut that leaves them so,
-  since they can't be introduced twice and can't act from nowhere.
-- Which line does a fault get, where the ticket doesn't say? A line that can't be understood, repeats
-  something or is one too many gets its own, and so does the declaration of someone who never
-  appears. Anything wrong in an event's words gets the `event:` line.
-- How big may a file be? The ticket gives no limit, but no file may crash the program, so one of over
-  100 MB gets advice. Should names have a limit too? They have none, so a name of a megabyte in a
-  hundred thousand slots makes a story that `read` can't hold in memory.
-- Should files on the command line answer `Planted …`? They don't, since the welcome lists them.
+- What if an event after the one left out needs something that the kept events before it rule out?
+  In `slate 4 without 5`, the hero is on the road for event 4 and has to be at the lair for event 6.
+  The one bridge comes before the branch, so it's taken that the join is refused, naming that need.
+- Is an `event:`, `needs:` or `then:` line a heading line? It's taken that only the lines before the
+  first event are, as in README.md, so these three have no limit but the file's.
 
 ## Rules that must always hold
 1. No grafted event uses a person who is gone, in its words or in its consequences.
@@ -27,6 +22,8 @@
 10. Planting never changes a word of an earlier graft or tale. A refused `plant` or `save` changes
     nothing, and `save` never replaces a file.
 11. A saved tale, renamed and planted, reads and grafts just as its original does.
+12. A grafted story has every kept event of its branch, in order, and nothing of the event left out.
+    A role or an object that only that event called for isn't cast, reported or found.
 
 ## Other rules
 - Any tale, planted or one of the six, can be cut or give a branch. A graft can't be cut again.
@@ -35,12 +32,17 @@
   used up, from the end of that event. An ending may pass over what the opening stressed.
 - A cut keeps at least the first event and drops at least the last. A branch never includes its
   tale's first event, comes from another tale, and can't be grafted twice at the same cut.
+- A branch may leave out one event, after its first and before its last. Two branches are the same
+  only if their tale, their first event and what they leave out are. `cut` offers only whole ones.
+- Someone whom the words introduce has appeared, even if no `then:` line gives them a place. They can
+  play no role at a cut that leaves them so.
 - Roles go to the trunk tale's own people, including those who haven't appeared by the cut. If that
   whole tale has nobody of a role's part, the branch's own character plays it as a guest.
   Of the castings that take, the gardener uses the one that most often casts like for like.
   In a tie, the earlier role goes to whoever appeared first, so the elder may turn thief.
 - A role that the branch introduces needs someone who hasn't appeared yet. The bridge
-  introduces any other stranger, at the place where the role stood in its own tale.
+  introduces any other stranger, where the kept events need them. If they don't say, it's where the
+  role stood in its own tale as the branch began, or else where the event left out put them.
 - The hero and the rival play no other role. If the hero is gone, the friend takes over. If the
   rival is gone, someone we've met may take over, but only by stealing the prize in the bridge.
 - The prize, the places and the trouble at home are always the trunk's. Another object that the
@@ -57,6 +59,13 @@
 - A saved tale has its file's lines, without comments or extra spaces. A saved graft has no blank
   line at its end. If the disk fails once a file is in place, `save` says `Saved FILE.` with a warning.
 - Only an event's words are searched for a spelled-out name, and not its title.
+- A heading line may have 300 characters after its label, and an event's words 5,000. They're code
+  points as written, with each run of spaces or line breaks as one space, and none at either end.
+  A file of over 100 MB gets advice.
+- A line that can't be understood, repeats something, is too long or is one too many is blamed
+  itself, and so is the declaration of someone who never appears. Anything wrong in an event's words
+  is blamed on the `event:` line.
+- Files on the command line don't answer `Planted …`, since the welcome lists them.
 - A faulty file gets one message, for the first fault found. On the command line, it or a file that
   can't be read ends the program with status 1, before anything is printed on standard output.
 - With ten of the largest tales planted, `cut` answers within five seconds.
