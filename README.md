@@ -18,7 +18,7 @@ Here the cat has been lost in the river, so the eel catcher takes her place:
       Grebe plays Ambrose, the friend.
       Doctor Tock plays the Duchess of Dust, the rival.
       Mother Wick plays Uncle Bashir, the elder.
-      The sleep spindle stands in for the rain jug.
+      The sleep spindle will stand in for the rain jug.
     The gardener adds a bridge:
       Grebe could not stop wondering how it would all end, and came hurrying
       after. Soon after, at the bottom of a puddle, Ilse found a mirror of

@@ -43,8 +43,8 @@ test "a planted tale gives branches" {
   expect last_answer(["plant comb.tale", "cut bell 3"]).ends_with("graft comb 2 or 3*")
   expect last_answer(["plant comb.tale", "cut bell 3", "graft comb 3"]).starts_with(
     "The join takes. Maren plays Wren, the hero. Pike plays Dob, the friend. The Salt King plays "
-      + "Lord Hush, the rival. The tide bell stands in for the wind comb. The knife stands in for "
-      + "the shears. Nothing is missing"
+      + "Lord Hush, the rival. The tide bell will stand in for the wind comb. The knife will stand "
+      + "in for the shears. Nothing is missing"
   )
   expect last_answer(["plant comb.tale", "cut bell 3", "graft comb 3", "read 1"]).ends_with(
     "Maren carried the tide bell into Gullhaven, and the tide came running up the harbor and "
@@ -57,7 +57,7 @@ test "a planted tale gives branches" {
 test "a planted tale takes branches, with a guest for the part that it lacks" {
   report = last_answer(["plant comb.tale", "cut comb 2", "graft bell 5"])
   expect report.contains("Oda comes as a guest, the elder.")
-  expect report.contains("The shears stands in for the knife.")
+  expect report.contains("The shears will stand in for the knife.")
   expect report.contains(
     "bridge: Meanwhile a fisherman's widow called Oda came to stay in Millbrook, and heard so much "
       + "about Wren that she took to watching the road. Soon after, in the window of an empty "

@@ -104,7 +104,7 @@ pub fn new_graft(number: Int, graft: Graft) -> Text {
 
   for thing, prop in graft.casting.props {
     if prop != thing {
-      page.add("  {words.capitalized(prop.known_as)} stands in for {thing.known_as}.\n")
+      page.add("  {words.capitalized(prop.known_as)} will stand in for {thing.known_as}.\n")
     }
   }
 

@@ -45,7 +45,7 @@ fn parse_report(page: Str) -> Report? {
 
   for line in lines[1..lines.size - if bridge is none { 1 } else { 0 }] {
     sentence = line.trim().trim_suffix(".")
-    if sentence.cut_text(" stands in for ") is (prop, some(thing)) {
+    if sentence.cut_text(" will stand in for ") is (prop, some(thing)) {
       expect not report.stand_ins.has(thing_called(thing))
       report.stand_ins[thing_called(thing)] = thing_called(prop)
     } else {
