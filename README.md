@@ -89,6 +89,10 @@ message such as `comb.tale:33: The words spell out Dob, which couldn't be recast
 instead.` For a fault of the story, that's the number of the event's `event:` line, and for something
 that's missing it's 1. Mend it, and plant again.
 
+A line of the heading may have 300 characters after its label, and an event's words 5,000. These are
+Unicode code points as you write them, slots included. Each run of spaces or line breaks counts as
+one space, and those at either end don't count.
+
 ### The heading
 
 | Line | What it says |

@@ -80,6 +80,23 @@ test "a faulty file is refused with its name and line, and plants nothing" {
   expect last_answer(["plant comb.tale", "tales"]) == last_answer(["tales"])
 }
 
+test "a title of 300 characters plants, and a longer one is refused with the limit" {
+  change("comb.tale", "The Comb of the Wind", "é".repeat(300))
+  expect last_answer(["plant comb.tale"]) == "Planted comb: {"é".repeat(300)}, 4 events."
+  change("comb.tale", "title: ", "title: é")
+  expect last_answer(["plant comb.tale"])
+    == "comb.tale:2: A heading line can have 300 characters at most, after its label."
+}
+
+test "an event of 5,000 characters plants, and a longer one is refused with the limit" {
+  longest = comb.cut_text("<wren> carried").0 + "a".repeat(5000)
+  change("comb.tale", comb, longest)
+  expect last_answer(["plant comb.tale"]).starts_with("Planted comb")
+  change("comb.tale", longest, "{longest}a")
+  expect last_answer(["plant comb.tale"])
+    == "comb.tale:33: An event's words can have 5,000 characters at most."
+}
+
 test "an object of a new kind is found under a hedge, unless its name is taken" {
   change("comb.tale", "| blade", "| charm")
   expect last_answer(["plant comb.tale", "cut bell 3", "graft comb 3"])

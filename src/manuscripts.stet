@@ -12,6 +12,8 @@ const min_events = 2
 const max_events = 15
 const max_people = 7
 const max_things = 12
+const max_heading_chars = 300
+const max_words_chars = 5000
 
 // Lines are numbered from 1, and something that's missing is blamed on the first.
 pub data Fault { line: Int, message: Text }
@@ -143,6 +145,12 @@ fn read_heading(lines: [Line], growing: [Tale]) -> Heading {
     )
     if label is :needs | :then {
       fail line.fault("A {label.name}: line belongs under an event.")
+    }
+
+    if line.text.char_count() > max_heading_chars {
+      fail line.fault(
+        "A heading line can have {max_heading_chars} characters at most, after its label."
+      )
     }
 
     if label is :person | :object | :deed { continue }
@@ -345,7 +353,12 @@ fn read_event(top: Line, body: [Line], heading: Heading) -> Event {
   }
 
   if prose.is_empty() { fail top.fault("This event has no words.") }
-  pieces = words.parse(prose.join(" "), heading.roster) catch e {
+  text = prose.join(" ")
+  if text.char_count() > max_words_chars {
+    fail top.fault("An event's words can have {max_words_chars.with_commas()} characters at most.")
+  }
+
+  pieces = words.parse(text, heading.roster) catch e {
     if not e.is_closed {
       fail top.fault("The slot <{e.slot.first_bytes(20)} has no closing >.")
     }

@@ -151,6 +151,45 @@ test "a tale has 2 to 15 events, and at most 7 people and 12 objects" {
   }
 }
 
+test "every heading line has 300 characters at most, not counting extra spaces" {
+  (number, original, label, start) = each(
+    (2, "title: The Comb of the Wind", "title", "A"),
+    (3, "home: Millbrook", "home", "A"),
+    (4, "road: the chalk road", "road", "a"),
+    (5, "lair: the Still House", "lair", "a"),
+    (6, "trouble: the mill stood idle", "trouble", "a"),
+    (7, "mending: the wind got up and every sail turned", "mending", "a"),
+    (10, "person: dob | friend | he | Dob | a lame fox", "person", "dob | friend | he | Dob | a"),
+    (11, "object: comb | prize | the wind comb | the wind comb", "object", "comb|prize|the comb|a"),
+    (13, "deed: promise | the promise", "deed", "promise | a"),
+    (14, "excuse: was bored", "excuse", "was"),
+  )
+  file = comb.replace("the promise\n", "the promise\nexcuse: was bored\n")
+  longest = "{label}:  {start} \t {"é".repeat(299 - start.size)}"
+  expect fault_with(file, original, "{longest}  ") == "none"
+
+  // A combining accent is a code point of its own.
+  expect fault_with(file, original, "{longest}\u{301}")
+    == "{number}: A heading line can have 300 characters at most, after its label."
+}
+
+test "an event's words have 5,000 characters at most, with slots as they're written" {
+  start = "were quiet.\nevent: More\n  <dob>  \r\n\n# Not counted.\n\t<home>   "
+  longest = start + "é".repeat(5000 - "<dob> <home> ".size)
+  expect fault_with(comb, "were quiet.", "{longest} \n") == "none"
+  expect fault_with(comb, "were quiet.", "{longest}.")
+    == "38: An event's words can have 5,000 characters at most."
+}
+
+test "an event's title, needs and consequences count towards neither limit" {
+  (original, more) = each(
+    ("Full sail", " again"),
+    ("after promise", ", dob at road"),
+    ("dob at home", ", did promise"),
+  )
+  expect fault_with(comb, original, original + more.repeat(1000)) == "none"
+}
+
 test "an event has a title, its needs and consequences, and then its words" {
   expect fault_with(comb, "event: The wind drops", "") == "16: A then: line belongs under an event."
   expect fault_with(comb, "event: Full sail", "event:") == "33: This event has no title."

@@ -61,12 +61,26 @@ for start in early late; do
   done
 done
 
-# A tale of 20 MB is planted, grafted, saved and planted again.
-{ cat "$(dirname "$0")/../examples/comb.tale"; yes 'And so on.' | head -n 2000000; } > long.tale
-printf 'cut bell 3\ngraft comb 3\nsave 1 story\nsave comb copy\n' | "$PROGRAM" long.tale > out
+comb="$(dirname "$0")/../examples/comb.tale"
+repeated() { yes "$1" | head -n "$2" | tr -d '\n'; }
+
+# A tale of 20 MB is planted, grafted and saved. Most of that is its events' titles, which have no
+# limit. Their words are full of slots for the longest name that a place can have.
+{
+  sed "s/Millbrook/$(repeated M 300)/" "$comb"
+  for event in $(seq 11); do
+    printf '\nevent: %s\n%s\n' "$(repeated 'And so on.' 200000)" "$(repeated '<home> ' 714)ok"
+  done
+} > long.tale
+printf 'cut comb 14\ngraft spindle 6\nsave 1 story\nsave comb copy\n' | "$PROGRAM" long.tale > out
 test "$(grep -c '^Saved' out)" = 2
-test "$(wc -c < story)" -gt 20000000
+test "$(wc -c < story)" -gt $((10 * 714 * 300))
 cmp long.tale copy
+
+# An event with 20 MB of words is refused.
+{ cat "$comb"; yes 'And so on.' | head -n 2000000; } > wordy.tale
+echo 'plant wordy.tale' | "$PROGRAM" > out
+grep -q '^wordy.tale:33: .* 5,000 ' out
 
 printf 'plant /dev/zero\nplant .\n' | "$PROGRAM" > out
 test "$(grep -c "^Can't read" out)" = 2
