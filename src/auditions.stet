@@ -10,18 +10,19 @@ pub data NobodyToPlay { role: Person }
 // Returns at least one casting. Those that cast like for like most often come first.
 pub fn castings(trunk: Trunk, branch: Branch) -> List<Casting> {
   var found: List<Casting> = [Casting()]
-  roles = events.people_in(branch.events())
+  kept = branch.events()
+  wants = branch.wants()
+  roles = events.people_in(kept)
   for i, role in roles {
-    candidates = candidates_for(trunk, branch, role)
+    candidates = candidates_for(trunk, branch, wants, role)
     found =
       found.flat_map(partial => candidates.filter_map(player => partial.with_player(role, player)))
     if found.is_empty() {
-      fail NobodyToPlay { role: role_to_blame(trunk, branch, roles[..i + 1]) }
+      fail NobodyToPlay { role: role_to_blame(trunk, branch, wants, roles[..i + 1]) }
     }
   }
 
-  things = events.things_in(branch.events())
-  wants = branch.wants()
+  things = events.things_in(kept)
   so_far = trunk.history()
   holders = Map.of(trunk.tale.things, prop => (prop, so_far.holder_of(prop)))
   for edit casting in found {
@@ -44,26 +45,25 @@ pub fn castings(trunk: Trunk, branch: Branch) -> List<Casting> {
 // These roles can't all be filled. The last may be empty only because its usual player has had to
 // cover for someone else, so this looks for one that no usual player can take. If there's none, the
 // branch has more roles of some part than the trunk has people.
-fn role_to_blame(trunk: Trunk, branch: Branch, roles: [Person]) -> Person {
+fn role_to_blame(trunk: Trunk, branch: Branch, wants: [Need], roles: [Person]) -> Person {
   roles.last_where(
-    role => candidates_for(trunk, branch, role).all(player => player.part != role.part)
+    role => candidates_for(trunk, branch, wants, role).all(player => player.part != role.part)
   ) else roles[roles.size - 1]
 }
 
 // In order of appearance. If the trunk's tale has nobody of that part, the role's own character
 // comes as a guest.
-fn candidates_for(trunk: Trunk, branch: Branch, role: Person) -> List<Person> {
+fn candidates_for(trunk: Trunk, branch: Branch, wants: [Need], role: Person) -> List<Person> {
   cast = trunk.tale.people
   if cast.all(player => player.part != role.part) { return [role] }
-  cast.filter(player => can_play(trunk, player, branch, role))
+  cast.filter(player => can_play(trunk, player, branch, wants, role))
 }
 
-fn can_play(trunk: Trunk, player: Person, branch: Branch, role: Person) -> Bool {
+fn can_play(trunk: Trunk, player: Person, branch: Branch, wants: [Need], role: Person) -> Bool {
   so_far = trunk.history()
 
   // Nobody is introduced twice, and nobody plays who is gone or was never given a place.
-  if trunk.has_met(player)
-      and (branch.wants().has(:stranger(role)) or not so_far.meets(:known(player))) {
+  if trunk.has_met(player) and (wants.has(:stranger(role)) or not so_far.meets(:known(player))) {
     return false
   }
 
@@ -75,7 +75,7 @@ fn can_play(trunk: Trunk, player: Person, branch: Branch, role: Person) -> Bool 
     // A new rival has to be someone whom we know, and has to earn the role by stealing the prize.
     :rival => so_far.is_gone(trunk.tale.player_of(:rival))
       and so_far.meets(:known(player))
-      and branch.wants().has(:has(role, branch.tale.prize()))
+      and wants.has(:has(role, branch.tale.prize()))
     :elder | :friend | :wayfarer => true
   }
 }

@@ -120,3 +120,12 @@ test "someone who was introduced without a place isn't introduced again" {
     role: who("pike"),
   }
 }
+
+test "a role or an object that only the event left out called for isn't cast" {
+  trunk = Trunk { tale: Native.egg.tale(), last: 2 }
+  tale = Native.bell.tale()
+  expect castings(trunk, Branch { tale, first: 3, left_out: 4 })[0].players.keys()
+    == [who("maren"), who("pike"), who("salt_king"), who("oda")]
+  expect castings(trunk, Branch { tale, first: 5, left_out: 6 })[0].props.keys()
+    == [what("tide_bell"), what("lantern")]
+}

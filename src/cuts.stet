@@ -7,12 +7,20 @@ import ./tales { Tale }
 // A tale up to and including event number `last`. Events are numbered from 1.
 pub data Trunk { tale: Tale, last: Int } where 1 <= last < tale.length()
 
-// A tale from event number `first` to its end.
-pub data Branch { tale: Tale, first: Int } where 2 <= first <= tale.length()
+// A tale from event number `first` to its end, apart from event number `left_out`.
+pub data Branch { tale: Tale, first: Int, left_out: Int? = none }
+  where 2 <= first <= tale.length()
+    and (if left_out is some(number) { first < number < tale.length() } else { true })
 
 pub fn Trunk.events(self) -> [Event] { @tale.story().events[..@last] }
 pub fn Trunk.history(self) -> History { History.after(@events()) }
-pub fn Branch.events(self) -> [Event] { @tale.story().events[@first - 1..] }
+
+// The events that are kept.
+pub fn Branch.events(self) -> List<Event> {
+  all = @tale.story().events
+  number = @left_out else return all[@first - 1..]
+  all[@first - 1..number - 1] + all[number..]
+}
 
 // How things stood in the branch's own tale, just before it.
 pub fn Branch.history(self) -> History { History.after(@tale.story().events[..@first - 1]) }
@@ -32,8 +40,19 @@ pub fn trunks_of(tale: Tale) -> List<Trunk> {
   List.filled_by(tale.length() - 1, i => Trunk { tale, last: i + 1 })
 }
 
+// The whole branches, which leave nothing out.
 pub fn branches_of(tale: Tale) -> List<Branch> {
   List.filled_by(tale.length() - 1, i => Branch { tale, first: i + 2 })
+}
+
+// Each way to leave one event out, in order.
+pub fn prunings_of(whole: Branch) -> List<Branch> {
+  var prunings = List<Branch>()
+  for number in whole.first + 1..whole.tale.length() {
+    prunings.push(Branch { ..whole, left_out: number })
+  }
+
+  prunings
 }
 
 // The needs that the branch doesn't see to by itself, and so brings to the join.
