@@ -173,7 +173,7 @@ fn Draft.meet_strangers(edit self) {
     (:at(person, _) | :known(person) | :has(person, _)) = need else continue
     if not @so_far.meets(:stranger(person)) { continue }
 
-    place = if need is :at(_, wanted) { wanted } else { @usual_place(person) }
+    place = @meeting_place(person)
     lead = if @lead() is some(hero) and @so_far.meets(:known(hero)) { hero } else { none }
     var pieces = phrase(arrival(place, lead is not none), person, lead)
     if place is not :home { pieces.push(:plain(" who {@branch.tale.excuse}.")) }
@@ -181,11 +181,16 @@ fn Draft.meet_strangers(edit self) {
   }
 }
 
-// Where the player's role stood as the branch began, in its own tale.
-fn Draft.usual_place(self, player: Person) -> Place {
+// Where the branch wants the player, or else where the role stood in its own tale. The two can
+// differ if the event left out moved the role.
+fn Draft.meeting_place(self, player: Person) -> Place {
+  for need in @wants {
+    if need is :at(person, place) and person == player { return place }
+  }
+
   role = @casting.players.keys().first_where(role => @casting.player(role) == player)
     else panic("only players are wanted")
-  @branch.history().place_of(role) else panic("a tale meets its own branch's wants")
+  @branch.place_of(role) else panic("a want was met before the branch, or by the event left out")
 }
 
 table arrival(place: Place, has_lead: Bool) -> Str {

@@ -1,5 +1,5 @@
 // The two halves of a graft: the opening of one tale, and the ending of another.
-import ./events { Consequence, Event, Need }
+import ./events { Consequence, Event, Need, Place }
 import ./history { History }
 import ./people { Person }
 import ./tales { Tale }
@@ -22,8 +22,12 @@ pub fn Branch.events(self) -> List<Event> {
   all[@first - 1..number - 1] + all[number..]
 }
 
-// How things stood in the branch's own tale, just before it.
-pub fn Branch.history(self) -> History { History.after(@tale.story().events[..@first - 1]) }
+// Where the role stood in its own tale as the branch began, or else after the event left out.
+pub fn Branch.place_of(self, role: Person) -> Place? {
+  all = @tale.story().events
+  History.after(all[..@first - 1]).place_of(role)
+    else History.after(all[..try @left_out]).place_of(role)
+}
 
 pub fn Trunk.has_met(self, person: Person) -> Bool {
   @events().any(event => event.needs_person(person))
@@ -67,6 +71,38 @@ pub fn Branch.wants(self) -> List<Need> {
   }
 
   wanted
+}
+
+// The needs that the event left out saw to, and that the kept events before them rule out. No
+// bridge can supply one, since it comes before the whole branch.
+pub fn Branch.gaps(self) -> List<Need> {
+  if @left_out is none { return [] }
+  var gaps = List<Need>(), wanted = List<Need>(), so_far = History { past: [] }
+  for event in @events() {
+    for need in event.needs {
+      if so_far.past.any(step => settles(step, need)) {
+        if not so_far.meets(need) { gaps.push_unique(need) }
+      } else if wanted.any(earlier => rules_out(earlier, need)) {
+        gaps.push_unique(need)
+      } else {
+        wanted.push_unique(need)
+      }
+    }
+
+    so_far.past.extend(event.consequences)
+  }
+
+  gaps
+}
+
+// Whether something has to happen between the two needs.
+fn rules_out(earlier: Need, later: Need) -> Bool {
+  later != earlier and match earlier {
+    :stranger(person) => later.person() == person
+    :at(person, _) => later is :at(other, _) and other == person
+    :unseen(thing) | :has(_, thing) => later.thing() == thing
+    :known(_) | :after(_) => false
+  }
 }
 
 // Whether the need depends on this consequence, and no longer on what came before it.

@@ -27,7 +27,7 @@ pub type Graft {
   claim is_joined(@story.events, @trunk.events(), @bridge, @branch.events(), @casting)
   claim @story.setting == @trunk.tale.story().setting
 
-// The story is the opening word for word, the bridge if any, and the whole ending under one
+// The story is the opening word for word, the bridge if any, and the branch's kept events under one
 // casting.
 spec fn is_joined(
   all: [Event],
@@ -61,10 +61,11 @@ pub fn graft(trunk: Trunk, branch: Branch) -> Graft {
 
   // There can be over a hundred castings, so what they share is worked out once.
   own_wants = branch.wants()
+  gaps = branch.gaps()
   present = roll_call(events.people_in(trunk.events()), events.things_in(trunk.events()))
   var refusals = List<Refusal>()
   for casting in castings {
-    return join(trunk, branch, casting, own_wants, present) catch refusal {
+    return join(trunk, branch, casting, own_wants, gaps, present) catch refusal {
       refusals.push(refusal)
       continue
     }
@@ -73,7 +74,7 @@ pub fn graft(trunk: Trunk, branch: Branch) -> Graft {
   fail refusals[0]
 }
 
-// Every graft that would take on this trunk.
+// Every graft of a whole branch that would take on this trunk.
 pub fn prospects(trunk: Trunk, donors: [Tale]) -> List<Graft> {
   donors
     .flat_map(donor => cuts.branches_of(donor))
@@ -91,19 +92,20 @@ fn roll_call(people: [Person], things: [Thing]) -> List<Piece> {
     + things.map(thing => Piece.thing(thing, :mentioned))
 }
 
-// `own_wants` are the branch's, and `present` is the roll call of the trunk.
+// `own_wants` and `gaps` are the branch's, and `present` is the roll call of the trunk.
 fn join(
   trunk: Trunk,
   branch: Branch,
   casting: Casting,
   own_wants: [Need],
+  gaps: [Need],
   present: [Piece],
 ) -> Graft {
   wants = wants_of(own_wants, casting)
   bridge = bridges.draft(trunk, branch, casting, wants)
   var so_far = trunk.history()
   if bridge is some(drafted) { so_far.past.extend(drafted.event.consequences) }
-  unmet = wants.filter(need => not so_far.meets(need))
+  unmet = wants_of(gaps, casting) + wants.filter(need => not so_far.meets(need))
 
   // A missing deed is named first, since it rules the branch out whatever else is mended.
   if unmet.min_by(need => need is not :after(_)) is some(need) { fail Refusal.missing(need) }

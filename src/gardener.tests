@@ -1,10 +1,10 @@
 import ./events { Consequence }
-import ./helpers { all_people, all_things, bell, changed, comb, deed, what, who }
+import ./helpers { all_people, all_things, bell, changed, comb, deed, every_branch_of, what, who }
 import ./tales { Native }
 import ./words { Backdrop }
 
-fn grafted(tale: Native, last: Int, donor: Native, first: Int) -> Graft {
-  graft(Trunk { tale: tale.tale(), last }, Branch { tale: donor.tale(), first })
+fn grafted(tale: Native, last: Int, donor: Native, first: Int, left_out: Int? = none) -> Graft {
+  graft(Trunk { tale: tale.tale(), last }, Branch { tale: donor.tale(), first, left_out })
 }
 
 test "an ending is retold with the trunk's people, prize, places and trouble" {
@@ -22,8 +22,14 @@ test "a join that won't take is refused with the reason" {
   expect grafted(:egg, 1, :slate, 7) fails :missing(:after(deed("bargain")))
 }
 
-fn bridge_of(tale: Native, last: Int, donor: Native, first: Int) -> Text {
-  joined = grafted(tale, last, donor, first)
+test "a branch that can't do without the event left out is refused with what that supplied" {
+  expect grafted(:jug, 3, :bell, 4, left_out: 5) fails :missing(:has(who("suri"), what("rain_jug")))
+  expect grafted(:jug, 1, :slate, each(2, 4), left_out: 5) fails :missing(:at(who("suri"), :lair))
+  expect grafted(:jug, 4, :ember, 5, left_out: 6) fails :missing(:after(deed("invitation")))
+}
+
+fn bridge_of(tale: Native, last: Int, donor: Native, first: Int, left_out: Int? = none) -> Text {
+  joined = grafted(tale, last, donor, first, left_out)
   words.render((joined.bridge else return "").words, joined.story.setting)
 }
 
@@ -36,6 +42,14 @@ test "a bridge moves people, brings in strangers and finds objects" {
     == "Maren set out along the salt road before anyone could give advice. On the way Maren fell "
       + "in with a one-legged heron called Pike, who had nothing to offer but conversation. Soon "
       + "after, at the bottom of a puddle, Maren found a mirror of polished copper."
+}
+
+test "a bridge brings in whoever and whatever the event left out would have, if they're missing" {
+  expect bridge_of(:jug, 1, :bell, 2, left_out: 3).contains("a very large toad called Ambrose")
+  expect bridge_of(:egg, 2, :bell, 3, left_out: 4)
+    == "Soon after, in the window of an empty house, Corin found a little horn lantern."
+  expect bridge_of(:slate, 2, :bell, 3, left_out: 4)
+    == "Soon after, stuck in a gatepost, Anselm found a knife worn thin as a willow leaf."
 }
 
 test "a companion who has no role says goodbye" {
@@ -61,10 +75,11 @@ test "nobody becomes the rival without stealing the prize" {
 test "a bridge is short" { expect grafted(:ember, 2, :bell, 5) fails :too_far(4) }
 
 // The bridge from the comb's first event to this ending, which follows the bell's fourth.
-fn bridge_to(ending: Str) -> Text {
+fn bridge_to(ending: Str, left_out: Int? = none) -> Text {
   file = "{bell.cut_text("event: The wager").0}event: The end\n{ending}"
   donor = changed(file, [])
-  joined = graft(Trunk { tale: changed(comb, []), last: 1 }, Branch { tale: donor, first: 5 })
+  joined =
+    graft(Trunk { tale: changed(comb, []), last: 1 }, Branch { tale: donor, first: 5, left_out })
   words.render((joined.bridge else return "").words, joined.story.setting)
 }
 
@@ -78,6 +93,27 @@ test "a bridge introduces strangers to a branch that has no hero" {
   expect bridge_to("<oda> wrote to <whelk>.")
     == "Meanwhile a fisherman's widow called Oda came to stay in Millbrook. Along the chalk road "
       + "came a retired pirate called Dame Whelk, who knew exactly how such things should be done."
+}
+
+test "a stranger whom the event left out moved is met where she's needed, or else where she began" {
+  start = "<oda> sighed.\nevent: Away\nthen: oda at lair\n<oda> left.\nevent: Later\n"
+  expect bridge_to("{start}needs: oda at lair\n<oda> sat.", left_out: 6)
+    .starts_with("To the Still House came a fisherman's widow called Oda,")
+  expect bridge_to("{start}<oda> sat.", left_out: 6)
+    == "Meanwhile a fisherman's widow called Oda came to stay in Millbrook."
+}
+
+test "a stranger whom the event left out introduced is met where it put him" {
+  donor = changed(comb.cut_text("event: A quiet").0 + "event: The end\n<dob> sighed.", [
+    ("event: Setting out", "event: A pause\nTime passed.\nevent: Setting out"),
+  ])
+  trunk = Trunk { tale: Native.bell.tale(), last: 1 }
+  joined = graft(trunk, Branch { tale: donor, first: 2, left_out: 3 })
+  expect joined.story.paragraphs()[1..] == [
+    "Along the salt road came a one-legged heron called Pike, who had nothing better to do.",
+    "Time passed.",
+    "Pike sighed.",
+  ]
 }
 
 test "a stranger is introduced before finding anything, even an object of a new kind" {
@@ -124,11 +160,13 @@ test "a guest can't join a namesake, so another casting is used if there is one"
   expect joined.casting.player(who("pike")).known_as == "Al"
 }
 
-// The tests below try every cut of every tale with every branch. They go by the printed words where
-// they can, and keep their own account of who has what.
+// The tests below try every cut of every tale with every branch, whole or with an event left out.
+// They go by the printed words where they can, and keep their own account of who has what.
 
 fn every_graft_on(tale: Tale) -> List<Graft> {
-  cuts.trunks_of(tale).flat_map(trunk => prospects(trunk, tales.natives()))
+  branches = tales.natives().flat_map(donor => every_branch_of(donor))
+  cuts.trunks_of(tale)
+    .flat_map(trunk => branches.filter_map(branch => some(graft(trunk, branch)) catch _ { none }))
 }
 
 test "no event names a person who is gone, or one from another tale" {
@@ -225,7 +263,9 @@ fn is_goodbye(joined: Graft, step: Consequence) -> Bool {
 }
 
 fn ending_of(joined: Graft) -> [Event] {
-  joined.story.events.last_items(joined.branch.tale.length() - joined.branch.first + 1)
+  branch = joined.branch
+  whole_size = branch.tale.length() - branch.first + 1
+  joined.story.events.last_items(if branch.left_out is none { whole_size } else { whole_size - 1 })
 }
 
 test "without its bridge a story would fall apart, unless the bridge is only a goodbye" {

@@ -1,4 +1,5 @@
 // The six tales' people, objects and deeds, for the tests to name by their keys.
+import ./cuts { Branch }
 import ./events { Consequence, Deed, Event, Need }
 import ./manuscripts
 import ./people { Character, Person }
@@ -18,6 +19,11 @@ pub fn changed(file: Str, changes: [(Str, Str)]) -> Tale {
   }
 
   manuscripts.read(text, []) catch e { panic("{e.line}: {e.message}") }
+}
+
+// Each whole branch, and after it each way to leave one of its events out.
+pub fn every_branch_of(tale: Tale) -> List<Branch> {
+  cuts.branches_of(tale).flat_map(whole => [whole] + cuts.prunings_of(whole))
 }
 
 // Reading the tales for each key would be slow, and a constant can't hold a Frozen.
