@@ -32,12 +32,19 @@ Here the cat has been lost in the river, so the eel catcher takes her place:
 | `events bell` | Shows what each event needs, and what comes of it. |
 | `cut bell 3` | Cuts after event 3, and shows how things stand and which branches would take. |
 | `graft jug 4` | Attaches that tale from event 4 to its end. The cut stays open for more. |
+| `graft bell 5 without 6` | The same, but leaves out event 6. |
 | `read 1` | Prints the first graft as a whole story. |
 | `orchard` | Draws what has grown where. |
 | `plant comb.tale` | Adds a tale of your own, which every command then treats like the six. |
 | `save 1 story.txt` | Writes the first graft to a new file, as `read 1` prints it. |
 | `save bell my.tale` | Writes a tale to a new file, which you can rename on its `tale:` line, change and plant. |
 | `help`, `quit` | Shows the commands, or leaves. Only what you've saved is kept. |
+
+You can leave out any one event after a branch's first and before its last. That makes a graft of its
+own, which `orchard` shows as `bell from event 5, without 6`, though `cut` offers only whole branches.
+The gardener casts and bridges for the events that are kept, so without bell's rope bridge nobody
+finds a knife. If a later event needs something from the one left out, the bridge has to supply it
+before the branch begins. If it can't, the join won't take, and the gardener says why.
 
 A file's name is the rest of the line, and `save` refuses one that exists. Files that you name on the
 command line are planted first, as in `tmp/main examples/comb.tale`.

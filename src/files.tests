@@ -67,6 +67,12 @@ test "a planted tale takes branches, with a guest for the part that it lacks" {
     .starts_with("The Comb of the Wind 1 The wind drops 2 Setting out |\\__ [1] A hero's welcome")
 }
 
+test "nothing stands in for an object that only the event left out called for" {
+  report = last_answer(["plant comb.tale", "cut comb 2", "graft bell 5", "graft bell 5 without 6"])
+  expect report.starts_with("The join takes.")
+  expect not report.contains("shears") and not report.contains("knife")
+}
+
 test "a faulty file is refused with its name and line, and plants nothing" {
   (original, replacement, start) = each(
     ("comb, wren has shears", "comb", "comb.tale:26: "),
@@ -202,6 +208,15 @@ test "a graft is saved as it's read, and a refused save or plant changes nothing
   expect ask(edit visit, "plant comb.tale").starts_with("Planted")
   expect ask(edit visit, "read 1") == story
   expect ask(edit visit, "graft comb 3").contains("Mother Wick plays Dob")
+}
+
+test "a graft that leaves an event out is saved as it's read" {
+  lines = ["cut jug 4", "graft bell 5 without 6"]
+  expect last_answer(lines + ["save 1 story.txt"]) == "Saved story.txt."
+
+  var visit = Session()
+  for line in lines { _ = ask(edit visit, line) }
+  expect io.read_text("story.txt") == ask(edit visit, "read 1")
 }
 
 test "a save that doesn't fit on the disk leaves no file" {

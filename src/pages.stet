@@ -202,7 +202,8 @@ fn tree(root: Tale, grafts: [Graft]) -> Text {
 
 fn twig(graft: Graft) -> Text {
   branch = graft.branch
-  ending = branch.events().last() else panic("a branch has events")
+  ending = branch.tale.story().events.last() else panic("a tale has events")
   joint = if graft.bridge is none { "" } else { "a bridge, then " }
-  "{ending.title} ({joint}{branch.tale.name} from event {branch.first})"
+  without = if branch.left_out is some(number) { ", without {number}" } else { "" }
+  "{ending.title} ({joint}{branch.tale.name} from event {branch.first}{without})"
 }

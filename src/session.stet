@@ -1,6 +1,6 @@
 // Answers the storyteller, one line at a time.
 import printf
-import ./cuts { Trunk }
+import ./cuts { Branch, Trunk }
 import ./files { Trouble }
 import ./gardener { Refusal }
 import ./orchards { AlreadyGrowing, Orchard }
@@ -13,6 +13,8 @@ const help = """
     events TALE       see what each event needs, and what comes of it
     cut TALE N        cut a tale after event N
     graft TALE N      attach another tale at the cut, from event N to its end
+    graft TALE N without M
+                      the same, but leave out event M, between N and the last
     read N            read graft N as a whole story
     orchard           see what has grown where
     plant FILE        add a tale of your own, written as README.md shows
@@ -63,7 +65,8 @@ fn Session.obey(edit self, typed: [Str], line: Str) -> Text {
     ["read", name] => @read(name)
     ["events", name] => pages.needs_and_consequences(@find_tale(name))
     ["cut", name, number] => @cut(@find_tale(name), number)
-    ["graft", name, number] => @graft(@find_tale(name), number)
+    ["graft", name, number] => @graft(@find_tale(name), number, none)
+    ["graft", name, number, "without", left_out] => @graft(@find_tale(name), number, left_out)
     ["plant", _, ..] => @plant(after_first_word(line))
     ["plant"] => fail Mistake { advice: "Name a file, as in: plant comb.tale" }
     ["save", name, _, ..] => @save(name, after_first_word(after_first_word(line)))
@@ -71,6 +74,9 @@ fn Session.obey(edit self, typed: [Str], line: Str) -> Text {
       advice: "Name a graft or a tale, and a file, as in: save 1 story.txt",
     }
     ["cut", ..] => fail Mistake { advice: "Name a tale and an event, as in: cut bell 3" }
+    ["graft", _, _, "without", ..] => fail Mistake {
+      advice: "Name one event to leave out, as in: graft bell 5 without 6",
+    }
     ["graft", ..] => fail Mistake { advice: "Name a tale and an event, as in: graft jug 4" }
     else => fail Mistake { advice: "The gardener doesn't follow. Type help to see the commands." }
   }
@@ -116,16 +122,17 @@ fn Session.cut(edit self, tale: Tale, number: Str) -> Text {
   pages.cut(trunk, @orchard.tales)
 }
 
-fn Session.graft(edit self, tale: Tale, number: Str) -> Text {
+fn Session.graft(edit self, tale: Tale, number: Str, left_out: Str?) -> Text {
   // A graft that's refused, or is there already, changes nothing either.
   claim @orchard.grafts.size > (old @orchard.grafts).size or identical(self, old self)
 
   trunk = @open_cut else fail Mistake { advice: "Cut a tale first, as in: cut bell 3" }
-  branch = cuts.branches_of(tale).first_where(choice => number.to_int() == choice.first)
+  whole = cuts.branches_of(tale).first_where(choice => number.to_int() == choice.first)
     else fail Mistake {
       advice: "A branch of that tale can begin at any event from 2 to {tale.length()}.",
     }
 
+  branch = if left_out is some(unwanted) { prune(whole, unwanted) } else { whole }
   grown = @orchard.graft(trunk, branch) catch e {
     return match e {
       AlreadyGrowing(twin) => "That branch already grows here, as graft {twin.number}.\n"
@@ -134,6 +141,18 @@ fn Session.graft(edit self, tale: Tale, number: Str) -> Text {
   }
 
   pages.new_graft(grown, @orchard.grafts[grown - 1])
+}
+
+fn prune(whole: Branch, number: Str) -> Branch {
+  choices = cuts.prunings_of(whole)
+  choices.first_where(choice => number.to_int() == choice.left_out) else fail Mistake {
+    advice: match choices.size {
+      0 => "That branch has no event between its first and its last to leave out."
+      1 => "That branch can leave out only event {whole.first + 1}."
+      else =>
+        "That branch can leave out any event from {whole.first + 1} to {whole.tale.length() - 1}."
+    },
+  }
 }
 
 fn Session.find_tale(self, name: Str) -> Tale {

@@ -24,13 +24,14 @@ test "a graft is reported with its casting and its bridge" {
     """
 }
 
-table Attempt | cut: Str  | graft: Str | reason: Str {
-  same_tale   | "bell 3"  | "bell 5"   | "The branch has to come from another tale."
-  gone        | "jug 5"   | "bell 6"   | "Nobody is free to play the Salt King, the rival. The Duchess of Dust is gone."
-  met         | "bell 4"  | "egg 4"    | "Nobody is free to play Osk, the wayfarer. Dame Whelk has been met already."
-  met_friend  | "bell 3"  | "ember 3"  | "Nobody is free to play Bramble, the friend. Pike has been met already."
-  no_prize    | "bell 4"  | "egg 6"    | "The branch assumes that Maren has the tide bell, and no bridge can do so much."
-  too_far     | "ember 2" | "bell 5"   | "Too much is missing. The bridge would run to 4 sentences, and 3 is all that it can bear."
+table Attempt | cut: Str  | graft: Str          | reason: Str {
+  same_tale   | "bell 3"  | "bell 5"            | "The branch has to come from another tale."
+  gone        | "jug 5"   | "bell 6"            | "Nobody is free to play the Salt King, the rival. The Duchess of Dust is gone."
+  met         | "bell 4"  | "egg 4"             | "Nobody is free to play Osk, the wayfarer. Dame Whelk has been met already."
+  met_friend  | "bell 3"  | "ember 3"           | "Nobody is free to play Bramble, the friend. Pike has been met already."
+  no_prize    | "bell 4"  | "egg 6"             | "The branch assumes that Maren has the tide bell, and no bridge can do so much."
+  too_far     | "ember 2" | "bell 5"            | "Too much is missing. The bridge would run to 4 sentences, and 3 is all that it can bear."
+  gap         | "bell 3"  | "slate 4 without 5" | "The branch assumes that Maren is at the Salt House, and no bridge can do so much."
 }
 
 test "a refusal gives its reason, and grows nothing" {
@@ -161,4 +162,91 @@ test "one opening bears five endings at once, and each is read from its start to
     expect page.contains("= {tale.tale().story().paragraphs()[0]} ")
     expect page.ends_with(closing_words(donor))
   }
+}
+
+test "a graft that leaves an event out is cast, bridged and told without it" {
+  lines = ["cut jug 4", "graft bell 5 without 6"]
+  expect last_answer(lines) == """
+    The join takes.
+      Suri plays Maren, the hero.
+      Ambrose plays Pike, the friend.
+      The Duchess of Dust plays the Salt King, the rival.
+      Uncle Bashir plays Oda, the elder.
+      The rain jug will stand in for the tide bell.
+    The gardener adds a bridge:
+      Soon after, in the window of an empty house, Suri found a little horn
+      lantern.
+    To read the whole story, type: read 1
+
+    """
+
+  story = last_answer(lines + ["read 1"])
+  paragraphs = story.split_text("\n\n").map(text => on_one_line(text))
+  expect paragraphs[1..].size == 7
+  expect paragraphs[6].ends_with("still searching the corners for a gap.")
+  expect paragraphs[7].starts_with("When Suri brought the rain jug into Sallow Wells")
+  expect not story.contains("knife") and not story.contains("gorge")
+}
+
+test "a graft that leaves an event out grows beside the whole branch, but only once" {
+  lines = ["cut jug 4", "graft bell 5 without 6", "graft bell 5"]
+  expect on_one_line(last_answer(lines))
+    .ends_with("found a knife worn thin as a willow leaf. To read the whole story, type: read 2")
+  expect last_answer(lines + ["read 2"]).count("\n\n") == 8
+  expect last_answer(lines + ["GRAFT bell 5  Without 6"])
+    == "That branch already grows here, as graft 1.\n"
+  expect last_answer(lines + ["orchard"]).contains("""
+      |\\__ [1] A hero's welcome (a bridge, then bell from event 5, without 6)
+      |\\__ [2] A hero's welcome (a bridge, then bell from event 5)
+    """)
+}
+
+test "grafts differ if they begin elsewhere, or leave out another event" {
+  other = each("graft bell 2 without 4", "graft bell 3 without 6")
+  expect last_answer(["cut jug 1", "graft bell 2 without 6", other]).ends_with("type: read 2\n")
+}
+
+test "leaving an event out can shorten a bridge enough for the join to take" {
+  report = on_one_line(last_answer(["cut ember 2", "graft bell 5", "graft bell 5 without 6"]))
+  expect report.contains("Jory plays Oda, the elder.")
+  expect report.ends_with(
+    "bridge: On the way Tobin fell in with a nanny goat called Bramble, who knew exactly how such "
+      + "things should be done. Meanwhile a tinker called Jory came to stay in Thornwick, and "
+      + "heard so much about Tobin that he took to watching the road. Soon after, in the window of "
+      + "an empty house, Tobin found a little horn lantern. To read the whole story, type: read 1"
+  )
+}
+
+test "leaving an event out can do away with the bridge" {
+  expect last_answer(["cut slate 4", "graft bell 5 without 6"]).contains(
+    "\n  The candle will stand in for the lantern.\nNothing is missing, so it needs no bridge.\n"
+  )
+}
+
+test "an event that can't be left out gets advice, and nothing grows" {
+  only_six = "That branch can leave out only event 6.\n"
+  too_short = "That branch has no event between its first and its last to leave out.\n"
+  example = "Name one event to leave out, as in: graft bell 5 without 6\n"
+  (rest, advice) = each(
+    ("5 without 5", only_six),
+    ("5 without 7", only_six),
+    ("5 without 3", only_six),
+    ("5 without six", only_six),
+    ("5 without -9223372036854775808", only_six),
+    ("5 without 99999999999999999999", only_six),
+    ("6 without 6", too_short),
+    ("7 without 8", too_short),
+    ("5 without", example),
+    ("5 without 6 6", example),
+    ("2 without 7", "That branch can leave out any event from 3 to 6.\n"),
+    ("1 without 6", "A branch of that tale can begin at any event from 2 to 7.\n"),
+    ("5 with 6", "Name a tale and an event, as in: graft jug 4\n"),
+  )
+  command = "graft bell {rest}"
+  expect last_answer(["cut jug 4", command]) == advice
+  expect last_answer(["cut jug 4", command, "orchard"]) == "Nothing has been grafted yet.\n"
+}
+
+test "help tells how to leave an event out" {
+  expect last_answer(["help"]).contains("graft TALE N without M")
 }
