@@ -3,6 +3,8 @@ import random { Rng }
 import ./pages
 import ./people { Part, Person }
 import ./events
+import ./helpers { every_branch_of }
+import ./history { History }
 import ./words
 
 // Something to add to a tale's last event. It may well be a mistake.
@@ -141,7 +143,7 @@ test "any join of any two tales is refused in words, or takes by the rules" (see
   native = orchard.tales[rng.below(6)]
   for (root, donor) in [(one, two), (two, one), (one, native), (native, two)] {
     for trunk in cuts.trunks_of(root) {
-      for branch in cuts.branches_of(donor) {
+      for branch in every_branch_of(donor) {
         number = orchard.graft(trunk, branch) catch gardener.Refusal(reason) {
           expect pages.refusal(trunk, branch, reason).starts_with("The join won't take. ")
           continue
@@ -150,5 +152,31 @@ test "any join of any two tales is refused in words, or takes by the rules" (see
         check_graft(orchard.grafts[number - 1])
       }
     }
+  }
+}
+
+// Whether each of the branch's needs is met in its turn, after an opening that's made to order.
+fn could_be_told(branch: Branch) -> Bool {
+  var so_far = History { past: [] }
+  for need in branch.wants() {
+    if need is :known(person) | :has(person, _) { so_far.past.insert(0, :moves(person, :home)) }
+    if need is :at(person, place) { so_far.past.push(:moves(person, place)) }
+    if need is :has(person, thing) { so_far.past.push(:gets(person, thing)) }
+    if need is :after(deed) { so_far.past.push(:does(deed)) }
+  }
+
+  for event in branch.events() {
+    if not event.needs.all(need => so_far.meets(need)) { return false }
+    so_far.past.extend(event.consequences)
+  }
+
+  true
+}
+
+test "a branch has a gap just if no opening would suit it" (seed: u64) {
+  set_time_limit(120s)
+  var rng = random.new(seed)
+  for branch in every_branch_of(manuscripts.read(made_up(edit rng, "one"), [])) {
+    expect branch.gaps().is_empty() == could_be_told(branch)
   }
 }

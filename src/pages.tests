@@ -72,6 +72,22 @@ fn Report.retell(self, pieces: [Piece], setting: Setting) -> Text {
   )
 }
 
+// Each command that grafts a branch of this tale, with the events that it should keep.
+fn endings_of(donor: Tale) -> Map<Text, List<events.Event>> {
+  var endings = Map<Text, List<events.Event>>()
+  for first in 2..=7 {
+    whole = donor.story().events[first - 1..]
+    endings["graft {donor.name} {first}"] = whole
+    for left_out in first + 1..7 {
+      var kept = copy whole
+      _ = kept.remove(left_out - first)
+      endings["graft {donor.name} {first} without {left_out}"] = kept
+    }
+  }
+
+  endings
+}
+
 test "every graft reads as its opening, then the bridge and the cast that were reported" {
   root = each(Native.all).tale()
   var visit = Session(), promised = Map<Text, List<Text>>()
@@ -80,9 +96,8 @@ test "every graft reads as its opening, then the bridge and the cast that were r
     _ = ask(edit visit, "cut {root.name} {last}")
     opening = List.filled_by(last + 1, i => "{numbered[i].trim_prefix("{i} ")}")
     for donor in tales.natives() {
-      for first in 2..=7 {
-        report = parse_report(ask(edit visit, "graft {donor.name} {first}")) else continue
-        ending = donor.story().events[first - 1..]
+      for command, ending in endings_of(donor) {
+        report = parse_report(ask(edit visit, command)) else continue
         expect Set.of(report.players.keys()) == Set.of(events.people_in(ending))
         expect Set.of(report.players.values()).size == report.players.size
 
@@ -90,6 +105,10 @@ test "every graft reads as its opening, then the bridge and the cast that were r
         props = objects.map(thing => report.stand_ins.get(thing) else thing)
         expect report.stand_ins.all((thing, prop) => objects.has(thing) and prop != thing)
         expect Set.of(props).size == objects.size
+
+        found = all_things()
+          .filter(thing => (report.bridge else "").contains("found {thing.introduction}"))
+        expect found.all(thing => props.has(thing))
 
         var expected = copy opening
         if report.bridge is some(bridge) { expected.push(bridge) }

@@ -71,16 +71,17 @@ test "a graft needs a cut, which a mistaken cut leaves open" {
 type Number = Int where 1 <= it <= 7
 
 test "whatever is grafted later, every tale and graft reads as it did" (
-  attempts: List<(Native, Number, Native, Number)>,
+  attempts: List<(Native, Number, Native, Number, Number?)>,
 ) {
   var visit = Session(), readings = Map<Text, Text?>()
   for tale in Native.all {
     readings["read {tale.name}"] = visit.answer("read {tale.name}")
   }
 
-  for (tale, last, donor, first) in attempts {
+  for (tale, last, donor, first, left_out) in attempts {
     _ = visit.answer("cut {tale.name} {last}")
-    _ = visit.answer("graft {donor.name} {first}")
+    without = if left_out is some(number) { " without {number}" } else { "" }
+    _ = visit.answer("graft {donor.name} {first}{without}")
     for command, reading in readings { expect visit.answer(command) == reading }
 
     newest = "read {visit.orchard.grafts.size}"
