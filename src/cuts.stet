@@ -17,10 +17,18 @@ pub fn Trunk.history(self) -> History { History.after(@events()) }
 
 // The events that are kept.
 pub fn Branch.events(self) -> List<Event> {
+  claim result.size == @tale.length() - @first + (if @left_out is none { 1 } else { 0 })
+  claim every i, event in result {
+    is_later = @left_out is some(skipped) and @first + i >= skipped
+    event_numbered(@tale, @first + i + (if is_later { 1 } else { 0 })) == event
+  }
+
   all = @tale.story().events
   number = @left_out else return all[@first - 1..]
   all[@first - 1..number - 1] + all[number..]
 }
+
+spec fn event_numbered(tale: Tale, number: Int) -> Event? { tale.story().events.get(number - 1) }
 
 // Where the role stood in its own tale as the branch began, or else after the event left out.
 pub fn Branch.place_of(self, role: Person) -> Place? {
@@ -35,7 +43,7 @@ pub fn Trunk.has_met(self, person: Person) -> Bool {
 
 // A cut falls just after the event that it names, and nothing is lost or repeated across it.
 pub proof fn cuts_cleanly(trunk: Trunk, rest: Branch) {
-  require rest.tale == trunk.tale, rest.first == trunk.last + 1
+  require rest.tale == trunk.tale, rest.first == trunk.last + 1, rest.left_out is none
   claim trunk.events().size == trunk.last
   claim trunk.events() + rest.events() == trunk.tale.story().events
 }

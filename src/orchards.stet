@@ -39,6 +39,15 @@ pub fn Orchard.graft(edit self, trunk: Trunk, branch: Branch) -> Int {
       and @grafts[result - 1].branch == branch
   }
 
+  // It's there already just if the cut, the tale, the first event and the one left out are the
+  // same.
+  claim (fails AlreadyGrowing) == any grown in old @grafts {
+    grown.trunk == trunk
+      and grown.branch.tale == branch.tale
+      and grown.branch.first == branch.first
+      and grown.branch.left_out == branch.left_out
+  }
+
   if @grafts.find_where(grown => grown.trunk == trunk and grown.branch == branch) is some(at) {
     fail AlreadyGrowing { number: at + 1 }
   }
