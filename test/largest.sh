@@ -58,6 +58,10 @@ for start in early late; do
       echo "cut $cut" | timeout 5 "$PROGRAM" ./*.tale > out
       grep -q '^You cut' out
     done
+
+    # Every event needs the one before it, so none can be left out of the longest branch.
+    { echo 'cut a 1'; seq 3 14 | sed 's/^/graft b 2 without /'; } | "$PROGRAM" ./*.tale > out
+    test "$(grep -c "^The join won't take. The branch assumes" out)" = 12
   done
 done
 
@@ -76,6 +80,10 @@ printf 'cut comb 14\ngraft spindle 6\nsave 1 story\nsave comb copy\n' | "$PROGRA
 test "$(grep -c '^Saved' out)" = 2
 test "$(wc -c < story)" -gt $((10 * 714 * 300))
 cmp long.tale copy
+
+# It gives its longest branch too, with one of those events left out.
+printf 'cut bell 1\ngraft comb 2 without 14\nread 1\n' | "$PROGRAM" long.tale > out
+test "$(grep -cw 'ok$' out)" = 10
 
 # An event with 20 MB of words is refused.
 { cat "$comb"; yes 'And so on.' | head -n 2000000; } > wordy.tale
