@@ -164,7 +164,10 @@ Checked on every tale and every graft, by a check that's proved right and that n
 - No two people in its words have the same name, whatever its case, and no two objects.
 
 Proved:
-- A grafted story is its trunk's events unchanged, then one bridge at most, then the whole branch.
+- A grafted story is its trunk's events unchanged, then one bridge at most, then each of the branch's
+  events in order, apart from the one left out, if any. It has no other event.
+- A graft already grows only if one at that cut has the same tale, the same first event and the same
+  event left out, and then it isn't made again.
 - A role keeps the same character throughout its branch, and nobody plays two roles in it. An object
   keeps the same stand-in, and no two of a branch's objects become the same one.
 - There's a bridge only if the opening lacks something that the branch wants, a companion has no
@@ -175,8 +178,8 @@ Proved:
 - The program writes files only by the one call that makes a new file and refuses one that exists.
 
 The proofs are about events and their slots, and stop short of the printed page. Only tested, on
-every cut of the six tales with every branch of theirs:
-- The gardener's joins pass the check, and a cut offers just the branches that take.
+every cut of the six tales with every whole branch of theirs:
+- The gardener's joins pass the check, and a cut offers just the whole branches that take.
 - The hero and the rival play no other role, and are replaced only once they're gone. If nobody can
   play a role, the refusal says that its usual player is gone or has been met already.
 - Each one's first event takes five different endings, and every cut at least three. Endings are
@@ -189,14 +192,20 @@ every cut of the six tales with every branch of theirs:
   to the opening's trouble.
 - A saved tale, renamed and planted, reads and grafts just as its original does.
 
-Tales made up at random test that no join crashes the program, that guests come only for a part that
-the trunk lacks, and that a bridge is short and introduces nobody twice. Examples and damaged files
-test how a file is read and what its faults say. A failing disk tests that a refused `save` leaves no
-file, and test/largest.sh that `cut` answers within five seconds with ten of the largest tales.
+The tests of bridges, reports and printed words also try every way to leave an event out. They check
+that a role or an object which only that event called for isn't cast, reported or found.
+
+Tales made up at random, with branches that are whole or leave an event out, test that no join
+crashes the program, that guests come only for a part that the trunk lacks, and that a bridge is
+short and introduces nobody twice. They also test that the kept events are taken to contradict each
+other just if they couldn't follow an opening made to order. Examples and damaged files test how a
+file is read, its limits and what its faults say. A failing disk tests that a refused `save` leaves
+no file, and test/largest.sh that `cut` answers within five seconds with ten of the largest tales.
 
 Generated wants test that a bridge names the right finder. Examples test how slots and their users
 are read, the choice among players, the other refusals and the pages.
 
 Nothing checks what the words between the slots mean. So it's up to an event's author that an object
 called "it", or marked as only mentioned or introduced, isn't used by the wrong person, and that
-nobody acts and nothing is used after the words of that same event have done away with them.
+nobody acts and nothing is used after the words of that same event have done away with them. And
+if you leave an event out, a later one may still hint at it in words that its `needs:` line omits.
