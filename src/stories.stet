@@ -178,12 +178,13 @@ pub fn find_shared_name(pieces: [Piece]) -> Text? {
         and any done in pieces { done is :thing(named, _) and named == thing }
     }
 
-    if piece is :person(person, _) {
+    // A long name's key is slow to work out, so that's done once and not for each slot.
+    if piece is :person(person, _) and not people.any((_, seen) => seen == person) {
       first = people.get_or_insert(unicode.name_key(person.known_as), person)
       if first != person { return person.known_as }
     }
 
-    if piece is :thing(thing, _) {
+    if piece is :thing(thing, _) and not things.any((_, seen) => seen == thing) {
       first = things.get_or_insert(unicode.name_key(thing.known_as), thing)
       if first != thing { return thing.known_as }
     }

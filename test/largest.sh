@@ -85,6 +85,19 @@ cmp long.tale copy
 printf 'cut bell 1\ngraft comb 2 without 14\nread 1\n' | "$PROGRAM" long.tale > out
 test "$(grep -cw 'ok$' out)" = 10
 
+# A hero with the longest name fills every slot that the words have room for.
+long_named() {
+  printf 'tale: %s\ntitle: T\nhome: H\nroad: R\nlair: L\ntrouble: T\nmending: M\n' "$1"
+  printf 'person: a|hero|he|%s|x\nperson: b|rival|he|B|x\nobject: p|prize|P|P\n' "$(repeated é 288)"
+  printf 'event: E\nthen: a at home, b at lair, b has p\n'
+  echo '<a.introduced> <b.introduced> <p.introduced>'
+  for event in $(seq 14); do printf 'event: E\n%s..\n' "$(repeated '<a>' 1666)"; done
+}
+
+for name in a b c d e f g h i j; do long_named "$name" > "$name.tale"; done
+printf 'cut a 14\ngraft b 2 without 3\n' | timeout 5 "$PROGRAM" ./?.tale > out
+grep -q '^The join takes' out
+
 # An event with 20 MB of words is refused.
 { cat "$comb"; yes 'And so on.' | head -n 2000000; } > wordy.tale
 echo 'plant wordy.tale' | "$PROGRAM" > out
