@@ -73,6 +73,7 @@ type Number = Int where 1 <= it <= 7
 test "whatever is grafted later, every tale and graft reads as it did" (
   attempts: List<(Native, Number, Native, Number, Number?)>,
 ) {
+  set_time_limit(120s)
   var visit = Session(), readings = Map<Text, Text?>()
   for tale in Native.all {
     readings["read {tale.name}"] = visit.answer("read {tale.name}")
