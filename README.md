@@ -152,22 +152,32 @@ through slots. Spelling one out is a mistake. Use slots for pronouns too, though
 
 ## What's proved, and what's tested
 
+The checks and proofs see only an event's slots and its `needs:` and `then:` lines. They don't see
+what the words between the slots mean, or the text that a slot brings in from the heading, such as
+`mending:`. So it's up to a tale's author that:
+- The heading's text names nobody who may be gone or missing from a graft, and nor do the words, by
+  a nickname or a part of a name.
+- An object that's called "it", or is only mentioned or introduced, isn't used by the wrong person.
+- Nobody acts, and nothing is used, after the words of that same event have done away with them.
+- An event's `needs:` line lists all that its words rely on. Otherwise they may hint at an event that
+  you've left out, as spindle's event 5 does without event 4.
+
 Checked on every tale and every graft, by a check that's proved right and that no story can skip:
 - Once someone is gone or an object is used up, no later event names them.
 - Every event's needs are met, and each of its consequences is possible in its turn. Nobody who is
   gone moves or gets anything, and an object is used up only while someone has it.
-- Where the words use an object, its user holds it: they began the event with it and nobody has
-  taken it since, or they were the last to take it in those words. Nobody but the last taker can
-  begin the next event with it.
+- Where the words use an object, its user holds it at that point. If the words pass it on, nobody but
+  the last to take it can begin the next event with it. Working out who the user is from the sentence
+  is only tested, and a full stop as in "Mr. Miller" can mislead it.
 - The words name an object only if someone began the event with it, or they have introduced it and
   someone gets it in that event.
-- No two people in its words have the same name, whatever its case, and no two objects.
+- No two people in a story have the same name, whatever its case, and no two objects.
 
 Proved:
-- A grafted story is its trunk's events unchanged, then one bridge at most, then each of the branch's
-  events in order, apart from the one left out, if any. It has no other event.
-- A graft already grows only if one at that cut has the same tale, the same first event and the same
-  event left out, and then it isn't made again.
+- A grafted story is the opening's events unchanged, then one bridge at most, then each of the
+  branch's events in order, apart from the one left out, if any. It has no other event.
+- The same graft is never made twice. Two are the same only if they have the same cut, take the same
+  tale from the same event, and leave out the same event or none.
 - A role keeps the same character throughout its branch, and nobody plays two roles in it. An object
   keeps the same stand-in, and no two of a branch's objects become the same one.
 - There's a bridge only if the opening lacks something that the branch wants, a companion has no
@@ -175,10 +185,10 @@ Proved:
 - No command changes, removes or renumbers an earlier graft or tale. A mistaken command changes
   nothing in the orchard, and nor does a refused `plant` or `save`, or a graft that's refused or
   repeated.
-- The program writes files only by the one call that makes a new file and refuses one that exists.
+- The program only reads files and makes new ones. It never replaces or removes one.
 
-The proofs are about events and their slots, and stop short of the printed page. Only tested, on
-every cut of the six tales with every whole branch of theirs:
+The proofs don't cover reading what you type or plant, or printing a page. Only tested, on every cut
+of the six tales with every whole branch of theirs:
 - The gardener's joins pass the check, and a cut offers just the whole branches that take.
 - The hero and the rival play no other role, and are replaced only once they're gone. If nobody can
   play a role, the refusal says that its usual player is gone or has been met already.
@@ -200,12 +210,8 @@ crashes the program, that guests come only for a part that the trunk lacks, and 
 short and introduces nobody twice. They also test that the kept events are taken to contradict each
 other just if they couldn't follow an opening made to order. Examples and damaged files test how a
 file is read, its limits and what its faults say. A failing disk tests that a refused `save` leaves
-no file, and test/largest.sh that `cut` answers within five seconds with ten of the largest tales.
+no file. test/largest.sh tests that `cut` answers within five seconds with ten tales that have all
+the people, objects and events allowed. With very long names as well, it can take twice that.
 
-Generated wants test that a bridge names the right finder. Examples test how slots and their users
-are read, the choice among players, the other refusals and the pages.
-
-Nothing checks what the words between the slots mean. So it's up to an event's author that an object
-called "it", or marked as only mentioned or introduced, isn't used by the wrong person, and that
-nobody acts and nothing is used after the words of that same event have done away with them. And
-if you leave an event out, a later one may still hint at it in words that its `needs:` line omits.
+Generated wants test that a bridge names the right finder. Examples test how commands and slots are
+read, the choice among players, the other refusals and the pages.
