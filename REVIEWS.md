@@ -69,3 +69,74 @@ No file was lost or replaced, and nothing panicked. Below, comb is examples/comb
 - A mistyped label is taken for words. `Then: wren at home, dob at home` in comb's last event plants,
   has no effect, and is printed in the story. A line of words that begins `#1 in the town` is dropped
   as a comment, with no warning.
+
+## 2027-01-07, a second look
+
+The program hasn't changed, so the bugs above stand. Tried, in the built program:
+- Reading one bridge of each pattern that the six tales make, whole and with an event left out. Then
+  tales with another shape: a captive, a friend who stays at home, a feast, and a raid on the home.
+- Apostrophes, accents, no-break spaces and control characters, and introducing someone twice.
+- 1,473 damaged copies of comb: cut short at every byte, or with a line dropped, doubled or swapped.
+  Also an empty file, UTF-16, and two tales in one file.
+- Six programs saving to the same 100 names at once, a save that runs out of room, odd file names
+  and numbers, the command line, and typing at a terminal.
+- `cut` with ten tales whose words are all object slots (3.8 s), or that have 7,000 deeds (0.4 s).
+
+Nothing panicked, and no file was lost, replaced or left half written.
+
+### Bugs, worst first
+
+1. **A bridge says what the story contradicts.** SPEC.md asks that each graft be readable as a whole
+   story, so in each case the bridge should fit, or the join be refused. Each takes with no warning.
+   This is akin to bug 4 above, but these are other sentences, and the tales are planted ones.
+   - *The winner loses heart.* Add to comb the lines `event: The feast`,
+     `needs: wren at home, wren has comb` and `<wren> showed <comb> to everyone.` Type `cut bell 6`
+     and `graft comb 5`. Maren has the bell and has just beaten the Salt King. Seen: "Maren lost
+     heart, and turned back to Gullhaven."
+   - *The villain brings word of help.* Add `, hush at home` to comb's third `then:` line, put
+     `hush at home` for `after promise`, and end with `<hush> was burning the houses.` Type
+     `cut bell 5` and `graft comb 4`. Seen: "The Salt King hurried off to Gullhaven, to say that help
+     was coming."
+   - *Someone wanted at the lair is brought in on the road.* Put `dob at lair` for `dob at road` on
+     lines 22 and 27, and add `, dob at road` to line 28. Make line 30
+     `<dob> had been in chains there for a year.` Type `cut bell 2`, `graft comb 3` and `read 1`.
+     Maren has just left home. Seen: "Behind Maren came a one-legged heron called Pike", and nothing
+     takes him to the Salt House, where he "had been in chains there for a year".
+   - *Someone who never set out has come far enough.* Put `dob at home` on line 22, and drop
+     `dob at road` from both `needs:` lines. Make line 24 `<dob.introduced> stayed at home in bed.`
+     and delete line 30. Type `cut comb 3` and `graft spindle 6`. Seen, as Wren leaves the lair: "Here
+     Dob said goodbye, having come quite far enough."
+2. **A whole name that's spelled out gets through if one character is typed another way.** Give comb
+   `home: Miller's End`, and write `into Miller’s End`, with a curly apostrophe, for `into <home>`.
+   Plant it, and type `cut bell 3`, `graft comb 3` and `read 1`.
+   - Right: it's refused, as it is with a straight apostrophe. README.md calls this a mistake.
+   - Seen: it plants, and Maren of Gullhaven carries the tide bell "into Miller’s End".
+   - Likewise, call Dob `José` (U+00E9), and end with `José saw to it.` (e and U+0301). José then acts
+     in a story where Pike has his role. So does a spelled-out `Dob`, if a no-break space follows the
+     name on its `person:` line.
+3. **A sound tale is refused for a contraction.** Rename Dob to `Don` on line 10, and write
+   `Don't ring` for `No more noise`.
+   - Right: it plants, as it does with `Do not ring`. The ticket for planting counts only whole words.
+   - Seen: "The words spell out Don, which couldn't be recast. Write <dob> instead." Likewise with
+     `home: Haven` and `"Haven't we done well?"`
+4. **Someone can be introduced twice.** Drop `, dob at road` from lines 22 and 27 and add it to line
+   28. Write `<dob.introduced> promised` on line 30. Type `cut bell 1`, `graft comb 2` and `read 1`.
+   - Right: "The words introduce Dob, who has appeared already", as with line 30's change alone.
+     NOTES.md says that whoever is introduced has appeared, even with no place.
+   - Seen: it plants, and two paragraphs running bring in "a one-legged heron called Pike". At event
+     3, `events comb` says "Dob hasn't appeared yet", though `cut comb 2` says that he has been met.
+   - A person can also be introduced twice in one event, or named there before being introduced.
+
+### Known gaps that could hurt, for the owner to decide
+
+- A gift that's written without `.taken` leaves the giver free to use it. Add `dob has shears` to
+  comb's third `then:` line, and begin its words with `<wren> gave <shears> to <dob>.` It plants. With
+  `cut bell 3` and `graft comb 3`, Maren gives Pike the knife, and then snips the bell pull with it.
+  README.md's list of what's up to the author doesn't have this. Should it, or should `plant` object?
+- A pronoun outside a slot isn't checked. End comb with `<wren> hung up her boots.`, and `cut ember 3`
+  and `graft comb 3` tell that "Tobin hung up her boots". The author's own tale looks right.
+- An event's title isn't recast. Call comb's last event `Dob keeps his word`, and `orchard` gives that
+  name to a graft on bell that has no Dob.
+- `then:` lines have no limit, so neither has the time for `cut`. With ten tales that have 1,000
+  consequences in each event it takes 14 s, though with 100 it takes 0.2 s.
+- `plant` on a named pipe that nobody writes to just waits, and stopping it loses what isn't saved.
