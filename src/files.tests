@@ -233,3 +233,32 @@ test "a save is all or nothing, wherever the disk fails" {
     expect io.read_text("bell.tale") == Native.bell.tale().manuscript.value
   }
 }
+
+// Puts these texts in place of the comb's lines, which are numbered from 1.
+fn rewrite(changes: [(Int, Str)]) {
+  var lines = comb.lines()
+  for (number, text) in changes { lines[number - 1] = text }
+  Fs.files["comb.tale"] = lines.join("\n").into_bytes()
+}
+
+test "a heading line that names someone who may be absent is refused" {
+  (number, line, fault) = each(
+    (7, "mending: the wind got up and Dob danced on the mill roof", "spells out Dob"),
+    (7, "mending: the wind got up and <dob> danced on the mill roof", "Slots don't work"),
+    (6, "trouble: the shears lay idle", "spells out the shears"),
+    (14, "excuse: owed Wren a favor", "spells out Wren"),
+    (12, "object: shears | blade | the shears | Wren's old shears", "spells out Wren"),
+    (10, "person: dob | friend | he | Dob | Wren's fox", "spells out Wren"),
+  )
+  rewrite([(number, line)])
+  answer = last_answer(["plant comb.tale"])
+  expect answer.starts_with("comb.tale:{number}: ") and answer.contains(fault)
+}
+
+test "the prize and the places may be named after someone" {
+  rewrite([
+    (5, "lair: Lord Hush's house"),
+    (11, "object: comb | prize | Wren's comb | Wren's comb"),
+  ])
+  expect last_answer(["plant comb.tale"]).starts_with("Planted comb")
+}
