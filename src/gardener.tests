@@ -1,5 +1,6 @@
 import ./events { Consequence }
 import ./helpers { all_people, all_things, bell, changed, comb, deed, every_branch_of, what, who }
+import ./manuscripts
 import ./tales { Native }
 import ./words { Backdrop }
 
@@ -371,5 +372,41 @@ test "every tale's opening takes all five other endings, and every cut takes som
     donors = Set.of(grafts.map(joined => joined.branch.tale))
     expect not donors.has(trunk.tale) and count_endings(grafts) == donors.size
     expect donors.size >= if trunk.last == 1 { 5 } else { 3 }
+  }
+}
+
+// The comb's tale, once for each column of this line, with these words added to that column.
+fn combs_with(at: Int, addition: Str) -> List<Text> {
+  lines =
+    comb.replace("the promise\n", "the promise\nexcuse: was bored\n").lines().map(line => "{line}")
+  columns = lines[at].split('|').map(column => "{column}")
+  List.filled_by(columns.size, i => {
+    var new_columns = copy columns, new_lines = copy lines
+    new_columns[i].add(" {addition} ")
+    new_lines[at] = new_columns.join("|")
+    new_lines.join("\n")
+  })
+}
+
+test "whatever a heading says, a paragraph names only those whom its event needs, and no slot" {
+  addition = each("near Wren", "near Lord Hush", "near Dob", "near <dob>")
+  for file in combs_with(each(0..14), addition) {
+    tale = manuscripts.read(file, []) catch _ { continue }
+
+    // A place, the prize or a person may be named after someone.
+    setting = tale.story().setting
+    names = tale.people.map(person => person.known_as)
+      + [setting.home, setting.road, setting.lair, tale.prize().known_as, tale.prize().introduction]
+    if addition != "near <dob>" and names.any(name => name.contains(addition)) { continue }
+
+    as_donor = cuts.trunks_of(Native.bell.tale()).flat_map(trunk => prospects(trunk, [tale]))
+    for joined in every_graft_on(tale) + as_donor {
+      for i, text in joined.story.paragraphs() {
+        expect not text.has('<')
+        for person in tale.people {
+          expect joined.story.events[i].needs_person(person) or not text.contains(person.known_as)
+        }
+      }
+    }
   }
 }
