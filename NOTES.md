@@ -1,11 +1,8 @@
 # Notes
 
 ## Open questions
-- What if an event after the one left out needs something that the kept events before it rule out?
-  In `slate 4 without 5`, the hero is on the road for event 4 and has to be at the lair for event 6.
-  The one bridge comes before the branch, so it's taken that the join is refused, naming that need.
-- Is an `event:`, `needs:` or `then:` line a heading line? It's taken that only the lines before the
-  first event are, as in README.md, so these three have no limit but the file's.
+- May a person's name spell out another person, as in `Wren's mother`? The rule for heading lines
+  covers callings and objects, so it's taken that it may, though she could be a guest without Wren.
 
 ## Rules that must always hold
 1. No grafted event uses a person who is gone, in its words or in its consequences.
@@ -34,6 +31,8 @@
   tale's first event, comes from another tale, and can't be grafted twice at the same cut.
 - A branch may leave out one event, after its first and before its last. Two branches are the same
   only if their tale, their first event and what they leave out are. `cut` offers only whole ones.
+- If an event after the one left out needs something that the kept events before it rule out, the
+  join is refused, naming that need.
 - Someone whom the words introduce has appeared, even if no `then:` line gives them a place. They can
   play no role at a cut that leaves them so.
 - Roles go to the trunk tale's own people, including those who haven't appeared by the cut. If that
@@ -58,13 +57,13 @@
   and changes nothing.
 - A saved tale has its file's lines, without comments or extra spaces. A saved graft has no blank
   line at its end. If the disk fails once a file is in place, `save` says `Saved FILE.` with a warning.
-- Only an event's words are searched for a spelled-out name, and not its title.
+- The titles of a tale and of its events, and a deed's name, aren't searched for a spelled-out name.
 - A heading line may have 300 characters after its label, and an event's words 5,000. They're code
   points as written, with each run of spaces or line breaks as one space, and none at either end.
-  A file of over 100 MB gets advice.
+  An `event:`, `needs:` or `then:` line has no limit. A file of over 100 MB gets advice.
 - A line that can't be understood, repeats something, is too long or is one too many is blamed
-  itself, and so is the declaration of someone who never appears. Anything wrong in an event's words
-  is blamed on the `event:` line.
+  itself. So is a heading line that spells out a name or has a `<`, and the declaration of someone
+  who never appears. Anything wrong in an event's words is blamed on the `event:` line.
 - Files on the command line don't answer `Planted …`, since the welcome lists them.
 - A faulty file gets one message, for the first fault found. On the command line, it or a file that
   can't be read ends the program with status 1, before anything is printed on standard output.

@@ -113,6 +113,11 @@ one space, and those at either end don't count.
 | `object:` | Key, kind, name and the words that introduce it. A kind is any word, and an object can stand in for another of its kind. The six use prize, blade, light, cord, food, pipe and mirror. |
 | `deed:` | Key and name of something that a later event looks back on. |
 
+A graft tells these lines as they're written, whoever is in it. So `trouble:`, `mending:` and
+`excuse:` may spell out none of the tale's people or objects, and a calling, or an object's name or
+introduction, may spell out no other person. The prize and the places may be named after someone, as
+in `Lord Hush's house`. Slots don't work in the heading, and no line of it may have a `<`.
+
 A key is lower-case letters and underscores. It's used once in the file, means nothing in any other
 tale, and can't be home, road, lair, trouble or mending.
 
@@ -155,8 +160,8 @@ through slots. Spelling one out is a mistake. Use slots for pronouns too, though
 The checks and proofs see only an event's slots and its `needs:` and `then:` lines. They don't see
 what the words between the slots mean, or the text that a slot brings in from the heading, such as
 `mending:`. So it's up to a tale's author that:
-- The heading's text names nobody who may be gone or missing from a graft, and nor do the words, by
-  a nickname or a part of a name.
+- Neither the heading nor the words call anyone by a nickname or a part of a name. A place, a prize
+  or a person that's named after someone keeps that name, even where they're gone or missing.
 - An object that's called "it", or is only mentioned or introduced, isn't used by the wrong person.
 - Nobody acts, and nothing is used, after the words of that same event have done away with them.
 - An event's `needs:` line lists all that its words rely on. Otherwise they may hint at an event that
@@ -212,6 +217,9 @@ other just if they couldn't follow an opening made to order. Examples and damage
 file is read, its limits and what its faults say. A failing disk tests that a refused `save` leaves
 no file. test/largest.sh tests that `cut` answers within five seconds with ten tales that have all
 the people, objects and events allowed. With very long names as well, it can take twice that.
+
+Adding names to each column of comb's heading tests that no graft of a tale that plants names
+someone absent, except within another name, or prints a slot.
 
 Generated wants test that a bridge names the right finder. Examples test how commands and slots are
 read, the choice among players, the other refusals and the pages.

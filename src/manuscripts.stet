@@ -153,6 +153,10 @@ fn read_heading(lines: [Line], growing: [Tale]) -> Heading {
       )
     }
 
+    if line.text.has('<') {
+      fail line.fault("Slots don't work in a heading line, so it can't have a <.")
+    }
+
     if label is :person | :object | :deed { continue }
     if heading.facts.has(label) { fail line.fault("There's a {label.name}: line already.") }
     if line.text.is_empty() { fail line.fault("The {label.name}: line is empty.") }
@@ -167,6 +171,7 @@ fn read_heading(lines: [Line], growing: [Tale]) -> Heading {
     if line.label == :deed { heading.declare_deed(line, tale) }
   }
 
+  for line in lines { heading.check_names_in(line) }
   heading
 }
 
@@ -267,6 +272,29 @@ fn Heading.declare_key(edit self, key: Str, line: Line) {
   }
 
   @key_lines[key] = line.number
+}
+
+// A graft tells these lines as they're written, whoever is gone from it or was never there. Only
+// names are let off: the places and the prize may be called after someone.
+fn Heading.check_names_in(self, line: Line) {
+  if line.label is some(:trouble | :mending | :excuse) {
+    line.check_omits(line.text, @roster.people.map((_, person) => person.known_as))
+    line.check_omits(line.text, @roster.things.map((_, thing) => thing.known_as))
+  }
+
+  if line.label is not some(:person | :object) { return }
+  key = line.columns()[0]
+  others = @roster.people.values().filter(other => other.key != key).map(other => other.known_as)
+  if @roster.people.get(key) is some(person) { line.check_omits(person.calling, others) }
+  if @roster.things.get(key) is some(thing) and not thing.is_prize() {
+    line.check_omits(thing.known_as, others)
+    line.check_omits(thing.introduction, others)
+  }
+}
+
+fn Line.check_omits(self, text: Str, names: [Text]) {
+  name = names.first_where(name => words.spells_out([:plain(text)], name)) else return
+  fail @fault("This line spells out {name}, which a graft may have lost or never had. Reword it.")
 }
 
 fn Heading.fact(self, label: Label) -> Text {

@@ -82,6 +82,31 @@ test "other words aren't taken for a name" {
   expect fault_with(comb, "were quiet.", "were quiet. {other}") == "none"
 }
 
+test "no heading line has a <, though a comment may" {
+  at = each(0..13)
+  line = comb.lines()[at]
+  expect fault_with(comb, line, "{line} <")
+    == "{at + 1}: Slots don't work in a heading line, so it can't have a <."
+  expect fault_with(comb, line, "{line}\n# <") == "none"
+}
+
+test "the trouble, the mending and the excuse spell out no person or object, but may name a place" {
+  (number, label) = each((6, "trouble"), (7, "mending"), (8, "excuse"))
+  file = comb.replace("sail turned\n", "sail turned\nexcuse: was bored\n")
+  name = each("Wren", "Lord Hush", "Dob", "the wind comb", "the shears")
+  expect fault_with(file, "{label}:", "{label}: {words.capitalized(name)},")
+    == "{number}: This line spells out {name}, which a graft may have lost or never had. Reword it."
+  expect fault_with(file, "{label}:", "{label}: in Millbrook, Dobbin") == "none"
+}
+
+test "a calling or an object may not name another person, but may name an object" {
+  expect fault_with(comb, "a miller's girl", "a friend of Dob").starts_with("8: This line spells")
+  expect fault_with(comb, "| the shears", "| Dob's shears").starts_with("12: This line spells")
+  expect fault_with(comb, "a lame fox", each("the son of old Dob", "keeper of the shears"))
+    == "none"
+  expect fault_with(comb, "sheep shears", "shears as old as the wind comb") == "none"
+}
+
 test "a tale has one hero, rival and prize, and its first event introduces them" {
   expect fault_with(comb, "| friend", "| hero")
     == "10: Dob can't be the hero, since Wren is already."
