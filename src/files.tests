@@ -262,3 +262,37 @@ test "the prize and the places may be named after someone" {
   ])
   expect last_answer(["plant comb.tale"]).starts_with("Planted comb")
 }
+
+test "an object is refused to someone who doesn't have it, however the sentence is punctuated" {
+  line = each(
+    "<dob> told Mr. Miller to hold <wren> back, and hid <comb>.",
+    "<wren> said, “Good night.” <dob> waved <comb by wren>.",
+  )
+  rewrite([(37, line)])
+  expect last_answer(["plant comb.tale"]).starts_with("comb.tale:33: ")
+}
+
+test "an object's holder may use it, however the sentence is punctuated" {
+  line = each(
+    "<dob> said, “Good night.” <wren> put <comb> away.",
+    "<dob> said, 'Good night.' <wren> put <comb> away.",
+    "<wren> thanked Mr. Miller, and put <comb> away.",
+  )
+  rewrite([(37, line)])
+  expect last_answer(["plant comb.tale"]).starts_with("Planted comb")
+}
+
+test "dialogue gets its capitals in a graft, and keeps them when its tale is saved" {
+  line = `"<hush> is asleep!" <Hush> snored. “Good night.” <dob.they> yawned. `
+    + "“Is it late?” <dob.they> asked. At 9 p.m. <dob.they> left."
+  rewrite([(37, line)])
+  story = last_answer(["plant comb.tale", "cut bell 4", "graft comb 3", "read 1"])
+  expect story.ends_with(
+    `"The Salt King is asleep!" The Salt King snored. “Good night.” He yawned. `
+      + "“Is it late?” he asked. At 9 p.m. he left."
+  )
+
+  _ = last_answer(["plant comb.tale", "save comb twin.tale"])
+  change("twin.tale", "tale: comb", "tale: twin")
+  expect last_answer(["plant twin.tale", "cut bell 4", "graft twin 3", "read 1"]) == story
+}
