@@ -21,6 +21,7 @@
 11. A saved tale, renamed and planted, reads and grafts just as its original does.
 12. A grafted story has every kept event of its branch, in order, and nothing of the event left out.
     A role or an object that only that event called for isn't cast, reported or found.
+13. A tale plants, and gets its capitals, the same way with straight or curly quotes.
 
 ## Other rules
 - Any tale, planted or one of the six, can be cut or give a branch. A graft can't be cut again.

@@ -154,6 +154,24 @@ through slots. Spelling one out is a mistake. Use slots for pronouns too, though
 | `<shears.taken>` | That person gets it here, as `then:` has to say too. The last to take it has to be the last to get it. |
 | `<shears by wren>`, `<shears.taken by wren>` | The same, where the sentence has named several people or nobody. If it has named any, Wren has to be one. |
 | `<shears.mentioned>` | It's only spoken of or wished for, so someone else may have it. |
+| `<Hush>`, `<Dob.they>`, `<Lair>` | Any slot, printed with a capital. That changes nothing else. |
+
+### Sentences
+
+One rule says where a sentence ends, both for who uses an object and for capitals.
+- A sentence ends at `.`, `?` or `!` and a space of any kind. Closing quotes or brackets may come
+  between, straight or curly, single or double. But after `?` or `!`, a closing quote means that the
+  sentence goes on, as in `"Is it late?" <dob.they> asked.`
+- `Mr.`, `Mrs.`, `Ms.`, `Dr.`, `St.`, `a.m.` and `p.m.`, as whole words, end nothing.
+- A slot that begins a sentence gets a capital, even behind opening quotes or brackets.
+
+The rule is simple, so it has limits.
+- Any other full stop before a space ends a sentence, as in `Prof.`, `P.M.`, `J. Smith` or `...`.
+  Those named before it are then forgotten, so an object may be put down to the wrong user. Reword it.
+- It misses the end of a sentence that closes with `p.m.` or `asleep!"`, and the start of a speech
+  in `<dob> said, "<hush> sleeps."` Write `<Hush>` there. Those named earlier still count, so an
+  object may need `by`, and it's up to you to name the right user.
+- It reads only your words, and not what fills a slot. The quotes that it knows are `"'“”‘’`.
 
 ## What's proved, and what's tested
 
@@ -173,7 +191,7 @@ Checked on every tale and every graft, by a check that's proved right and that n
   gone moves or gets anything, and an object is used up only while someone has it.
 - Where the words use an object, its user holds it at that point. If the words pass it on, nobody but
   the last to take it can begin the next event with it. Working out who the user is from the sentence
-  is only tested, and a full stop as in "Mr. Miller" can mislead it.
+  is only tested, and has the limits given under "Sentences".
 - The words name an object only if someone began the event with it, or they have introduced it and
   someone gets it in that event.
 - No two people in a story have the same name, whatever its case, and no two objects.
@@ -221,5 +239,6 @@ the people, objects and events allowed. With very long names as well, it can tak
 Adding names to each column of comb's heading tests that no graft of a tale that plants names
 someone absent, except within another name, or prints a slot.
 
-Generated wants test that a bridge names the right finder. Examples test how commands and slots are
+Generated punctuation tests where a sentence ends, for users and for capitals, and that straight and
+curly quotes are read alike. Generated wants test that a bridge names the right finder. Examples test how commands and slots are
 read, the choice among players, the other refusals and the pages.

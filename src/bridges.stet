@@ -71,6 +71,10 @@ fn phrase(
   if who is some(person) { roster.people["who"] = person }
   if lead is some(person) { roster.people["lead"] = person }
   if what is some(thing) { roster.things["what"] = thing }
+  parse(template, roster)
+}
+
+fn parse(template: Str, roster: Roster) -> List<Piece> {
   words.parse(template, roster) catch e { panic("a bridge has the bad slot {e.slot}") }
 }
 
@@ -123,7 +127,7 @@ fn Draft.say_farewells(edit self) {
   idle = @trunk.tale.people.filter(person => @is_idle(person))
   if idle.is_empty() { return }
   @add(
-    [Piece.plain("Here ")] + tell_of(idle, "said goodbye, having come quite far enough"),
+    tell_of(idle, "Here <party> said goodbye, having come quite far enough."),
     idle.map(person => :moves(person, :wayside)),
   )
 }
@@ -149,7 +153,8 @@ fn Draft.travel(edit self) {
 
   for (from, to), party in parties {
     has_lead = party.any(person => @lead() == person)
-    @add(tell_of(party, journey(from, to, has_lead)), party.map(person => :moves(person, to)))
+    sentence = "<party> {journey(from, to, has_lead)}."
+    @add(tell_of(party, sentence), party.map(person => :moves(person, to)))
   }
 }
 
@@ -228,8 +233,10 @@ table hiding_place(kind: Str) -> Str {
   else     => "under a hedge"
 }
 
-// A sentence that says what the party did.
-fn tell_of(party: [Person], doing: Str) -> List<Piece> {
-  names = party.map(person => phrase("<who>", person))
-  names.join([Piece.plain(" and ")]) + [Piece.plain(" ")] + phrase("{doing}.")
+// The gardener's own sentence, in which <party> stands for all of these people.
+fn tell_of(party: [Person], template: Str) -> List<Piece> {
+  var roster = Roster {}
+  for i, person in party { roster.people["{i}"] = person }
+  slots = roster.people.map((key, _) => "<{key}>").join(" and ")
+  parse(template.replace("<party>", slots), roster)
 }

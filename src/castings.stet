@@ -67,7 +67,7 @@ spec fn Casting.turns_piece(self, original: Piece, recast: Piece) -> Bool {
     :thing(thing, handling) => recast is :thing(prop, new_handling)
       and @props.get(thing) == prop
       and @turns_handling(handling, new_handling)
-    :plain(_) | :backdrop(_) => recast == original
+    :plain(_) | :backdrop(_) | :capital => recast == original
   }
 }
 
@@ -153,6 +153,6 @@ fn Casting.recast_piece(self, piece: Piece) -> Piece {
     :thing(thing, :taken(role)) => :thing(@prop(thing), :taken(@player(role)))
     :thing(thing, :used(role)) => :thing(@prop(thing), :used(@player(role)))
     :thing(thing, handling) => :thing(@prop(thing), handling)
-    :plain(_) | :backdrop(_) => piece
+    :plain(_) | :backdrop(_) | :capital => piece
   }
 }

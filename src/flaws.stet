@@ -15,7 +15,7 @@ pub fn explain(earlier: [Event], event: Event, setting: Setting) -> Text? {
     :misspoken(at) => match event.words[at] {
       :thing(thing, handling) => why_misspoken(so_far, event, thing, handling)
       :person(person, _) => "{words.capitalized(person.known_as)} is gone."
-      :plain(_) | :backdrop(_) => panic("plain words and places always fit")
+      :plain(_) | :backdrop(_) | :capital => panic("plain words and places always fit")
     }
     :unlisted(step) => "The then: line says that {pages.outcome(step, setting)}, but "
       + "{why_unlisted(so_far, event, step)}."
@@ -30,7 +30,7 @@ pub fn explain(earlier: [Event], event: Event, setting: Setting) -> Text? {
 
 // Says what could be written in place of a slot that can't be read.
 pub fn explain_slot(slot: Str, roster: Roster) -> Text {
-  key = slot.cut('.').0.cut(' ').0
+  key = words.uncapitalized(slot.cut('.').0.cut(' ').0)
   if roster.people.get(key) is some(person) {
     return "<{slot}> isn't a slot for {person.known_as}. Write <{key}>, or add .introduced, .they, "
       + ".them or .their to the key."

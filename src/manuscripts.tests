@@ -57,6 +57,7 @@ test "a fault of the story is blamed on its event, and names who or what is wron
   expect fault_with(comb, "<dob> saw", "<dob.it> saw")
     .starts_with("33: <dob.it> isn't a slot for Dob")
   expect fault_with(comb, "<dob> saw", "<comb> saw").starts_with("33: <comb> doesn't say what")
+  expect fault_with(comb, "<dob> saw", "<Comb> saw").starts_with("33: <Comb> doesn't say what")
   expect fault_with(comb, "<dob> saw", "<dob saw").starts_with("33: The slot <dob saw")
 }
 

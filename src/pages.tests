@@ -66,7 +66,7 @@ fn Report.retell(self, pieces: [Piece], setting: Setting) -> Text {
     pieces.map(piece => match piece {
       :person(role, form) => Piece.person(@players.get(role) else panic("{role} isn't cast"), form)
       :thing(thing, handling) => Piece.thing(@stand_ins.get(thing) else thing, handling)
-      :plain(_) | :backdrop(_) => piece
+      :plain(_) | :backdrop(_) | :capital => piece
     }),
     setting,
   )

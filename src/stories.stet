@@ -89,7 +89,7 @@ spec fn fits(past: [Consequence], event: Event, said: [Piece], piece: Piece) -> 
           or got_last(event.consequences, user, thing))
       :used(user) => is_holding(event.needs, said, user, thing)
     }
-    :plain(_) | :backdrop(_) => true
+    :plain(_) | :backdrop(_) | :capital => true
   }
 }
 
@@ -274,7 +274,7 @@ fn may_say(so_far: History, event: Event, said: [Piece], piece: Piece) -> Bool {
       :taken(user) => may_name(event, said, thing) and may_take(event, user, thing)
       :used(user) => may_use(event, said, user, thing)
     }
-    :plain(_) | :backdrop(_) => true
+    :plain(_) | :backdrop(_) | :capital => true
   }
 }
 

@@ -13,7 +13,12 @@ pub type Handling =
   | taken(Person)  // changes hands at this point in the words
   | used(Person)
 
-pub type Piece = plain(Text) | person(Person, Form) | thing(Thing, Handling) | backdrop(Backdrop)
+pub type Piece =
+  | plain(Text)
+  | person(Person, Form)
+  | thing(Thing, Handling)
+  | backdrop(Backdrop)
+  | capital  // the slot that comes next begins with one
 
 // What a tale calls its places. `trouble` says what is wrong at home while the prize is missing,
 // and `mending` says how that ends, so that any tale's ending can settle any tale's opening.
@@ -37,25 +42,70 @@ pub data BadSlot { slot: Text, is_closed: Bool = true }
 // Reads words with slots such as <maren>, <maren.their>, <knife.introduced> and <home>. A line
 // break is just a space. <knife> and <knife.taken> have a user, who is the one person that the
 // sentence has named so far. If it has named several or none, the slot has to say who, as in
-// <knife by maren>.
+// <knife by maren>. A slot gets a capital if it begins a sentence, or is written as in <Maren>.
 pub fn parse(template: Str, roster: Roster) -> List<Piece> {
   one_line = template.words().list().join(" ")
   var pieces = List<Piece>(), named = List<Person>(), rest = one_line[..]
   loop {
     (before, after) = rest.cut('<')
+
+    // The slot before these words counts as a word itself, whatever may come to fill it.
+    said = if pieces.is_empty() { "{before}" } else { "slot{before}" }
     if not before.is_empty() { pieces.push(:plain(before)) }
-    if sentence_breaks.any(ending => before.contains(ending)) { named.clear() }
     opened = after else return pieces
+    start = last_sentence_start(said)
+    if start > 0 { named.clear() }
+
     (slot, some(following)) = opened.cut('>') else fail BadSlot { slot: opened, is_closed: false }
-    piece = parse_slot(slot, named, roster) else fail BadSlot { slot }
+    lowered = uncapitalized(slot)
+    piece = parse_slot(lowered, named, roster) else fail BadSlot { slot }
     if piece is :person(person, _) { named.push_unique(person) }
+    if lowered != slot or said[start..].chars.all(is_before_words) { pieces.push(:capital) }
     pieces.push(piece)
     rest = following
   }
 }
 
-// A quoted question doesn't count as an ending, since its speaker usually follows it.
-const sentence_breaks: List<Text> = [". ", `." `, "? ", "! "]
+// Where the text's last sentence ends and the next begins, or 0 if none has ended.
+fn last_sentence_start(text: Str) -> Int {
+  var start = 0
+  for (at, c) in unicode.char_indices(text) {
+    if c.is_space() and ends_sentence(text[..at]) { start = at }
+  }
+
+  start
+}
+
+const abbreviations: List<Text> = ["Mr.", "Mrs.", "Ms.", "Dr.", "St.", "a.m.", "p.m."]
+
+// Whether a space after this text would end a sentence.
+fn ends_sentence(text: Str) -> Bool {
+  (body, closing) = unicode.split_suffix_where(text, c => is_quote(c) or c is ')' | ']' | '}')
+  if body.ends_with(".") {
+    return not abbreviations.any(word => ends_with_word(body, word))
+  }
+
+  // A quoted question or cry doesn't count as an ending, since its speaker usually follows it.
+  (body.ends_with("?") or body.ends_with("!")) and not closing.chars.any(is_quote)
+}
+
+fn ends_with_word(text: Str, word: Str) -> Bool {
+  before = text.strip_suffix(word) else return false
+  unicode.split_suffix_where(before, is_in_word).1.is_empty()
+}
+
+// Whether a quote opens or closes goes by where it stands, since a straight one doesn't show it.
+fn is_quote(c: Char) -> Bool { c is '"' | '\'' | '“' | '”' | '‘' | '’' }
+
+// Whether this can come before a sentence's first word.
+fn is_before_words(c: Char) -> Bool { c.is_space() or is_quote(c) or c is '(' | '[' | '{' }
+
+// The slot with its first letter in lower case. A key may begin with underscores.
+pub fn uncapitalized(slot: Str) -> Text {
+  first = slot.bytes.skip(0, "_")
+  if slot.get(first) is not some('A'..='Z') { return slot }
+  slot[..first + 1].lower_ascii() + slot[first + 1..]
+}
 
 fn parse_slot(slot: Str, named: [Person], roster: Roster) -> Piece? {
   if Backdrop.from_name(slot) is some(backdrop) { return :backdrop(backdrop) }
@@ -82,18 +132,12 @@ fn find_user(user_name: Str?, named: [Person], roster: Roster) -> Person? {
   if named.is_empty() or named.has(user) { user } else { none }
 }
 
-// Fills in the slots, with a capital letter where one begins a sentence.
+// Fills in the slots.
 pub fn render(pieces: [Piece], setting: Setting) -> Text {
   var text = ""
-  for piece in pieces {
+  for at, piece in pieces {
     spelled = spell(piece, setting)
-    text.add(
-      if piece is not :plain(_) and is_between_sentences(text) {
-        capitalized(spelled)
-      } else {
-        spelled
-      }
-    )
+    text.add(if at > 0 and pieces[at - 1] is :capital { capitalized(spelled) } else { spelled })
   }
 
   text
@@ -110,16 +154,15 @@ fn spell(piece: Piece, setting: Setting) -> Text {
     :thing(thing, :introduced) => thing.introduction
     :thing(thing, _) => thing.known_as
     :backdrop(backdrop) => setting.describe(backdrop)
+    :capital => ""
   }
 }
 
-fn is_between_sentences(text: Str) -> Bool {
-  text.is_empty() or sentence_breaks.any(ending => text.ends_with(ending))
-}
-
+// The capital goes behind any opening quotes or brackets.
 pub fn capitalized(text: Str) -> Text {
-  (first, size) = text.decode_char(0) else return ""
-  "{unicode.title_char(first)}{text[size..]}"
+  (opening, rest) = unicode.split_prefix_where(text, is_before_words)
+  (first, size) = rest.decode_char(0) else return text
+  "{opening}{unicode.title_char(first)}{rest[size..]}"
 }
 
 pub fn is_same_name(name: Str, other: Str) -> Bool {

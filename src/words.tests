@@ -30,7 +30,34 @@ test "a slot gets a capital only at the start of a sentence" {
     == `"Go." He went. "Why?" he asked.`
 }
 
+test "a slot that begins a paragraph gets a capital, even behind quotes and brackets" {
+  opening = each("", `"`, "“‘", "(", "['", "“ ‘")
+  expect told("{opening}<salt_king> woke.") == "{opening}The Salt King woke."
+}
+
+test "an author can ask for a capital, which changes nothing else" {
+  expect told("So: <Maren.they>, <Lair>, <Salt_king>, <Loaf.introduced>, <Knife by maren>")
+    == "So: She, The Salt House, The Salt King, A round barley loaf, The knife"
+  expect handling_in("<maren> cut it with <Knife>.") == :used(who("maren"))
+  expect parsed("<oda> saw <Maren> with <Knife>.") fails BadSlot { slot: "Knife", .. }
+
+  slot = each("MAREN", "mAren", "maren.They", "knife by Maren", "Élise", "")
+  expect parsed("<{slot}>") fails BadSlot { slot, .. }
+}
+
+test uncapitalized {
+  "_Dob.they" => "_dob.they"
+  "__"        => "__"
+}
+
+test "what fills a slot ends no sentence, and hides no ending" {
+  setting = Setting { home: "Westward Ho!", road: "", lair: "Elm St", trouble: "ill", mending: "" }
+  expect render(parsed("In <home> <trouble> near <lair>. <trouble>"), setting)
+    == "In Westward Ho! ill near Elm St. Ill"
+}
+
 test capitalized {
+  "“the fox”" => "“The fox”"
   "the knife" => "The knife"
   "élise"     => "Élise"
   ""          => ""
