@@ -256,15 +256,24 @@ fn provides_for(event: Event, step: Consequence) -> Bool {
 }
 
 fn find_misspoken(so_far: History, event: Event) -> Int? {
+  // Searching all the earlier words for each use of an object would be slow in a long event.
+  var takings = List<Piece>()
   for at, piece in event.words {
-    if not may_say(so_far, event, event.words[..at], piece) { return at }
+    invariant has_same_takers(takings, event.words[..at])
+
+    if not may_say(so_far, event, event.words[..at], takings, piece) { return at }
+    if piece is :thing(_, :taken(_)) { takings.push(piece) }
   }
 
   none
 }
 
-fn may_say(so_far: History, event: Event, said: [Piece], piece: Piece) -> Bool {
-  claim result == fits(so_far.past, event, said, piece)
+spec fn has_same_takers(takings: [Piece], said: [Piece]) -> Bool {
+  every thing: Thing { last_taking(takings, thing) == last_taking(said, thing) }
+}
+
+fn may_say(so_far: History, event: Event, said: [Piece], takings: [Piece], piece: Piece) -> Bool {
+  claim if has_same_takers(takings, said) { result == fits(so_far.past, event, said, piece) }
 
   match piece {
     :person(person, _) => not so_far.is_gone(person)
@@ -272,7 +281,7 @@ fn may_say(so_far: History, event: Event, said: [Piece], piece: Piece) -> Bool {
       :introduced => event.needs.has(:unseen(thing)) and last_gain(event, thing) is not none
       :mentioned => may_name(event, said, thing)
       :taken(user) => may_name(event, said, thing) and may_take(event, user, thing)
-      :used(user) => may_use(event, said, user, thing)
+      :used(user) => may_use(event, takings, user, thing)
     }
     :plain(_) | :backdrop(_) | :capital => true
   }
@@ -297,9 +306,12 @@ fn last_gain(event: Event, thing: Thing) -> Consequence? {
 }
 
 fn may_use(event: Event, said: [Piece], user: Person, thing: Thing) -> Bool {
-  taking = said.last_where(piece => piece is :thing(taken, :taken(_)) and taken == thing)
-    else return event.needs.has(:has(user, thing))
+  taking = last_taking(said, thing) else return event.needs.has(:has(user, thing))
   taking == :thing(thing, :taken(user))
+}
+
+fn last_taking(said: [Piece], thing: Thing) -> Piece? {
+  said.last_where(piece => piece is :thing(taken, :taken(_)) and taken == thing)
 }
 
 // Returns one paragraph for each event.

@@ -98,6 +98,14 @@ for name in a b c d e f g h i j; do long_named "$name" > "$name.tale"; done
 printf 'cut a 14\ngraft b 2 without 3\n' | timeout 5 "$PROGRAM" ./?.tale > out
 grep -q '^The join takes' out
 
+# So does an object that the rival uses, with a capital each time.
+for name in a b c d e f g h i j; do
+  long_named "$name" \
+    | sed "s/^<a><a>.*/needs: b has p\n<b> $(repeated '<P> ' 1249)/" > "$name.tale"
+done
+echo 'cut a 14' | timeout 5 "$PROGRAM" ./?.tale > out
+grep -q '^  graft j  *2\*' out
+
 # An event with 20 MB of words is refused.
 { cat "$comb"; yes 'And so on.' | head -n 2000000; } > wordy.tale
 echo 'plant wordy.tale' | "$PROGRAM" > out
