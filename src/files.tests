@@ -296,3 +296,62 @@ test "dialogue gets its capitals in a graft, and keeps them when its tale is sav
   change("twin.tale", "tale: comb", "tale: twin")
   expect last_answer(["plant twin.tale", "cut bell 4", "graft twin 3", "read 1"]) == story
 }
+
+// The bridge that's reported when the comb is planted and this join is made.
+fn bridge_for(cut: Str, graft: Str) -> Text {
+  report = last_answer(["plant comb.tale", "cut {cut}", "graft {graft}"])
+  (_, some(rest)) = report.cut_text("adds a bridge: ") else panic("there's no bridge in: {report}")
+  rest.cut_text(" To read").0
+}
+
+test "a hero who hasn't left home falls in with nobody on the way" {
+  bridge = bridge_for("jug 1", "bell 2 without 3")
+  expect bridge.contains("a very large toad called Ambrose") and not bridge.contains("Suri")
+  expect bridge_for("bell 1", "slate 6").starts_with(
+    "Maren followed the salt road to its end, and walked straight into the Salt House. Behind "
+      + "Maren came a one-legged heron called Pike"
+  )
+}
+
+test "a hero who has won the prize doesn't lose heart" {
+  feast = "event: The feast\nneeds: wren at home, wren has comb\n<wren> showed <comb> to everyone."
+  Fs.files["comb.tale"] = concat([comb, feast])
+  bridge = bridge_for("bell 6", "comb 5")
+  expect bridge.contains("Gullhaven") and not bridge.contains("lost heart")
+}
+
+test "the rival brings no word of help" {
+  rewrite([
+    (28, "then: wren has comb, did promise, hush at home"),
+    (34, "needs: wren at road, dob at road, wren has comb, hush at home"),
+    (37, "<hush> was burning the houses."),
+  ])
+  bridge = bridge_for("bell 5", "comb 4")
+  expect bridge.starts_with("The Salt King") and bridge.contains("Gullhaven")
+  expect not bridge.contains("help")
+}
+
+test "a captive is met at the lair, and not behind the hero" {
+  rewrite([
+    (22, "then: wren at road, wren has shears, dob at lair"),
+    (27, "needs: wren at road, dob at lair, hush at lair, hush has comb, wren has shears"),
+    (28, "then: wren has comb, did promise, dob at road"),
+    (30, "<dob> had been in chains there for a year."),
+  ])
+  bridge = bridge_for("bell 2", "comb 3").cut('.').0
+  expect bridge.contains("called Pike") and bridge.contains("the Salt House")
+  expect not bridge.contains("Maren")
+}
+
+test "a friend who has never left home gets no goodbye" {
+  rewrite([
+    (22, "then: wren at road, wren has shears, dob at home"),
+    (24, "<dob.introduced> stayed at home in bed."),
+    (27, "needs: wren at road, hush at lair, hush has comb, wren has shears"),
+    (30, ""),
+    (34, "needs: wren at road, wren has comb, after promise"),
+  ])
+  expect bridge_for("comb 3", "spindle 6")
+    == "Meanwhile a midwife called Mother Wick came to stay in Millbrook, and heard so much about "
+      + "Wren that she took to watching the road."
+}
