@@ -37,8 +37,12 @@ pub spec fn lacks_nothing(past: [Consequence], casting: Casting, wants: [Need]) 
     }
 }
 
+// Anyone on the road, or a friend who has been away from home.
 spec fn is_companion(past: [Consequence], person: Person) -> Bool {
-  is_met(past, :at(person, :road)) or (person.part is :friend and is_met(past, :known(person)))
+  is_met(past, :at(person, :road))
+    or (person.part is :friend
+      and is_met(past, :known(person))
+      and any place: Place { place != :home and past.has(:moves(person, place)) })
 }
 
 // Supplies what it can of `wants`, and returns none if it has nothing to add. It never wins the

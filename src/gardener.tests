@@ -1,6 +1,7 @@
 import ./events { Consequence }
 import ./helpers { all_people, all_things, bell, changed, comb, deed, every_branch_of, what, who }
 import ./manuscripts
+import ./proofreader
 import ./tales { Native }
 import ./words { Backdrop }
 
@@ -255,6 +256,10 @@ test "every bridge has one to three sentences" {
     bridge = joined.bridge else continue
     expect 1 <= words.render(bridge.words, joined.story.setting).count(".") <= 3
   }
+}
+
+test "no bridge contradicts where anyone is or has been, who has the prize or who is the rival" {
+  for joined in every_graft_on(each(Native.all).tale()) { proofreader.check_bridge(joined) }
 }
 
 // Whether this is a farewell to someone whom the rest of the story has no use for.

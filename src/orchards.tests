@@ -5,6 +5,7 @@ import ./people { Part, Person }
 import ./events
 import ./helpers { every_branch_of }
 import ./history { History }
+import ./proofreader
 import ./words
 
 // Something to add to a tale's last event. It may well be a mistake.
@@ -124,6 +125,7 @@ fn check_graft(joined: Graft) {
     expect introductions(all, player) == max(by_authors, 1)
   }
 
+  proofreader.check_bridge(joined)
   bridge = joined.bridge else return
   expect 1 <= words.render(bridge.words, joined.story.setting).count(".") <= 3
   for at, piece in bridge.words {
