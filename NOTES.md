@@ -21,7 +21,8 @@
 11. A saved tale, renamed and planted, reads and grafts just as its original does.
 12. A grafted story has every kept event of its branch, in order, and nothing of the event left out.
     A role or an object that only that event called for isn't cast, reported or found.
-13. A tale plants, and gets its capitals, the same way with straight or curly quotes.
+13. No bridge contradicts where anyone is or has been, who has the prize, or who plays the rival.
+14. A tale plants, and gets its capitals, the same way with straight or curly quotes.
 
 ## Other rules
 - Any tale, planted or one of the six, can be cut or give a branch. A graft can't be cut again.
@@ -54,6 +55,14 @@
 - A bridge has three sentences at most. It can move people, bring in strangers, find objects, have
   the prize stolen again, and say goodbye to a companion who has no role. It never wins the prize
   for the hero, or makes up a deed that the branch looks back on.
+- A companion is anyone on the road, or a friend who has ever been away from home. Companions have
+  "come quite far enough" only if they've all traveled and are with the hero. Otherwise they stay put.
+- A bridge's words go by how things stand, and have a plainer form where the usual one wouldn't fit.
+  A hero loses heart only without the prize. Word of help never comes from the rival, or once the
+  hero or the prize is home. Nobody watches the road for a hero who stays at home.
+- A stranger falls in with the hero only while she's traveling, and otherwise waits beside the road.
+  He comes into the lair behind her only if his role did in its own tale, and otherwise is just there.
+  One who waits, or is just there, gives no excuse. An object's hiding place is the same anywhere.
 - Commands ignore case and extra spaces, except within a file's name. A mistaken one gets advice,
   and changes nothing.
 - A saved tale has its file's lines, without comments or extra spaces. A saved graft has no blank

@@ -204,7 +204,8 @@ Proved:
 - A role keeps the same character throughout its branch, and nobody plays two roles in it. An object
   keeps the same stand-in, and no two of a branch's objects become the same one.
 - There's a bridge only if the opening lacks something that the branch wants, a companion has no
-  role, or someone new takes over as the rival. Working out what a branch wants is only tested.
+  role, or someone new takes over as the rival. A companion is anyone on the road, or a friend who
+  has been away from home. Working out what a branch wants is only tested.
 - No command changes, removes or renumbers an earlier graft or tale. A mistaken command changes
   nothing in the orchard, and nor does a refused `plant` or `save`, or a graft that's refused or
   repeated.
@@ -219,6 +220,8 @@ of the six tales with every whole branch of theirs:
   told apart by their own words, whoever is cast in them.
 - A bridge is short, and the story would fall apart without it, unless it's only a goodbye. It never
   wins the prize for the hero or makes up a deed. Its thief comes for the prize only from elsewhere.
+- No bridge contradicts where anyone is or has been, who has the prize, or who plays the rival. That
+  goes by `then:` lines, and a list of what each of the gardener's phrases implies.
 - The cast and the bridge that `graft` reports are those in the story that `read` prints, which
   reads the same after later grafts.
 - The printed words name nobody absent and no other tale's places, and the last paragraph returns
@@ -230,7 +233,7 @@ that a role or an object which only that event called for isn't cast, reported o
 
 Tales made up at random, with branches that are whole or leave an event out, test that no join
 crashes the program, that guests come only for a part that the trunk lacks, and that a bridge is
-short and introduces nobody twice. They also test that the kept events are taken to contradict each
+short, introduces nobody twice and contradicts none of those things. They also test that the kept events are taken to contradict each
 other just if they couldn't follow an opening made to order. Examples and damaged files test how a
 file is read, its limits and what its faults say. A failing disk tests that a refused `save` leaves
 no file. test/largest.sh tests that `cut` answers within five seconds with ten tales that have all

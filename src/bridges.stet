@@ -1,4 +1,5 @@
 // Writes the event that goes between a trunk and a branch, with a sentence for each thing missing.
+// A sentence may imply only what the story bears out. proofreader.tests lists what each implies.
 import ./castings { Casting }
 import ./cuts { Branch, Trunk }
 import ./events { Consequence, Event, Need, Place }
@@ -99,25 +100,36 @@ fn Draft.missing(self) -> List<Need> {
 // Whoever plays the hero, or none if the branch goes on without one.
 fn Draft.lead(self) -> Person? { @casting.players.get(@branch.tale.player_of(:hero)) }
 
+// The one whom a listener is following.
+fn Draft.hero(self) -> Person { @lead() else @trunk.tale.player_of(:hero) }
+
+// Whoever plays the rival, or none if the branch goes on without one.
+fn Draft.rival(self) -> Person? { @casting.players.get(@branch.tale.player_of(:rival)) }
+
+fn Draft.is_villain(self, person: Person) -> Bool { person.part is :rival or @rival() == person }
+
 // Puts the prize back in the lair. If the rival is gone, the one who takes over the role turns
 // thief.
 fn Draft.steal_prize(edit self) {
   claim if (old self).is_needless() { identical(self, old self) }
 
   prize = @trunk.tale.prize()
-  thief = @casting.players.get(@branch.tale.player_of(:rival)) else return
+  thief = @rival() else return
   holder = @so_far.holder_of(prize) else return
   is_rival = thief.part is :rival
   if not @wants.has(:has(thief, prize)) or (is_rival and holder == thief) { return }
 
   is_with_prize = @so_far.place_of(thief) == @so_far.place_of(holder)
+  away = if @so_far.meets(:at(holder, :lair)) { "into the depths of <lair>" } else { "to <lair>" }
   sentence = if is_rival {
-    turn = if is_with_prize { "had a change of heart" } else { "came creeping after" }
-    "But that night <who> {turn}, stole <what.taken> back, and carried it off to <lair>."
+    approach = if @so_far.has_traveled(holder) { "came creeping after" } else { "came creeping up" }
+    turn = if is_with_prize { "had a change of heart" } else { approach }
+    back = if @so_far.holders_of(prize).has(thief) { " back" } else { "" }
+    "But that night <who> {turn}, stole <what.taken>{back}, and carried it off {away}."
   } else {
     theft = if is_with_prize { "made off" } else { "came creeping up and made off" }
     "But <who> had thought about <what.mentioned> for too long, and one night {theft} "
-      + "with it to <lair>, where there was a vacancy."
+      + "with it {away}, where there was a vacancy."
   }
 
   @needs.push(:has(holder, prize))
@@ -130,10 +142,18 @@ fn Draft.say_farewells(edit self) {
 
   idle = @trunk.tale.people.filter(person => @is_idle(person))
   if idle.is_empty() { return }
-  @add(
-    tell_of(idle, "Here <party> said goodbye, having come quite far enough."),
-    idle.map(person => :moves(person, :wayside)),
-  )
+  if idle.all(person => @has_come_along(person)) {
+    sentence = "Here <party> said goodbye, having come quite far enough."
+    @add(tell_of(idle, sentence), idle.map(person => :moves(person, :wayside)))
+  } else {
+    @add(tell_of(idle, "<party> said goodbye to the whole business, and stayed put."), [])
+  }
+}
+
+// Whether they've come some way, and are with the hero if there is one.
+fn Draft.has_come_along(self, person: Person) -> Bool {
+  here = @so_far.place_of(@hero())
+  @so_far.has_traveled(person) and (here is none or here == @so_far.place_of(person))
 }
 
 fn Draft.is_idle(self, person: Person) -> Bool {
@@ -141,7 +161,9 @@ fn Draft.is_idle(self, person: Person) -> Bool {
 
   not @casting.has_player(person)
     and (@so_far.meets(:at(person, :road))
-      or (person.part is :friend and @so_far.meets(:known(person))))
+      or (person.part is :friend
+        and @so_far.meets(:known(person))
+        and Place.all.any(place => place != :home and @so_far.has_been(person, place))))
 }
 
 // Those who have the same way to go share a sentence.
@@ -156,23 +178,61 @@ fn Draft.travel(edit self) {
   }
 
   for (from, to), party in parties {
-    has_lead = party.any(person => @lead() == person)
-    sentence = "<party> {journey(from, to, has_lead)}."
+    sentence = "<party> {@journey(party, from, to)}."
     @add(tell_of(party, sentence), party.map(person => :moves(person, to)))
   }
 }
 
-table journey(from: Place, to: Place, has_lead: Bool) -> Str {
-  _     | :home    | true  => "lost heart, and turned back to <home>"
-  _     | :home    | false => "hurried off to <home>, to say that help was coming"
-  :home | :road    | true  => "set out along <road> before anyone could give advice"
-  :home | :road    | false => "could not bear the waiting in <home>, and caught up by a short cut"
-  :lair | :road    | _     => "slipped out of <lair>, and went back down <road> to think again"
-  _     | :road    | _     => "could not stop wondering how it would all end, and came hurrying after"
-  _     | :lair    | true  => "followed <road> to its end, and walked straight into <lair>"
-  :road | :lair    | false => "thought better of the whole thing, and went back to <lair>"
-  _     | :lair    | false => "made for <lair> by the shortest way"
-  _     | :wayside | _     => "sat down by the wayside"
+// The last arm for each place takes nothing for granted.
+fn Draft.journey(self, party: [Person], from: Place, to: Place) -> Str {
+  has_lead = party.any(person => @lead() == person)
+  has_villain = party.any(person => @is_villain(person))
+  match (from, to) {
+    (_, :home) if has_lead and @is_empty_handed(party) => "lost heart, and turned back to <home>"
+    (_, :home) if has_lead => "turned for home, and came at last to <home>"
+    (_, :home) if not has_villain and @is_help_coming(party) =>
+      "hurried off to <home>, to say that help was coming"
+    (_, :home) => "made for <home> by the shortest way"
+
+    (:home, :road) if has_lead => "set out along <road> before anyone could give advice"
+    (:home, :road) if not has_villain and @hero_keeps_to([:road]) =>
+      "could not bear the waiting in <home>, and caught up by a short cut"
+    (:lair, :road)
+      if @is_empty_handed(party) and party.all(person => @so_far.has_traveled(person)) =>
+        "slipped out of <lair>, and went back down <road> to think again"
+    (:wayside, :road) if @hero_keeps_to([:road, :lair]) =>
+      "could not stop wondering how it would all end, and came hurrying after"
+    (_, :road) => "took to <road>, and did not stop to explain"
+
+    (_, :lair) if has_lead => "followed <road> to its end, and walked straight into <lair>"
+    (:road, :lair) if party.all(person => @so_far.has_been(person, :lair)) =>
+      "thought better of the whole thing, and went back to <lair>"
+    (_, :lair) => "made for <lair> by the shortest way"
+
+    (_, :wayside) => "sat down by the wayside"
+  }
+}
+
+// The hero is at one of these places, and isn't about to leave for any other.
+fn Draft.hero_keeps_to(self, places: [Place]) -> Bool {
+  hero = @hero()
+  places.any(place => @so_far.meets(:at(hero, place)))
+    and not @wants.any(need => need is :at(person, to) and person == hero and not places.has(to))
+}
+
+// The party doesn't have the prize, and it has never been won or else has been stolen again.
+fn Draft.is_empty_handed(self, party: [Person]) -> Bool {
+  holders = @so_far.holders_of(@trunk.tale.prize())
+  last = holders.last() else panic("a tale's first event gives the prize to someone")
+  not party.has(last)
+    and (@is_villain(last) or not holders.any(holder => holder.part is :hero | :friend))
+}
+
+// The hero is still away, and the prize is neither with these messengers nor safe at home.
+fn Draft.is_help_coming(self, party: [Person]) -> Bool {
+  if not @hero_keeps_to([:road, :wayside, :lair]) { return false }
+  holder = @so_far.holder_of(@trunk.tale.prize()) else return true
+  not party.has(holder) and (@is_villain(holder) or not @so_far.meets(:at(holder, :home)))
 }
 
 fn Draft.meet_strangers(edit self) {
@@ -184,8 +244,9 @@ fn Draft.meet_strangers(edit self) {
 
     place = @meeting_place(person)
     lead = if @lead() is some(hero) and @so_far.meets(:known(hero)) { hero } else { none }
-    var pieces = phrase(arrival(place, lead is not none), person, lead)
-    if place is not :home { pieces.push(:plain(" who {@branch.tale.excuse}.")) }
+    arrival = @arrival(@role_of(person), place, lead)
+    var pieces = phrase(arrival, person, lead)
+    if arrival.ends_with(",") { pieces.push(:plain(" who {@branch.tale.excuse}.")) }
     @add(pieces, [:moves(person, place)])
   }
 }
@@ -197,18 +258,40 @@ fn Draft.meeting_place(self, player: Person) -> Place {
     if need is :at(person, place) and person == player { return place }
   }
 
-  role = @casting.players.keys().first_where(role => @casting.player(role) == player)
-    else panic("only players are wanted")
-  @branch.place_of(role) else panic("a want was met before the branch, or by the event left out")
+  @branch.place_of(@role_of(player))
+    else panic("a want was met before the branch, or by the event left out")
 }
 
-table arrival(place: Place, has_lead: Bool) -> Str {
-  :home | true  => "Meanwhile <who.introduced> came to stay in <home>, and heard so much about <lead> that <who.they> took to watching the road."
-  :home | false => "Meanwhile <who.introduced> came to stay in <home>."
-  :lair | true  => "Behind <lead> came <who.introduced>,"
-  :lair | false => "To <lair> came <who.introduced>,"
-  _     | true  => "On the way <lead> fell in with <who.introduced>,"
-  _     | false => "Along <road> came <who.introduced>,"
+fn Draft.role_of(self, player: Person) -> Person {
+  @casting.players.keys().first_where(role => @casting.player(role) == player)
+    else panic("only players are wanted")
+}
+
+// How the role's player comes into the story. Words that end in a comma go on with the excuse.
+fn Draft.arrival(self, role: Person, place: Place, lead: Person?) -> Text {
+  stay = "Meanwhile <who.introduced> came to stay in <home>."
+  at_lair = "Now at <lair> there was <who.introduced>."
+  if place is :lair and @branch.lives_at_lair(role) { return at_lair }
+  hero = lead else return match place {
+    :home => stay
+    :lair => "To <lair> came <who.introduced>,"
+    :road | :wayside => "Along <road> came <who.introduced>,"
+  }
+
+  now = @so_far.place_of(hero)
+  has_moved = @trunk.history().place_of(hero) is some(start) and now != start
+  match place {
+    :home if has_moved or now != :home => "Meanwhile <who.introduced> came to stay in <home>, and "
+      + "heard so much about <lead> that <who.they> took to watching the road."
+    :home => stay
+    :lair if now == :lair and @branch.follows_hero_to_lair(role) =>
+      "Behind <lead> came <who.introduced>,"
+    :lair => at_lair
+    :road | :wayside if has_moved or now == :road =>
+      "On the way <lead> fell in with <who.introduced>,"
+    :road | :wayside =>
+      "Meanwhile <who.introduced> was waiting beside <road>, in the hope of company."
+  }
 }
 
 fn Draft.find_things(edit self) {
@@ -219,7 +302,8 @@ fn Draft.find_things(edit self) {
     :has(person, thing) = need else continue
     if not @so_far.meets(:unseen(thing)) { continue }
 
-    when = if last_finder is none { "Soon after" } else { "And farther on" }
+    later = if @so_far.meets(:at(person, :road)) { "And farther on" } else { "And after that" }
+    when = if last_finder is none { "Soon after" } else { later }
     who = if last_finder == person { "<who.they>" } else { "<who>" }
     sentence = "{when}, {hiding_place(thing.kind)}, {who} found <what.introduced>."
     @add(phrase(sentence, person, what: thing), [:gets(person, thing)])

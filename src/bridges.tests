@@ -11,14 +11,15 @@ fn bridge_for(wants: [Need]) -> Text {
 
 test "a second finder is named" {
   expect bridge_for([:has(who("maren"), what("rope")), :has(who("oda"), what("mirror"))])
-    == "Soon after, coiled behind a milestone, Maren found forty feet of good rope. And farther "
-      + "on, at the bottom of a puddle, Oda found a mirror of polished copper."
+    == "Soon after, coiled behind a milestone, Maren found forty feet of good rope. And after "
+      + "that, at the bottom of a puddle, Oda found a mirror of polished copper."
 }
 
 test "an excuse is told as it was written, even if it looks like a slot" {
   trunk = Trunk { tale: Native.bell.tale(), last: 2 }
   branch = Branch { tale: Tale { ..Native.jug.tale(), excuse: "thought 2 < <who>" }, first: 4 }
-  casting = Casting().with_player(who("suri"), who("maren")) else panic("Maren is free")
+  with_hero = Casting().with_player(who("suri"), who("maren")) else panic("Maren is free")
+  casting = with_hero.with_player(who("ambrose"), who("pike")) else panic("Pike is free")
   bridge = draft(trunk, branch, casting, [:at(who("pike"), :road)]) else panic("Pike is missing")
   expect words.render(bridge.event.words, trunk.tale.story().setting)
     == "On the way Maren fell in with a one-legged heron called Pike, who thought 2 < <who>."

@@ -37,6 +37,21 @@ pub fn Branch.place_of(self, role: Person) -> Place? {
     else History.after(all[..try @left_out]).place_of(role)
 }
 
+// Whether the role is first seen at the lair in its own tale, as a captive or a servant is.
+pub fn Branch.lives_at_lair(self, role: Person) -> Bool {
+  own = History.after(@tale.story().events)
+  own.past.first_where(step => step is :moves(mover, _) and mover == role) == :moves(role, :lair)
+}
+
+// Whether the role came to the lair in its own tale, and the hero was there by the end of that
+// event.
+pub fn Branch.follows_hero_to_lair(self, role: Person) -> Bool {
+  earlier = @tale.story().events[..@left_out else (@first - 1)]
+  at = earlier.find_last_where(event => event.consequences.has(:moves(role, :lair)))
+    else return false
+  History.after(earlier[..at + 1]).meets(:at(@tale.player_of(:hero), :lair))
+}
+
 pub fn Trunk.has_met(self, person: Person) -> Bool {
   @events().any(event => event.needs_person(person))
 }

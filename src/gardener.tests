@@ -87,8 +87,11 @@ fn bridge_to(ending: Str, left_out: Int? = none) -> Text {
 
 test "a bridge introduces a guest who is only named, at the place where she stood in her own tale" {
   expect bridge_to("<maren> thought of <oda>.")
-    == "Meanwhile a fisherman's widow called Oda came to stay in Millbrook, and heard so much "
+    == "Meanwhile a fisherman's widow called Oda came to stay in Millbrook."
+  expect bridge_to("needs: maren at road\n<maren> thought of <oda>.").ends_with(
+    "Meanwhile a fisherman's widow called Oda came to stay in Millbrook, and heard so much "
       + "about Wren that she took to watching the road."
+  )
 }
 
 test "a bridge introduces strangers to a branch that has no hero" {
@@ -116,6 +119,57 @@ test "a stranger whom the event left out introduced is met where it put him" {
     "Time passed.",
     "Pike sighed.",
   ]
+}
+
+// The bridge from the bell's second event to a scene at the lair, where Dob has got by these steps.
+fn bridge_to_lair(first: Str, second: Str) -> Text {
+  donor = changed(comb.cut_text("event: A quiet").0, [
+    ("shears, dob at road", "shears, {first}"),
+    (
+      "knew the way.",
+      "knew the way.\nevent: On\nthen: {second}\n<wren> and <dob> sighed.\n"
+        + "event: In\nneeds: wren at lair, dob at lair\nAll was dark.",
+    ),
+  ])
+  joined = graft(Trunk { tale: Native.bell.tale(), last: 2 }, Branch { tale: donor, first: 4 })
+  words.render(joined.bridge?.words else [], joined.story.setting)
+}
+
+test "a stranger comes into the lair behind the hero only if his role wasn't there before her" {
+  entry = "Maren followed the salt road to its end, and walked straight into the Salt House."
+  expect bridge_to_lair("dob at road", "wren at lair, dob at lair")
+    == "{entry} Behind Maren came a one-legged heron called Pike, who had nothing better to do."
+
+  start = each("dob at lair", "dob at lair, wren at lair", "dob at road, dob at lair")
+  expect bridge_to_lair(start, "wren at lair")
+    == "{entry} Now at the Salt House there was a one-legged heron called Pike."
+}
+
+// The bridge to this branch from an event with these consequences, just after Wren wins the comb.
+fn bridge_after(consequences: Str, donor: Tale, first: Int) -> Text {
+  file = comb.cut_text("event: Full sail").0
+    + "event: Later\nneeds: wren has comb, dob at road, hush at lair\nthen: {consequences}\nSo.\n"
+    + "event: The end\nAll was still."
+  joined = graft(Trunk { tale: changed(file, []), last: 4 }, Branch { tale: donor, first })
+  words.render(joined.bridge?.words else [], joined.story.setting)
+}
+
+test "a friend who has been away says goodbye, but has come far enough only beside the hero" {
+  spindle = Native.spindle.tale()
+  expect bridge_after("dob at home", spindle, 6)
+    .starts_with("Dob said goodbye to the whole business, and stayed put. Meanwhile")
+  expect bridge_after("dob at home, wren at home", spindle, 6)
+    .starts_with("Here Dob said goodbye, having come quite far enough. Wren set out")
+}
+
+test "a hero loses heart only if the prize hasn't been won, or has been stolen again" {
+  donor = changed("{comb}event: Home\nneeds: wren at home, dob at home\nAll was still.", [
+    ("tale: comb", "tale: other"),
+  ])
+  expect bridge_after(each("", "dob has comb", "comb gone"), donor, 5)
+    == "Wren and Dob turned for home, and came at last to Millbrook."
+  expect bridge_after("hush has comb", donor, 5)
+    == "Wren and Dob lost heart, and turned back to Millbrook."
 }
 
 test "a stranger is introduced before finding anything, even an object of a new kind" {
@@ -317,7 +371,10 @@ test "a bridge says goodbye to just those companions who would drop out of the s
     at_cut = joined.trunk.history()
     for person in all_people() {
       place = at_cut.place_of(person)
-      is_companion = place == :road or (place is not none and person.part is :friend)
+      has_left_home =
+        at_cut.past.any(step => step is :moves(mover, to) and mover == person and to != :home)
+      is_companion =
+        place == :road or (place is not none and person.part is :friend and has_left_home)
       is_needed = ending_of(joined).any(event => event.needs_person(person))
       says_goodbye =
         joined.bridge is some(bridge) and bridge.consequences.has(:moves(person, :wayside))

@@ -19,6 +19,22 @@ pub fn History.place_of(self, person: Person) -> Place? {
   if latest is :moves(_, place) { place } else { none }
 }
 
+pub fn History.has_been(self, person: Person, place: Place) -> Bool {
+  @past.has(:moves(person, place))
+}
+
+// Whether they've been on the road, or in more than one place.
+pub fn History.has_traveled(self, person: Person) -> Bool {
+  @has_been(person, :road) or Place.all.count(place => @has_been(person, place)) > 1
+}
+
+// Everyone who has had the object, in turn.
+pub fn History.holders_of(self, thing: Thing) -> List<Person> {
+  @past.filter_map(step => {
+    if step is :gets(holder, gotten) and gotten == thing { holder } else { none }
+  })
+}
+
 // Returns none for an object that hasn't appeared, is used up, or has gone with its holder.
 pub fn History.holder_of(self, thing: Thing) -> Person? {
   if @past.has(:spends(thing)) { return none }

@@ -12,9 +12,14 @@ table Saying      | words: Str {
   stole_back      | "stole <what> back"
   off_to_lair     | "off to <lair>"
   off_with_it     | "with it to <lair>"
+  depths          | "into the depths of <lair>"
   vacancy         | "there was a vacancy"
   goodbye         | "said goodbye"
   far_enough      | "having come quite far enough"
+  stayed_put      | "stayed put"
+  came_home       | "came at last to <home>"
+  made_for_home   | "made for <home>"
+  took_to_road    | "took to <road>"
   lost_heart      | "lost heart"
   help            | "help was coming"
   set_out         | "set out along <road>"
@@ -29,6 +34,8 @@ table Saying      | words: Str {
   watched_road    | "took to watching the road"
   behind          | "Behind <who> came"
   came_to_lair    | "To <lair> came"
+  was_at_lair     | "at <lair> there was"
+  waited          | "waiting beside <road>"
   fell_in         | "On the way <who> fell in with"
   came_along      | "Along <road> came"
   found           | "found <what>"
@@ -96,10 +103,14 @@ fn is_true(saying: Saying, who: Person, joined: Graft) -> Bool {
     :crept_after => who == rival and has_come_far(before, victim)
     :stole_back => is_thief and before.past.has(:gets(who, prize))
     :off_to_lair | :off_with_it => is_thief and before.place_of(victim) != :lair
+    :depths => is_thief and before.place_of(victim) == :lair
     :vacancy => is_thief and before.is_gone(joined.trunk.tale.player_of(:rival))
     :goodbye => trail(before, who).any(place => place != :home) and not players.values().has(who)
     :far_enough => has_come_far(before, who)
       and (before.place_of(hero) is none or before.place_of(hero) == was_at)
+    :stayed_put => ends_at == was_at
+    :came_home | :made_for_home => was_at != :home and ends_at == :home
+    :took_to_road => was_at != :road and ends_at == :road
     :lost_heart => ends_at == :home and not is_won and keeper != who
     :help => ends_at == :home
       and who != rival
@@ -118,7 +129,8 @@ fn is_true(saying: Saying, who: Person, joined: Graft) -> Bool {
     :behind | :came_to_lair =>
       ends_at == :lair and (was_at is not none or who == hero or not lives_at_lair(joined, who))
     :fell_in => ends_at is some(:road | :wayside) or (was_at is not none and was_at != ends_at)
-    :came_along => ends_at is some(:road | :wayside)
+    :was_at_lair => ends_at == :lair
+    :came_along | :waited => ends_at is some(:road | :wayside)
     :found => ends_at is not none
     :farther_on => ends_at == :road
   }
