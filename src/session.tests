@@ -252,3 +252,9 @@ test "an event that can't be left out gets advice, and nothing grows" {
 test "help tells how to leave an event out" {
   expect last_answer(["help"]).contains("graft TALE N without M")
 }
+
+test "the hero doesn't come alone when the drowning is left out" {
+  story = on_one_line(last_answer(["cut bell 2", "graft spindle 3 without 4", "read 1"]))
+  expect story.contains("Maren came at last to the Salt House") and not story.contains("alone")
+  expect last_answer(["read spindle"]).contains("\n5  Ilse came at last to the Clock Tower")
+}
