@@ -1,5 +1,6 @@
 import ./events { Consequence }
 import ./helpers { all_people, all_things, bell, changed, comb, deed, every_branch_of, what, who }
+import ./history { History }
 import ./manuscripts
 import ./proofreader
 import ./tales { Native }
@@ -302,6 +303,26 @@ test "the last paragraph says what became of the opening's trouble" {
     ending = joined.story.paragraphs().last() else panic("a story has events")
     expect ending.contains(setting.home)
     expect ending.contains(setting.mending) or ending.contains(setting.trouble)
+  }
+}
+
+const solitude: List<Text> = ["alone", "by herself", "by himself", "on her own", "on his own"]
+
+// No needs: line can ask for this, so only the words show that an event relies on it.
+test "whoever is said to be alone has no company" {
+  for joined in every_graft_on(each(Native.all).tale()) {
+    for i, event in joined.story.events {
+      so_far = History.after(joined.story.events[..i])
+      for at, piece in event.words {
+        :person(person, _) = piece else continue
+        some(:plain(text)) = event.words.get(at + 1) else continue
+        if not solitude.any(phrase => text.cut('.').0.contains(phrase)) { continue }
+        place = so_far.place_of(person)
+        expect events.people_in(joined.story.events)
+            .filter(other => so_far.place_of(other) == place)
+          == [person]
+      }
+    }
   }
 }
 
