@@ -183,7 +183,7 @@ what the words between the slots mean, or the text that a slot brings in from th
 - An object that's called "it", or is only mentioned or introduced, isn't used by the wrong person.
 - Nobody acts, and nothing is used, after the words of that same event have done away with them.
 - An event's `needs:` line lists all that its words rely on. Otherwise they may hint at an event that
-  you've left out, as spindle's event 5 does without event 4.
+  you've left out, as "came alone" would at a friend's drowning.
 
 Checked on every tale and every graft, by a check that's proved right and that no story can skip:
 - Once someone is gone or an object is used up, no later event names them.

@@ -52,7 +52,7 @@ empty. <grebe> would take no fare, and for want of anything to say, gave <ilse>
 event: The lullaby
 needs: ilse at road, tock at lair, tock has sleep_spindle, ilse has whistle, ilse has line
 then: ilse has sleep_spindle
-<ilse> came alone to <lair>, where <tock> sat guarding <sleep_spindle by tock> and never so
+<ilse> came at last to <lair>, where <tock> sat guarding <sleep_spindle by tock> and never so
 much as blinked. <ilse> climbed onto the roof and played <whistle> down the chimney, slower
 and slower, until one eye closed and then the other. Then <ilse.they> let down <line>, fished
 up <sleep_spindle.taken>, and was far along <road> before the snoring stopped.
