@@ -355,3 +355,22 @@ test "a friend who has never left home gets no goodbye" {
     == "Meanwhile a midwife called Mother Wick came to stay in Millbrook, and heard so much about "
       + "Wren that she took to watching the road."
 }
+
+test "a name that's typed another way is still spelled out" {
+  rewrite(
+    each(
+      [(3, "home: Miller's End"), (36, "<wren> carried <comb> into Miller’s End, and <mending>.")],
+      [(10, "person: dob | friend | he | Jos\u{e9} | a lame fox"), (37, "Jose\u{301} saw to it.")],
+      [(10, "person: dob | friend | he | Dob\u{a0} | a lame fox"), (37, "Dob saw to it.")],
+    )
+  )
+  expect last_answer(["plant comb.tale"]).starts_with("comb.tale:33: The words spell out ")
+}
+
+test "two people have one name even if it's typed in two ways" {
+  rewrite([
+    (8, "person: wren | hero | she | O'Hara | a miller's girl"),
+    (10, "person: dob | friend | he | O’Hara | a lame fox"),
+  ])
+  expect last_answer(["plant comb.tale"]) == "comb.tale:10: Two people are called O’Hara."
+}
