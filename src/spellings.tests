@@ -1,0 +1,69 @@
+// Types one name in two ways, and tries them wherever names are compared.
+import ./cuts { Branch, Trunk }
+import ./gardener
+import ./helpers { changed, comb }
+import ./manuscripts
+import ./words
+
+// Each has two forms that look alike.
+table Glyph       | usual: Str | other: Str {
+  letter          | "b"        | "b"
+  apostrophe      | "'"        | "’"
+  opening_single  | "'"        | "‘"
+  opening_double  | `"`        | "“"
+  closing_double  | `"`        | "”"
+  acute           | "\u{e9}"   | "e\u{301}"
+  two_accents     | "\u{1ec7}" | "e\u{302}\u{323}"
+  no_break        | " "        | "\u{a0}"
+  narrow_no_break | " "        | "\u{202f}"
+}
+
+// For each glyph, whether the first name has its other form, and whether the second has.
+type Typing = List<(Glyph, Bool, Bool)> where it.size <= 6
+
+fn both_ways(start: Typing, end: Typing) -> (Text, Text) {
+  var first = "", second = ""
+  for (glyph, in_first, in_second) in start + [(Glyph.acute, false, false)] + end {
+    first.add(if in_first { glyph.other } else { glyph.usual })
+    second.add(if in_second { glyph.other } else { glyph.usual })
+  }
+
+  (first, second)
+}
+
+// Returns "LINE: message" for the comb with these changes, or "none".
+fn fault_with(changes: [(Str, Str)]) -> Text {
+  var file = "{comb}"
+  for (original, replacement) in changes { file = file.replace(original, replacement) }
+  _ = manuscripts.read(file, []) catch e { return "{e.line}: {e.message}" }
+  "none"
+}
+
+test "a name is spelled out however it's typed, and no other is" (start: Typing, end: Typing) {
+  (name, typed) = both_ways(start, end)
+  for declared in ["Dob", "the shears", "Millbrook"] {
+    for said in [typed, words.capitalized(typed)] {
+      expect fault_with([(declared, name), ("were quiet.", "were quiet. {said} left.")])
+        .starts_with("33: The words spell out")
+    }
+
+    expect fault_with([(declared, name), ("quiet.", "quiet. {typed.replace("\u{e9}", "e")}")])
+      == "none"
+  }
+
+  expect fault_with([("Dob", name), ("every sail", typed)]).starts_with("7: This line spells out")
+  expect fault_with([("Dob", name), ("sheep", typed)]).starts_with("12: This line spells out")
+}
+
+test "a name is shared however it's typed, in a tale or a graft" (start: Typing, end: Typing) {
+  (name, typed) = both_ways(start, end)
+  expect fault_with([("Wren", name), ("Dob", typed)]).starts_with("10: Two people")
+  expect fault_with([("the wind comb", name), ("the shears", typed)]).starts_with("12: Two objects")
+
+  // The donor's charm is found beside the trunk's shears, and its elder is a guest beside Dob.
+  for (declared, new_sort) in [("the shears", ("blade", "charm")), ("Dob", ("friend", "elder"))] {
+    trunk = Trunk { tale: changed(comb, [(declared, name)]), last: 2 }
+    donor = changed(comb, [("tale: comb", "tale: other"), (declared, typed), new_sort])
+    expect gardener.graft(trunk, Branch { tale: donor, first: 3 }) fails :shared_name(_)
+  }
+}
