@@ -15,7 +15,8 @@
 6. A bridge is one short event, and it's there only if something is missing, if only a goodbye.
 7. The cast and the bridge that `graft` reports are those in the story that `read` prints.
 8. Every planted tale and every graft passes the same check, and no file or join crashes the program.
-9. No story has two people, or two objects, with the same name, whatever its case.
+9. No story has two people, or two objects, with the same name, whatever its case and however its
+   quotes, accents and spaces are typed.
 10. Planting never changes a word of an earlier graft or tale. A refused `plant` or `save` changes
     nothing, and `save` never replaces a file.
 11. A saved tale, renamed and planted, reads and grafts just as its original does.

@@ -126,6 +126,9 @@ two objects. There's exactly one hero, one rival and one prize, and the first ev
 three. The other parts may be missing or repeated. If a branch needs a part that your tale lacks, its
 own character comes as a guest.
 
+A name is the same however it's typed, both here and where it's spelled out. Straight and curly
+quotes and apostrophes are alike, as are an accented letter's two encodings, and all kinds of space.
+
 ### The events
 
 There are 2 to 15. Each has its `event:` line, then a `needs:` and a `then:` line if it wants them,
@@ -194,7 +197,8 @@ Checked on every tale and every graft, by a check that's proved right and that n
   is only tested, and has the limits given under "Sentences".
 - The words name an object only if someone began the event with it, or they have introduced it and
   someone gets it in that event.
-- No two people in a story have the same name, whatever its case, and no two objects.
+- No two people in a story have the same name, and no two objects. Telling that two names are the
+  same, whatever their case and however they're typed, is only tested.
 
 Proved:
 - A grafted story is the opening's events unchanged, then one bridge at most, then each of the
@@ -243,5 +247,6 @@ Adding names to each column of comb's heading tests that no graft of a tale that
 someone absent, except within another name, or prints a slot.
 
 Generated punctuation tests where a sentence ends, for users and for capitals, and that straight and
-curly quotes are read alike. Generated wants test that a bridge names the right finder. Examples test how commands and slots are
+curly quotes are read alike. Generated names, each typed in two ways, test the rules against spelling
+out and sharing a name. Generated wants test that a bridge names the right finder. Examples test how commands and slots are
 read, the choice among players, the other refusals and the pages.

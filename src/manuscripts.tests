@@ -83,6 +83,11 @@ test "other words aren't taken for a name" {
   expect fault_with(comb, "were quiet.", "were quiet. {other}") == "none"
 }
 
+test "an accent makes another name, and a blank name is nowhere spelled out" {
+  file = comb.replace("were quiet.", "were quiet, and so was {each("Jos\u{e9}", "Jose\u{301}")}.")
+  expect fault_with(file, "| Dob |", each("| Jose |", "| \u{a0} |")) == "none"
+}
+
 test "no heading line has a <, though a comment may" {
   at = each(0..13)
   line = comb.lines()[at]

@@ -1,5 +1,4 @@
 // A story is a run of events that holds together. Tales and grafts are both told from one.
-import unicode
 import ./events { Consequence, Event, Need }
 import ./history { History, can_happen, got_last, is_gain, is_in_hand, is_met }
 import ./people { Person }
@@ -140,15 +139,15 @@ spec fn lists_thing(needs: [Need], thing: Thing) -> Bool {
   any need in needs { need is :unseen(what) | :has(_, what) and what == thing }
 }
 
-// No two people, and no two objects, have the same name, whatever its case.
+// No two people, and no two objects, have the same name, whatever its case and however it's typed.
 spec fn has_no_namesakes(pieces: [Piece]) -> Bool {
   every piece in pieces {
     every other in pieces {
       (if piece is :person(a, _) and other is :person(b, _) and a != b {
-        unicode.name_key(a.known_as) != unicode.name_key(b.known_as)
+        words.name_key(a.known_as) != words.name_key(b.known_as)
       })
         and (if piece is :thing(a, _) and other is :thing(b, _) and a != b {
-          unicode.name_key(a.known_as) != unicode.name_key(b.known_as)
+          words.name_key(a.known_as) != words.name_key(b.known_as)
         })
     }
   }
@@ -161,31 +160,31 @@ pub fn find_shared_name(pieces: [Piece]) -> Text? {
   var people = Map<Text, Person>(), things = Map<Text, Thing>()
   for at, piece in pieces {
     invariant every done in pieces[..at] {
-      if done is :person(person, _) { people.get(unicode.name_key(person.known_as)) == person }
+      if done is :person(person, _) { people.get(words.name_key(person.known_as)) == person }
     }
 
     invariant every done in pieces[..at] {
-      if done is :thing(thing, _) { things.get(unicode.name_key(thing.known_as)) == thing }
+      if done is :thing(thing, _) { things.get(words.name_key(thing.known_as)) == thing }
     }
 
     invariant every key, person in people {
-      key == unicode.name_key(person.known_as)
+      key == words.name_key(person.known_as)
         and any done in pieces { done is :person(named, _) and named == person }
     }
 
     invariant every key, thing in things {
-      key == unicode.name_key(thing.known_as)
+      key == words.name_key(thing.known_as)
         and any done in pieces { done is :thing(named, _) and named == thing }
     }
 
     // A long name's key is slow to work out, so that's done once and not for each slot.
     if piece is :person(person, _) and not people.any((_, seen) => seen == person) {
-      first = people.get_or_insert(unicode.name_key(person.known_as), person)
+      first = people.get_or_insert(words.name_key(person.known_as), person)
       if first != person { return person.known_as }
     }
 
     if piece is :thing(thing, _) and not things.any((_, seen) => seen == thing) {
-      first = things.get_or_insert(unicode.name_key(thing.known_as), thing)
+      first = things.get_or_insert(words.name_key(thing.known_as), thing)
       if first != thing { return thing.known_as }
     }
   }

@@ -95,7 +95,15 @@ fn ends_with_word(text: Str, word: Str) -> Bool {
 }
 
 // Whether a quote opens or closes goes by where it stands, since a straight one doesn't show it.
-fn is_quote(c: Char) -> Bool { c is '"' | '\'' | '“' | '”' | '‘' | '’' }
+fn is_quote(c: Char) -> Bool { straightened(c) is '"' | '\'' }
+
+fn straightened(c: Char) -> Char {
+  match c {
+    '“' | '”' => '"'
+    '‘' | '’' => '\''
+    else => c
+  }
+}
 
 // Whether this can come before a sentence's first word.
 fn is_before_words(c: Char) -> Bool { c.is_space() or is_quote(c) or c is '(' | '[' | '{' }
@@ -165,14 +173,34 @@ pub fn capitalized(text: Str) -> Text {
   "{opening}{unicode.title_char(first)}{rest[size..]}"
 }
 
-pub fn is_same_name(name: Str, other: Str) -> Bool {
-  unicode.name_key(name) == unicode.name_key(other)
+// Two names have the same key if they differ only in case, or in how their quotes, spaces and
+// accents are typed.
+pub fn name_key(name: Str) -> Text { unicode.name_key(plainly_typed(name)) }
+
+pub fn is_same_name(name: Str, other: Str) -> Bool { name_key(name) == name_key(other) }
+
+// With straight quotes, and one ordinary space between words.
+fn plainly_typed(text: Str) -> Text {
+  var plain = "", is_gap = false
+  for c in unicode.trim(text).chars {
+    if not c.is_space() { plain.push_char(straightened(c)) } else if not is_gap { plain.push(' ') }
+
+    is_gap = c.is_space()
+  }
+
+  plain
 }
 
-// Whether the name is there outside a slot, in whole words, as it's given or with a capital.
+// Whether the name is there outside a slot, in whole words, as it's given or with a capital. It
+// doesn't matter how quotes, spaces and accents are typed.
 pub fn spells_out(pieces: [Piece], name: Str) -> Bool {
+  given = plainly_typed(name)
+  if given.is_empty() { return false }
+  forms = [unicode.nfc(given), unicode.nfc(capitalized(given))]
   pieces.any(piece => {
-    piece is :plain(text) and (has_words(text, name) or has_words(text, capitalized(name)))
+    :plain(text) = piece else return false
+    said = unicode.nfc(plainly_typed(text))
+    forms.any(form => has_words(said, form))
   })
 }
 
