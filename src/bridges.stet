@@ -228,11 +228,13 @@ fn Draft.is_empty_handed(self, party: [Person]) -> Bool {
     and (@is_villain(last) or not holders.any(holder => holder.part is :hero | :friend))
 }
 
-// The hero is still away, and the prize is neither with these messengers nor safe at home.
+// The hero is still away, these messengers don't have the prize, and it hasn't just been safe at
+// home.
 fn Draft.is_help_coming(self, party: [Person]) -> Bool {
   if not @hero_keeps_to([:road, :wayside, :lair]) { return false }
   holder = @so_far.holder_of(@trunk.tale.prize()) else return true
-  not party.has(holder) and (@is_villain(holder) or not @so_far.meets(:at(holder, :home)))
+  was_home = @trunk.history().meets(:at(holder, :home)) or @so_far.meets(:at(holder, :home))
+  not party.has(holder) and (@is_villain(holder) or not was_home)
 }
 
 fn Draft.meet_strangers(edit self) {

@@ -173,6 +173,15 @@ test "a hero loses heart only if the prize hasn't been won, or has been stolen a
     == "Wren and Dob lost heart, and turned back to Millbrook."
 }
 
+test "nobody promises help to a home that the hero is carrying the prize away from" {
+  ending = "event: Away\nthen: wren at road\n<wren> left.\n"
+    + "event: Apart\nneeds: wren at road, dob at home\nAll was still."
+  donor = changed("{comb}{ending}", [("tale: comb", "tale: other")])
+  expect bridge_after("wren at home", donor, 6)
+    == "Wren set out along the chalk road before anyone could give advice. Dob made for Millbrook "
+      + "by the shortest way."
+}
+
 test "a stranger is introduced before finding anything, even an object of a new kind" {
   donor = changed(comb, [
     ("| blade", "| charm"),
