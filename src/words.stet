@@ -95,15 +95,7 @@ fn ends_with_word(text: Str, word: Str) -> Bool {
 }
 
 // Whether a quote opens or closes goes by where it stands, since a straight one doesn't show it.
-fn is_quote(c: Char) -> Bool { straightened(c) is '"' | '\'' }
-
-fn straightened(c: Char) -> Char {
-  match c {
-    '“' | '”' => '"'
-    '‘' | '’' => '\''
-    else => c
-  }
-}
+fn is_quote(c: Char) -> Bool { c is '"' | '\'' | '“' | '”' | '‘' | '’' }
 
 // Whether this can come before a sentence's first word.
 fn is_before_words(c: Char) -> Bool { c.is_space() or is_quote(c) or c is '(' | '[' | '{' }
@@ -181,11 +173,9 @@ pub fn is_same_name(name: Str, other: Str) -> Bool { name_key(name) == name_key(
 
 // With straight quotes, and one ordinary space between words.
 fn plainly_typed(text: Str) -> Text {
-  var plain = "", is_gap = false
-  for c in unicode.trim(text).chars {
-    if not c.is_space() { plain.push_char(straightened(c)) } else if not is_gap { plain.push(' ') }
-
-    is_gap = c.is_space()
+  var plain = unicode.words(text).join(" ")
+  for (curly, straight) in [("“", `"`), ("”", `"`), ("‘", "'"), ("’", "'")] {
+    if plain.contains(curly) { plain = plain.replace(curly, straight) }
   }
 
   plain
