@@ -3,6 +3,8 @@
 ## Open questions
 - May a person's name spell out another person, as in `Wren's mother`? The rule for heading lines
   covers callings and objects, so it's taken that it may, though she could be a guest without Wren.
+- Does a bridge fit if the hero turns back home, and "on the way" meets someone, or "meanwhile" a
+  newcomer watches the road for her? It's taken that it does, so those among the six are unchanged.
 
 ## Rules that must always hold
 1. No grafted event uses a person who is gone, in its words or in its consequences.
@@ -62,8 +64,9 @@
   A hero loses heart only without the prize. Word of help never comes from the rival, or once the
   hero or the prize is home. Nobody watches the road for a hero who stays at home.
 - A stranger falls in with the hero only while she's traveling, and otherwise waits beside the road.
-  He comes into the lair behind her only if his role did in its own tale, and otherwise is just there.
-  One who waits, or is just there, gives no excuse. An object's hiding place is the same anywhere.
+  He comes into the lair behind her only if she's there, and his role came with the hero in its own
+  tale. Otherwise, or if the role began at the lair, he's just there. Then, or if he waits, he gives
+  no excuse. An object's hiding place is the same wherever its finder is.
 - Commands ignore case and extra spaces, except within a file's name. A mistaken one gets advice,
   and changes nothing.
 - A saved tale has its file's lines, without comments or extra spaces. A saved graft has no blank

@@ -181,12 +181,12 @@ The rule is simple, so it has limits.
 The checks and proofs see only an event's slots and its `needs:` and `then:` lines. They don't see
 what the words between the slots mean, or the text that a slot brings in from the heading, such as
 `mending:`. So it's up to a tale's author that:
-- Neither the heading nor the words call anyone by a nickname or a part of a name. A place, a prize
-  or a person that's named after someone keeps that name, even where they're gone or missing.
+- Neither the heading nor the words call anyone by a nickname or a part of a name, and a place, a
+  prize or a person that's named after someone still makes sense where they're gone or missing.
 - An object that's called "it", or is only mentioned or introduced, isn't used by the wrong person.
 - Nobody acts, and nothing is used, after the words of that same event have done away with them.
 - An event's `needs:` line lists all that its words rely on. Otherwise they may hint at an event that
-  you've left out, as "came alone" would at a friend's drowning.
+  you've left out, as "she came alone" would if you left out the friend's going.
 
 Checked on every tale and every graft, by a check that's proved right and that no story can skip:
 - Once someone is gone or an object is used up, no later event names them.
@@ -237,16 +237,17 @@ that a role or an object which only that event called for isn't cast, reported o
 
 Tales made up at random, with branches that are whole or leave an event out, test that no join
 crashes the program, that guests come only for a part that the trunk lacks, and that a bridge is
-short, introduces nobody twice and contradicts none of those things. They also test that the kept events are taken to contradict each
-other just if they couldn't follow an opening made to order. Examples and damaged files test how a
-file is read, its limits and what its faults say. A failing disk tests that a refused `save` leaves
-no file. test/largest.sh tests that `cut` answers within five seconds with ten tales that have all
-the people, objects and events allowed. With very long names as well, it can take twice that.
+short, introduces nobody twice and contradicts no place, prize or rival, as above. They also test
+that the kept events are taken to contradict each other just if they couldn't follow an opening made
+to order. Examples and damaged files test how a file is read, its limits and what its faults say. A
+failing disk tests that a refused `save` leaves no file. test/largest.sh tests that `cut` answers
+within five seconds with ten tales that have all the people, objects and events allowed. With very
+long names as well, it can take twice that.
 
 Adding names to each column of comb's heading tests that no graft of a tale that plants names
 someone absent, except within another name, or prints a slot.
 
 Generated punctuation tests where a sentence ends, for users and for capitals, and that straight and
-curly quotes are read alike. Generated names, each typed in two ways, test the rules against spelling
-out and sharing a name. Generated wants test that a bridge names the right finder. Examples test how commands and slots are
-read, the choice among players, the other refusals and the pages.
+curly quotes are read alike. Generated names, each typed in two ways, test the rules against
+spelling out and sharing a name. Generated wants test that a bridge names the right finder. Examples
+test how commands and slots are read, the choice among players, the other refusals and the pages.
