@@ -173,13 +173,29 @@ test "a hero loses heart only if the prize hasn't been won, or has been stolen a
     == "Wren and Dob lost heart, and turned back to Millbrook."
 }
 
+// The same, to an ending that needs people to be at these places.
+fn bridge_between(consequences: Str, places: Str) -> Text {
+  ending = "event: Away\nthen: {places}\n<wren>, <dob> and <hush> sighed.\n"
+    + "event: Apart\nneeds: {places}\nAll was still."
+  bridge_after(consequences, changed("{comb}{ending}", [("tale: comb", "tale: other")]), 6)
+}
+
 test "nobody promises help to a home that the hero is carrying the prize away from" {
-  ending = "event: Away\nthen: wren at road\n<wren> left.\n"
-    + "event: Apart\nneeds: wren at road, dob at home\nAll was still."
-  donor = changed("{comb}{ending}", [("tale: comb", "tale: other")])
-  expect bridge_after("wren at home", donor, 6)
+  expect bridge_between("wren at home", "wren at road, dob at home")
     == "Wren set out along the chalk road before anyone could give advice. Dob made for Millbrook "
       + "by the shortest way."
+}
+
+test "nobody promises help who brings the prize, or whom the hero follows home" {
+  plain = "Dob made for Millbrook by the shortest way."
+  expect bridge_between("dob has comb", "wren at road, dob at home") == plain
+  expect bridge_between("wren at lair", "dob at home, wren at home")
+    == "{plain} Wren turned for home, and came at last to Millbrook."
+}
+
+test "the rival doesn't catch up like a friend who couldn't bear the waiting" {
+  expect bridge_between("hush at home", "wren at road, dob at road, hush at road")
+    == "Lord Hush took to the chalk road, and did not stop to explain."
 }
 
 test "a stranger is introduced before finding anything, even an object of a new kind" {
