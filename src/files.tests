@@ -1,6 +1,6 @@
 // These tests type the commands that read and write files.
 import system { FakeDisk }
-import ./helpers { comb }
+import ./helpers { ask, comb, paragraphs_in, unwrapped_answer }
 import ./session { Session }
 import ./tales { Native }
 
@@ -11,15 +11,6 @@ fn disk_with_comb() -> FakeDisk {
 }
 
 with Fs, Disk, FileInfo, FileControl = disk_with_comb()
-
-fn ask(edit visit: Session, line: Str) -> Text { visit.answer(line) else panic("it isn't quit") }
-
-// Returns the answer to the last of these lines, on one line.
-fn last_answer(lines: [Str]) -> Text {
-  var visit = Session(), page = ""
-  for line in lines { page = ask(edit visit, line) }
-  page.words().list().join(" ")
-}
 
 fn change(file: Str, original: Str, replacement: Str) {
   text = io.read_text(system.any_path(file))
@@ -32,30 +23,30 @@ test "a planted tale is listed last, is read like the others, and can't be plant
   expect ask(edit visit, "plant comb.tale") == "Planted comb: The Comb of the Wind, 4 events.\n"
   expect ask(edit visit, "tales").ends_with("The Morning Egg\n  comb     The Comb of the Wind\n")
   expect ask(edit visit, "plant comb.tale").starts_with("comb.tale:1: A tale named comb grows")
-  expect last_answer(["plant comb.tale", "read comb"]).contains(
+  expect unwrapped_answer(["plant comb.tale", "read comb"]).contains(
     "1 A light sleeper called Lord Hush took the wind comb away to the Still House. In Millbrook "
       + "the mill stood idle, and a miller's girl called Wren had nothing to grind. 2 "
   )
-  expect last_answer(["plant comb.tale", "read oak"]).ends_with("jug, egg, comb.")
+  expect unwrapped_answer(["plant comb.tale", "read oak"]).ends_with("jug, egg, comb.")
 }
 
 test "a planted tale gives branches" {
-  expect last_answer(["plant comb.tale", "cut bell 3"]).ends_with("graft comb 2 or 3*")
-  expect last_answer(["plant comb.tale", "cut bell 3", "graft comb 3"]).starts_with(
+  expect unwrapped_answer(["plant comb.tale", "cut bell 3"]).ends_with("graft comb 2 or 3*")
+  expect unwrapped_answer(["plant comb.tale", "cut bell 3", "graft comb 3"]).starts_with(
     "The join takes. Maren plays Wren, the hero. Pike plays Dob, the friend. The Salt King plays "
       + "Lord Hush, the rival. The tide bell will stand in for the wind comb. The knife will stand "
       + "in for the shears. Nothing is missing"
   )
-  expect last_answer(["plant comb.tale", "cut bell 3", "graft comb 3", "read 1"]).ends_with(
+  expect unwrapped_answer(["plant comb.tale", "cut bell 3", "graft comb 3", "read 1"]).ends_with(
     "Maren carried the tide bell into Gullhaven, and the tide came running up the harbor and "
       + "lifted every boat. Pike saw to it that the nights were quiet."
   )
-  expect last_answer(["plant comb.tale", "cut bell 3", "graft comb 4"])
+  expect unwrapped_answer(["plant comb.tale", "cut bell 3", "graft comb 4"])
     .contains("The branch assumes that the promise has happened")
 }
 
 test "a planted tale takes branches, with a guest for the part that it lacks" {
-  report = last_answer(["plant comb.tale", "cut comb 2", "graft bell 5"])
+  report = unwrapped_answer(["plant comb.tale", "cut comb 2", "graft bell 5"])
   expect report.contains("Oda comes as a guest, the elder.")
   expect report.contains("The shears will stand in for the knife.")
   expect report.contains(
@@ -63,12 +54,13 @@ test "a planted tale takes branches, with a guest for the part that it lacks" {
       + "about Wren that she took to watching the road. Soon after, in the window of an empty "
       + "house, Wren found a little horn lantern. To read"
   )
-  expect last_answer(["plant comb.tale", "cut comb 2", "graft bell 5", "orchard"])
+  expect unwrapped_answer(["plant comb.tale", "cut comb 2", "graft bell 5", "orchard"])
     .starts_with("The Comb of the Wind 1 The wind drops 2 Setting out |\\__ [1] A hero's welcome")
 }
 
 test "nothing stands in for an object that only the event left out called for" {
-  report = last_answer(["plant comb.tale", "cut comb 2", "graft bell 5", "graft bell 5 without 6"])
+  report =
+    unwrapped_answer(["plant comb.tale", "cut comb 2", "graft bell 5", "graft bell 5 without 6"])
   expect report.starts_with("The join takes.")
   expect not report.contains("shears") and not report.contains("knife")
 }
@@ -82,36 +74,36 @@ test "a faulty file is refused with its name and line, and plants nothing" {
     ("| friend", "| \u{1b}[2J", "comb.tale:10: \"\u{fffd}[2J\""),
   )
   change("comb.tale", original, replacement)
-  expect last_answer(["plant comb.tale"]).starts_with(start)
-  expect last_answer(["plant comb.tale", "tales"]) == last_answer(["tales"])
+  expect unwrapped_answer(["plant comb.tale"]).starts_with(start)
+  expect unwrapped_answer(["plant comb.tale", "tales"]) == unwrapped_answer(["tales"])
 }
 
 test "a title of 300 characters plants, and a longer one is refused with the limit" {
   change("comb.tale", "The Comb of the Wind", "é".repeat(300))
-  expect last_answer(["plant comb.tale"]) == "Planted comb: {"é".repeat(300)}, 4 events."
+  expect unwrapped_answer(["plant comb.tale"]) == "Planted comb: {"é".repeat(300)}, 4 events."
   change("comb.tale", "title: ", "title: é")
-  expect last_answer(["plant comb.tale"])
+  expect unwrapped_answer(["plant comb.tale"])
     == "comb.tale:2: A heading line can have 300 characters at most, after its label."
 }
 
 test "an event of 5,000 characters plants, and a longer one is refused with the limit" {
   longest = comb.cut_text("<wren> carried").0 + "a".repeat(5000)
   change("comb.tale", comb, longest)
-  expect last_answer(["plant comb.tale"]).starts_with("Planted comb")
+  expect unwrapped_answer(["plant comb.tale"]).starts_with("Planted comb")
   change("comb.tale", longest, "{longest}a")
-  expect last_answer(["plant comb.tale"])
+  expect unwrapped_answer(["plant comb.tale"])
     == "comb.tale:33: An event's words can have 5,000 characters at most."
 }
 
 test "an object of a new kind is found under a hedge, unless its name is taken" {
   change("comb.tale", "| blade", "| charm")
-  expect last_answer(["plant comb.tale", "cut bell 3", "graft comb 3"])
+  expect unwrapped_answer(["plant comb.tale", "cut bell 3", "graft comb 3"])
     .contains("bridge: Soon after, under a hedge, Maren found a pair of sheep shears. To read")
 
   change("comb.tale", "| the shears", "| the knife")
-  expect last_answer(["plant comb.tale"]).starts_with("Planted comb")
-  expect not last_answer(["plant comb.tale", "cut bell 3"]).contains("comb")
-  expect last_answer(["plant comb.tale", "cut bell 3", "graft comb 3"])
+  expect unwrapped_answer(["plant comb.tale"]).starts_with("Planted comb")
+  expect not unwrapped_answer(["plant comb.tale", "cut bell 3"]).contains("comb")
+  expect unwrapped_answer(["plant comb.tale", "cut bell 3", "graft comb 3"])
     == "The join won't take. The story would have two called the knife, and no way to tell them apart."
 }
 
@@ -129,38 +121,36 @@ test "the pages say so when there's nothing to list" {
   change("comb.tale", "event: Full sail", "event: Calm\nAll was still.\n#")
   text = io.read_text("comb.tale").cut_text("\n#").0
   Fs.files["comb.tale"] = copy text.bytes
-  expect last_answer(["plant comb.tale", "events comb"])
+  expect unwrapped_answer(["plant comb.tale", "events comb"])
     .ends_with("Calm needs: nothing then: nothing")
-  expect last_answer(["plant comb.tale", "cut comb 3"]).ends_with("No branch would take here.")
+  expect unwrapped_answer(["plant comb.tale", "cut comb 3"]).ends_with("No branch would take here.")
 }
 
 test "a refusal says when a tale has too few people for a branch" {
   Fs.files["two.tale"] = comb.replace("tale: comb", "tale: two").into_bytes()
   change("two.tale", "deed:", "person: al | friend | he | Al | a mole\ndeed:")
   change("two.tale", "were quiet.", "were quiet, and so did <al.introduced>.")
-  expect last_answer(["plant comb.tale", "plant two.tale", "cut comb 1", "graft two 2"])
+  expect unwrapped_answer(["plant comb.tale", "plant two.tale", "cut comb 1", "graft two 2"])
     == "The join won't take. Nobody is free to play Al, the friend. There are too few people to go round."
 }
 
 test "someone who was introduced without a place has been met" {
   change("comb.tale", "deed:", "person: al | elder | he | Al | a mole\ndeed:")
   change("comb.tale", "to grind.", "to grind for <al.introduced>.")
-  expect last_answer(["plant comb.tale", "cut comb 1"])
+  expect unwrapped_answer(["plant comb.tale", "cut comb 1"])
     .contains("Al has been met, but has no place.")
-  expect last_answer(["plant comb.tale", "cut comb 1", "graft bell 5"])
+  expect unwrapped_answer(["plant comb.tale", "cut comb 1", "graft bell 5"])
     .ends_with("Nobody is free to play Oda, the elder. Al has been met already.")
 }
 
 test "a saved tale can be renamed and planted, and grafted back onto its original" {
-  expect last_answer(["save bell My Bell.tale"]) == "Saved My Bell.tale."
+  expect unwrapped_answer(["save bell My Bell.tale"]) == "Saved My Bell.tale."
   change("My Bell.tale", "tale: bell", "tale: twin")
   var visit = Session()
   expect ask(edit visit, "plant My Bell.tale").starts_with("Planted twin")
   _ = ask(edit visit, "cut bell 3")
   expect ask(edit visit, "graft twin 4").contains("it needs no bridge")
-  paragraphs =
-    ask(edit visit, "read 1").split_text("\n\n").map(text => text.words().list().join(" "))
-  expect paragraphs[1..] == Native.bell.tale().story().paragraphs()
+  expect paragraphs_in(ask(edit visit, "read 1"))[1..] == Native.bell.tale().story().paragraphs()
 }
 
 test "a saved tale, renamed and planted, reads and grafts just as its original does" {
@@ -212,7 +202,7 @@ test "a graft is saved as it's read, and a refused save or plant changes nothing
 
 test "a graft that leaves an event out is saved as it's read" {
   lines = ["cut jug 4", "graft bell 5 without 6"]
-  expect last_answer(lines + ["save 1 story.txt"]) == "Saved story.txt."
+  expect unwrapped_answer(lines + ["save 1 story.txt"]) == "Saved story.txt."
 
   var visit = Session()
   for line in lines { _ = ask(edit visit, line) }
@@ -221,13 +211,13 @@ test "a graft that leaves an event out is saved as it's read" {
 
 test "a save that doesn't fit on the disk leaves no file" {
   Fs.free_bytes = each(0, 100)
-  expect last_answer(["save bell bell.tale"]).starts_with("Can't write bell.tale: ")
+  expect unwrapped_answer(["save bell bell.tale"]).starts_with("Can't write bell.tale: ")
   expect Fs.files.keys() == ["comb.tale"]
 }
 
 test "a save is all or nothing, wherever the disk fails" {
   Fs.failing_changes = [each(0..8)]
-  is_saved = last_answer(["save bell bell.tale"]).starts_with("Saved bell.tale.")
+  is_saved = unwrapped_answer(["save bell bell.tale"]).starts_with("Saved bell.tale.")
   expect Fs.files.has("bell.tale") == is_saved
   if is_saved {
     expect io.read_text("bell.tale") == Native.bell.tale().manuscript.value
@@ -251,7 +241,7 @@ test "a heading line that names someone who may be absent is refused" {
     (10, "person: dob | friend | he | Dob | Wren's fox", "spells out Wren"),
   )
   rewrite([(number, line)])
-  answer = last_answer(["plant comb.tale"])
+  answer = unwrapped_answer(["plant comb.tale"])
   expect answer.starts_with("comb.tale:{number}: ") and answer.contains(fault)
 }
 
@@ -260,7 +250,7 @@ test "the prize and the places may be named after someone" {
     (5, "lair: Lord Hush's house"),
     (11, "object: comb | prize | Wren's comb | Wren's comb"),
   ])
-  expect last_answer(["plant comb.tale"]).starts_with("Planted comb")
+  expect unwrapped_answer(["plant comb.tale"]).starts_with("Planted comb")
 }
 
 test "an object is refused to someone who doesn't have it, however the sentence is punctuated" {
@@ -269,7 +259,7 @@ test "an object is refused to someone who doesn't have it, however the sentence 
     "<wren> said, “Good night.” <dob> waved <comb by wren>.",
   )
   rewrite([(37, line)])
-  expect last_answer(["plant comb.tale"]).starts_with("comb.tale:33: ")
+  expect unwrapped_answer(["plant comb.tale"]).starts_with("comb.tale:33: ")
 }
 
 test "an object's holder may use it, however the sentence is punctuated" {
@@ -279,27 +269,27 @@ test "an object's holder may use it, however the sentence is punctuated" {
     "<wren> thanked Mr. Miller, and put <comb> away.",
   )
   rewrite([(37, line)])
-  expect last_answer(["plant comb.tale"]).starts_with("Planted comb")
+  expect unwrapped_answer(["plant comb.tale"]).starts_with("Planted comb")
 }
 
 test "dialogue gets its capitals in a graft, and keeps them when its tale is saved" {
   line = `"<hush> is asleep!" <Hush> snored. “Good night.” <dob.they> yawned. `
     + "“Is it late?” <dob.they> asked. At 9 p.m. <dob.they> left."
   rewrite([(37, line)])
-  story = last_answer(["plant comb.tale", "cut bell 4", "graft comb 3", "read 1"])
+  story = unwrapped_answer(["plant comb.tale", "cut bell 4", "graft comb 3", "read 1"])
   expect story.ends_with(
     `"The Salt King is asleep!" The Salt King snored. “Good night.” He yawned. `
       + "“Is it late?” he asked. At 9 p.m. he left."
   )
 
-  _ = last_answer(["plant comb.tale", "save comb twin.tale"])
+  _ = unwrapped_answer(["plant comb.tale", "save comb twin.tale"])
   change("twin.tale", "tale: comb", "tale: twin")
-  expect last_answer(["plant twin.tale", "cut bell 4", "graft twin 3", "read 1"]) == story
+  expect unwrapped_answer(["plant twin.tale", "cut bell 4", "graft twin 3", "read 1"]) == story
 }
 
 // The bridge that's reported when the comb is planted and this join is made.
 fn bridge_for(cut: Str, graft: Str) -> Text {
-  report = last_answer(["plant comb.tale", "cut {cut}", "graft {graft}"])
+  report = unwrapped_answer(["plant comb.tale", "cut {cut}", "graft {graft}"])
   (_, some(rest)) = report.cut_text("adds a bridge: ") else panic("there's no bridge in: {report}")
   rest.cut_text(" To read").0
 }
@@ -364,7 +354,7 @@ test "a name that's typed another way is still spelled out" {
       [(10, "person: dob | friend | he | Dob\u{a0} | a lame fox"), (37, "Dob saw to it.")],
     )
   )
-  expect last_answer(["plant comb.tale"]).starts_with("comb.tale:33: The words spell out ")
+  expect unwrapped_answer(["plant comb.tale"]).starts_with("comb.tale:33: The words spell out ")
 }
 
 test "two people have one name even if it's typed in two ways" {
@@ -372,5 +362,5 @@ test "two people have one name even if it's typed in two ways" {
     (8, "person: wren | hero | she | O'Hara | a miller's girl"),
     (10, "person: dob | friend | he | O’Hara | a lame fox"),
   ])
-  expect last_answer(["plant comb.tale"]) == "comb.tale:10: Two people are called O’Hara."
+  expect unwrapped_answer(["plant comb.tale"]) == "comb.tale:10: Two people are called O’Hara."
 }

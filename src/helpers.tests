@@ -1,8 +1,9 @@
-// The six tales' people, objects and deeds, for the tests to name by their keys.
+// What the tests share. They name the six tales' people, objects and deeds by their keys.
 import ./cuts { Branch }
 import ./events { Consequence, Deed, Event, Need }
 import ./manuscripts
 import ./people { Character, Person }
+import ./session { Session }
 import ./tales { Tale }
 import ./things { Item, Thing }
 import ./words { Roster }
@@ -19,6 +20,27 @@ pub fn changed(file: Str, changes: [(Str, Str)]) -> Tale {
   }
 
   manuscripts.read(text, []) catch e { panic("{e.line}: {e.message}") }
+}
+
+pub fn ask(edit visit: Session, line: Str) -> Text {
+  visit.answer(line) else panic("it isn't quit")
+}
+
+// Types these lines in a new session, and returns the answer to the last.
+pub fn last_answer(lines: [Str]) -> Text {
+  var visit = Session(), page = ""
+  for line in lines { page = ask(edit visit, line) }
+  page
+}
+
+// The text on one line.
+pub fn unwrapped(text: Str) -> Text { text.words().list().join(" ") }
+
+pub fn unwrapped_answer(lines: [Str]) -> Text { unwrapped(last_answer(lines)) }
+
+// A story's title comes first.
+pub fn paragraphs_in(page: Str) -> List<Text> {
+  page.split_text("\n\n").map(text => unwrapped(text))
 }
 
 // Each whole branch, and after it each way to leave one of its events out.

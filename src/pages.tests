@@ -1,7 +1,7 @@
 // These tests type every cut with every branch, and hold the pages against each other. They know
 // a graft only by what's printed about it.
 import ./events
-import ./helpers { all_people, all_things }
+import ./helpers { all_people, all_things, ask, paragraphs_in, unwrapped }
 import ./session { Session }
 import ./tales { Native }
 import ./things { Thing }
@@ -14,13 +14,6 @@ data Report {
   bridge: Text? = none,
   read_command: Text = "",
 }
-
-fn ask(edit visit: Session, line: Str) -> Text { visit.answer(line) else panic("it isn't quit") }
-
-fn unwrapped(text: Str) -> Text { text.words().list().join(" ") }
-
-// The title comes first.
-fn paragraphs_in(page: Str) -> List<Text> { page.split_text("\n\n").map(text => unwrapped(text)) }
 
 fn person_called(name: Str) -> Person {
   all_people().first_where(person => person.known_as.equals_no_case_ascii(name))

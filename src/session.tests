@@ -1,11 +1,5 @@
+import ./helpers { ask, last_answer, paragraphs_in, unwrapped, unwrapped_answer }
 import ./tales { Native }
-
-// Returns the answer to the last of these lines.
-fn last_answer(lines: [Str]) -> Text {
-  var visit = Session(), page = ""
-  for line in lines { page = visit.answer(line) else panic("none of them is quit") }
-  page
-}
 
 test "a graft is reported with its casting and its bridge" {
   expect last_answer(["cut spindle 4", "graft jug 5"]) == """
@@ -149,8 +143,6 @@ table closing_words(donor: Native) -> Str {
   :egg     => "the tale is only beginning."
 }
 
-fn on_one_line(text: Str) -> Text { text.words().list().join(" ") }
-
 test "one opening bears five endings at once, and each is read from its start to its end" {
   tale = each(Native.all)
   donors = Native.all.filter(donor => donor != tale)
@@ -160,7 +152,7 @@ test "one opening bears five endings at once, and each is read from its start to
 
   expect donors.size == 5
   for i, donor in donors {
-    page = on_one_line(visit.answer("read {i + 1}") else "")
+    page = unwrapped(ask(edit visit, "read {i + 1}"))
     expect page.contains("= {tale.tale().story().paragraphs()[0]} ")
     expect page.ends_with(closing_words(donor))
   }
@@ -183,7 +175,7 @@ test "a graft that leaves an event out is cast, bridged and told without it" {
     """
 
   story = last_answer(lines + ["read 1"])
-  paragraphs = story.split_text("\n\n").map(text => on_one_line(text))
+  paragraphs = paragraphs_in(story)
   expect paragraphs[1..].size == 7
   expect paragraphs[6].ends_with("still searching the corners for a gap.")
   expect paragraphs[7].starts_with("When Suri brought the rain jug into Sallow Wells")
@@ -192,7 +184,7 @@ test "a graft that leaves an event out is cast, bridged and told without it" {
 
 test "a graft that leaves an event out grows beside the whole branch, but only once" {
   lines = ["cut jug 4", "graft bell 5 without 6", "graft bell 5"]
-  expect on_one_line(last_answer(lines))
+  expect unwrapped_answer(lines)
     .ends_with("found a knife worn thin as a willow leaf. To read the whole story, type: read 2")
   expect last_answer(lines + ["read 2"]).count("\n\n") == 8
   expect last_answer(lines + ["GRAFT bell 5  Without 6"])
@@ -209,7 +201,7 @@ test "grafts differ if they begin elsewhere, or leave out another event" {
 }
 
 test "leaving an event out can shorten a bridge enough for the join to take" {
-  report = on_one_line(last_answer(["cut ember 2", "graft bell 5", "graft bell 5 without 6"]))
+  report = unwrapped_answer(["cut ember 2", "graft bell 5", "graft bell 5 without 6"])
   expect report.contains("Jory plays Oda, the elder.")
   expect report.ends_with(
     "bridge: On the way Tobin fell in with a nanny goat called Bramble, who knew exactly how such "
@@ -254,7 +246,7 @@ test "help tells how to leave an event out" {
 }
 
 test "the hero doesn't come alone when the drowning is left out" {
-  story = on_one_line(last_answer(["cut bell 2", "graft spindle 3 without 4", "read 1"]))
+  story = unwrapped_answer(["cut bell 2", "graft spindle 3 without 4", "read 1"])
   expect story.contains("Maren came at last to the Salt House") and not story.contains("alone")
   expect last_answer(["read spindle"]).contains("\n5  Ilse came at last to the Clock Tower")
 }
