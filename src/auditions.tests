@@ -1,4 +1,4 @@
-import ./helpers { changed, comb, what, who }
+import ./helpers { comb, edited, tale_in, what, who }
 import ./tales { Native, Tale }
 
 fn best(tale: Native, last: Int, donor: Native, first: Int) -> Casting {
@@ -65,15 +65,15 @@ fn best_keys(tale: Tale, last: Int, donor: Tale, first: Int) -> Text {
 }
 
 test "a role goes to a guest just if the trunk's whole tale has nobody of its part" {
-  expect best_keys(changed(comb, []), 2, Native.bell.tale(), 4)
+  expect best_keys(tale_in(comb), 2, Native.bell.tale(), 4)
     .starts_with("maren=wren pike=dob whelk=whelk salt_king=hush oda=oda ")
-  expect best_keys(changed(comb, [("| friend", "| elder")]), 1, Native.bell.tale(), 7)
+  expect best_keys(tale_in(edited(comb, [("| friend", "| elder")])), 1, Native.bell.tale(), 7)
     .starts_with("maren=wren pike=pike oda=dob ")
 }
 
 // Al and the awl are declared after Dob and the shears, but appear before them.
 fn crowded(name: Str) -> Tale {
-  changed(comb, [
+  tale_in(edited(comb, [
     ("tale: comb", "tale: {name}"),
     (
       "deed:",
@@ -82,11 +82,11 @@ fn crowded(name: Str) -> Tale {
     ("<wren> packed", "<al.introduced> brought <awl.introduced>. <wren> packed"),
     ("wren has shears, dob at road", "wren has shears, dob at road, al at road, wren has awl"),
     ("comb, wren has shears", "comb, wren has shears, wren has awl, al at road"),
-  ])
+  ]))
 }
 
 test "among players and stand-ins that fit equally, the first to appear is chosen" {
-  expect best_keys(crowded("one"), 2, changed(comb, []), 3)
+  expect best_keys(crowded("one"), 2, tale_in(comb), 3)
     == "wren=wren dob=al hush=hush comb=comb shears=awl"
   expect best_keys(crowded("one"), 2, crowded("two"), 3)
     == "wren=wren dob=al hush=hush al=dob comb=comb shears=awl awl=shears"
@@ -95,27 +95,25 @@ test "among players and stand-ins that fit equally, the first to appear is chose
 }
 
 test "an earlier object of the kind is passed over if its user doesn't have it" {
-  trunk = changed(comb, [
+  trunk = tale_in(edited(comb, [
     ("deed:", "object: awl | blade | the awl | an awl\ndeed:"),
     ("took <comb.introduced>", "took <comb.introduced> and <awl.introduced>"),
     ("hush at lair, hush has comb\n", "hush at lair, hush has comb, hush has awl\n"),
-  ])
+  ]))
   expect best_keys(trunk, 2, Native.bell.tale(), 6).ends_with("knife=shears")
 }
 
 test "two friends can't be played by one" {
   donor = crowded("two")
-  expect best_keys(changed(comb, []), 2, donor, 3) fails NobodyToPlay {
-    role: donor.player_of(:friend),
-  }
+  expect best_keys(tale_in(comb), 2, donor, 3) fails NobodyToPlay { role: donor.player_of(:friend) }
 }
 
 test "someone who was introduced without a place isn't introduced again" {
-  trunk = changed(comb.cut_text("event: A quiet").0, [
+  trunk = tale_in(edited(comb.cut_text("event: A quiet").0, [
     ("<dob.introduced>", "nobody"),
     (", dob at road", ""),
     ("to grind.", "to grind for <dob.introduced>."),
-  ])
+  ]))
   expect best_keys(trunk, 1, Native.bell.tale(), each(2, 4)) fails NobodyToPlay {
     role: who("pike"),
   }

@@ -1,6 +1,8 @@
 // These tests type the commands that read and write files.
 import system { FakeDisk }
-import ./helpers { ask, comb, paragraphs_in, unwrapped_answer }
+import ./helpers {
+  after_planting, ask, comb, combs_last_line, edited, paragraphs_in, unwrapped_answer,
+}
 import ./session { Session }
 import ./tales { Native }
 
@@ -11,12 +13,6 @@ fn disk_with_comb() -> FakeDisk {
 }
 
 with Fs, Disk, FileInfo, FileControl = disk_with_comb()
-
-fn change(file: Str, original: Str, replacement: Str) {
-  text = io.read_text(system.any_path(file))
-  expect text.contains(original)
-  Fs.files[file] = text.replace(original, replacement).into_bytes()
-}
 
 test "a planted tale is listed last, is read like the others, and can't be planted again" {
   var visit = Session()
@@ -73,37 +69,34 @@ test "a faulty file is refused with its name and line, and plants nothing" {
     ("| friend", "| hero", "comb.tale:10: "),
     ("| friend", "| \u{1b}[2J", "comb.tale:10: \"\u{fffd}[2J\""),
   )
-  change("comb.tale", original, replacement)
-  expect unwrapped_answer(["plant comb.tale"]).starts_with(start)
-  expect unwrapped_answer(["plant comb.tale", "tales"]) == unwrapped_answer(["tales"])
+  file = edited(comb, [(original, replacement)])
+  expect after_planting(file).starts_with(start)
+  expect after_planting(file, ["tales"]) == unwrapped_answer(["tales"])
 }
 
 test "a title of 300 characters plants, and a longer one is refused with the limit" {
-  change("comb.tale", "The Comb of the Wind", "é".repeat(300))
-  expect unwrapped_answer(["plant comb.tale"]) == "Planted comb: {"é".repeat(300)}, 4 events."
-  change("comb.tale", "title: ", "title: é")
-  expect unwrapped_answer(["plant comb.tale"])
+  longest = edited(comb, [("The Comb of the Wind", "é".repeat(300))])
+  expect after_planting(longest) == "Planted comb: {"é".repeat(300)}, 4 events."
+  expect after_planting(edited(longest, [("title: ", "title: é")]))
     == "comb.tale:2: A heading line can have 300 characters at most, after its label."
 }
 
 test "an event of 5,000 characters plants, and a longer one is refused with the limit" {
   longest = comb.cut_text("<wren> carried").0 + "a".repeat(5000)
-  change("comb.tale", comb, longest)
-  expect unwrapped_answer(["plant comb.tale"]).starts_with("Planted comb")
-  change("comb.tale", longest, "{longest}a")
-  expect unwrapped_answer(["plant comb.tale"])
+  expect after_planting(longest).starts_with("Planted comb")
+  expect after_planting("{longest}a")
     == "comb.tale:33: An event's words can have 5,000 characters at most."
 }
 
 test "an object of a new kind is found under a hedge, unless its name is taken" {
-  change("comb.tale", "| blade", "| charm")
-  expect unwrapped_answer(["plant comb.tale", "cut bell 3", "graft comb 3"])
+  charm = edited(comb, [("| blade", "| charm")])
+  expect after_planting(charm, ["cut bell 3", "graft comb 3"])
     .contains("bridge: Soon after, under a hedge, Maren found a pair of sheep shears. To read")
 
-  change("comb.tale", "| the shears", "| the knife")
-  expect unwrapped_answer(["plant comb.tale"]).starts_with("Planted comb")
-  expect not unwrapped_answer(["plant comb.tale", "cut bell 3"]).contains("comb")
-  expect unwrapped_answer(["plant comb.tale", "cut bell 3", "graft comb 3"])
+  namesake = edited(charm, [("| the shears", "| the knife")])
+  expect after_planting(namesake).starts_with("Planted comb")
+  expect not after_planting(namesake, ["cut bell 3"]).contains("comb")
+  expect after_planting(namesake, ["cut bell 3", "graft comb 3"])
     == "The join won't take. The story would have two called the knife, and no way to tell them apart."
 }
 
@@ -117,35 +110,40 @@ test "a file's name is the rest of the line, with its case and inner spaces" {
 }
 
 test "the pages say so when there's nothing to list" {
-  change("comb.tale", "did promise", "did promise, comb gone")
-  change("comb.tale", "event: Full sail", "event: Calm\nAll was still.\n#")
-  text = io.read_text("comb.tale").cut_text("\n#").0
-  Fs.files["comb.tale"] = copy text.bytes
-  expect unwrapped_answer(["plant comb.tale", "events comb"])
-    .ends_with("Calm needs: nothing then: nothing")
-  expect unwrapped_answer(["plant comb.tale", "cut comb 3"]).ends_with("No branch would take here.")
+  file = edited(comb.cut_text("event: Full sail").0, [("did promise", "did promise, comb gone")])
+    + "event: Calm\nAll was still."
+  expect after_planting(file, ["events comb"]).ends_with("Calm needs: nothing then: nothing")
+  expect after_planting(file, ["cut comb 3"]).ends_with("No branch would take here.")
 }
 
 test "a refusal says when a tale has too few people for a branch" {
-  Fs.files["two.tale"] = comb.replace("tale: comb", "tale: two").into_bytes()
-  change("two.tale", "deed:", "person: al | friend | he | Al | a mole\ndeed:")
-  change("two.tale", "were quiet.", "were quiet, and so did <al.introduced>.")
+  two_friends = edited(comb, [
+    ("tale: comb", "tale: two"),
+    ("deed:", "person: al | friend | he | Al | a mole\ndeed:"),
+    ("were quiet.", "were quiet, and so did <al.introduced>."),
+  ])
+  io.save("two.tale", two_friends)
   expect unwrapped_answer(["plant comb.tale", "plant two.tale", "cut comb 1", "graft two 2"])
     == "The join won't take. Nobody is free to play Al, the friend. There are too few people to go round."
 }
 
 test "someone who was introduced without a place has been met" {
-  change("comb.tale", "deed:", "person: al | elder | he | Al | a mole\ndeed:")
-  change("comb.tale", "to grind.", "to grind for <al.introduced>.")
-  expect unwrapped_answer(["plant comb.tale", "cut comb 1"])
-    .contains("Al has been met, but has no place.")
-  expect unwrapped_answer(["plant comb.tale", "cut comb 1", "graft bell 5"])
+  file = edited(comb, [
+    ("deed:", "person: al | elder | he | Al | a mole\ndeed:"),
+    ("to grind.", "to grind for <al.introduced>."),
+  ])
+  expect after_planting(file, ["cut comb 1"]).contains("Al has been met, but has no place.")
+  expect after_planting(file, ["cut comb 1", "graft bell 5"])
     .ends_with("Nobody is free to play Oda, the elder. Al has been met already.")
+}
+
+fn rename_as_twin(saved: Path, name: Str) {
+  io.save(saved, edited(io.read_text(saved), [("tale: {name}", "tale: twin")]))
 }
 
 test "a saved tale can be renamed and planted, and grafted back onto its original" {
   expect unwrapped_answer(["save bell My Bell.tale"]) == "Saved My Bell.tale."
-  change("My Bell.tale", "tale: bell", "tale: twin")
+  rename_as_twin("My Bell.tale", "bell")
   var visit = Session()
   expect ask(edit visit, "plant My Bell.tale").starts_with("Planted twin")
   _ = ask(edit visit, "cut bell 3")
@@ -159,7 +157,7 @@ test "a saved tale, renamed and planted, reads and grafts just as its original d
   var first = Session(), second = Session()
   _ = ask(edit first, "plant comb.tale")
   _ = ask(edit first, "SAVE {name.upper_ascii()} twin.tale")
-  change("twin.tale", "tale: {name}", "tale: twin")
+  rename_as_twin("twin.tale", name)
   for file in ["comb.tale", "twin.tale"] { _ = ask(edit second, "plant {file}") }
 
   // Each command is typed for the original in one session, and for its twin in the other.
@@ -224,33 +222,22 @@ test "a save is all or nothing, wherever the disk fails" {
   }
 }
 
-// Puts these texts in place of the comb's lines, which are numbered from 1.
-fn rewrite(changes: [(Int, Str)]) {
-  var lines = comb.lines()
-  for (number, text) in changes { lines[number - 1] = text }
-  Fs.files["comb.tale"] = lines.join("\n").into_bytes()
-}
-
 test "a heading line that names someone who may be absent is refused" {
-  (number, line, fault) = each(
-    (7, "mending: the wind got up and Dob danced on the mill roof", "spells out Dob"),
-    (7, "mending: the wind got up and <dob> danced on the mill roof", "Slots don't work"),
-    (6, "trouble: the shears lay idle", "spells out the shears"),
-    (14, "excuse: owed Wren a favor", "spells out Wren"),
-    (12, "object: shears | blade | the shears | Wren's old shears", "spells out Wren"),
-    (10, "person: dob | friend | he | Dob | Wren's fox", "spells out Wren"),
+  (number, original, replacement, fault) = each(
+    (7, "every sail turned", "Dob danced on the mill roof", "spells out Dob"),
+    (7, "every sail turned", "<dob> danced on the mill roof", "Slots don't work"),
+    (6, "the mill stood idle", "the shears lay idle", "spells out the shears"),
+    (14, "the promise\n", "the promise\nexcuse: owed Wren a favor", "spells out Wren"),
+    (12, "a pair of sheep shears", "Wren's old shears", "spells out Wren"),
+    (10, "a lame fox", "Wren's fox", "spells out Wren"),
   )
-  rewrite([(number, line)])
-  answer = unwrapped_answer(["plant comb.tale"])
+  answer = after_planting(edited(comb, [(original, replacement)]))
   expect answer.starts_with("comb.tale:{number}: ") and answer.contains(fault)
 }
 
 test "the prize and the places may be named after someone" {
-  rewrite([
-    (5, "lair: Lord Hush's house"),
-    (11, "object: comb | prize | Wren's comb | Wren's comb"),
-  ])
-  expect unwrapped_answer(["plant comb.tale"]).starts_with("Planted comb")
+  file = edited(comb, [("the Still House", "Lord Hush's house"), ("the wind comb", "Wren's comb")])
+  expect after_planting(file).starts_with("Planted comb")
 }
 
 test "an object is refused to someone who doesn't have it, however the sentence is punctuated" {
@@ -258,8 +245,7 @@ test "an object is refused to someone who doesn't have it, however the sentence 
     "<dob> told Mr. Miller to hold <wren> back, and hid <comb>.",
     "<wren> said, “Good night.” <dob> waved <comb by wren>.",
   )
-  rewrite([(37, line)])
-  expect unwrapped_answer(["plant comb.tale"]).starts_with("comb.tale:33: ")
+  expect after_planting(edited(comb, [(combs_last_line, line)])).starts_with("comb.tale:33: ")
 }
 
 test "an object's holder may use it, however the sentence is punctuated" {
@@ -268,14 +254,13 @@ test "an object's holder may use it, however the sentence is punctuated" {
     "<dob> said, 'Good night.' <wren> put <comb> away.",
     "<wren> thanked Mr. Miller, and put <comb> away.",
   )
-  rewrite([(37, line)])
-  expect unwrapped_answer(["plant comb.tale"]).starts_with("Planted comb")
+  expect after_planting(edited(comb, [(combs_last_line, line)])).starts_with("Planted comb")
 }
 
 test "dialogue gets its capitals in a graft, and keeps them when its tale is saved" {
   line = `"<hush> is asleep!" <Hush> snored. “Good night.” <dob.they> yawned. `
     + "“Is it late?” <dob.they> asked. At 9 p.m. <dob.they> left."
-  rewrite([(37, line)])
+  io.save("comb.tale", edited(comb, [(combs_last_line, line)]))
   story = unwrapped_answer(["plant comb.tale", "cut bell 4", "graft comb 3", "read 1"])
   expect story.ends_with(
     `"The Salt King is asleep!" The Salt King snored. “Good night.” He yawned. `
@@ -283,7 +268,7 @@ test "dialogue gets its capitals in a graft, and keeps them when its tale is sav
   )
 
   _ = unwrapped_answer(["plant comb.tale", "save comb twin.tale"])
-  change("twin.tale", "tale: comb", "tale: twin")
+  rename_as_twin("twin.tale", "comb")
   expect unwrapped_answer(["plant twin.tale", "cut bell 4", "graft twin 3", "read 1"]) == story
 }
 
@@ -311,56 +296,56 @@ test "a hero who has won the prize doesn't lose heart" {
 }
 
 test "the rival brings no word of help" {
-  rewrite([
-    (28, "then: wren has comb, did promise, hush at home"),
-    (34, "needs: wren at road, dob at road, wren has comb, hush at home"),
-    (37, "<hush> was burning the houses."),
+  file = edited(comb, [
+    ("did promise", "did promise, hush at home"),
+    ("after promise", "hush at home"),
+    (combs_last_line, "<hush> was burning the houses."),
   ])
+  io.save("comb.tale", file)
   bridge = bridge_for("bell 5", "comb 4")
   expect bridge.starts_with("The Salt King") and bridge.contains("Gullhaven")
   expect not bridge.contains("help")
 }
 
 test "a captive is met at the lair, and not behind the hero" {
-  rewrite([
-    (22, "then: wren at road, wren has shears, dob at lair"),
-    (27, "needs: wren at road, dob at lair, hush at lair, hush has comb, wren has shears"),
-    (28, "then: wren has comb, did promise, dob at road"),
-    (30, "<dob> had been in chains there for a year."),
+  file = edited(comb, [
+    ("shears, dob at road", "shears, dob at lair"),
+    ("dob at road, hush", "dob at lair, hush"),
+    ("did promise", "did promise, dob at road"),
+    (`"No more noise at night," <dob> promised.`, "<dob> had been in chains there for a year."),
   ])
+  io.save("comb.tale", file)
   bridge = bridge_for("bell 2", "comb 3").cut('.').0
   expect bridge.contains("called Pike") and bridge.contains("the Salt House")
   expect not bridge.contains("Maren")
 }
 
 test "a friend who has never left home gets no goodbye" {
-  rewrite([
-    (22, "then: wren at road, wren has shears, dob at home"),
-    (24, "<dob.introduced> stayed at home in bed."),
-    (27, "needs: wren at road, hush at lair, hush has comb, wren has shears"),
-    (30, ""),
-    (34, "needs: wren at road, wren has comb, after promise"),
+  file = edited(comb, [
+    ("shears, dob at road", "shears, dob at home"),
+    (
+      "There <wren.they> met <dob.introduced>, who knew the way.",
+      "<dob.introduced> stayed at home in bed.",
+    ),
+    ("needs: wren at road, dob at road", "needs: wren at road"),
+    (`"No more noise at night," <dob> promised.`, ""),
   ])
+  io.save("comb.tale", file)
   expect bridge_for("comb 3", "spindle 6")
     == "Meanwhile a midwife called Mother Wick came to stay in Millbrook, and heard so much about "
       + "Wren that she took to watching the road."
 }
 
 test "a name that's typed another way is still spelled out" {
-  rewrite(
-    each(
-      [(3, "home: Miller's End"), (36, "<wren> carried <comb> into Miller’s End, and <mending>.")],
-      [(10, "person: dob | friend | he | Jos\u{e9} | a lame fox"), (37, "Jose\u{301} saw to it.")],
-      [(10, "person: dob | friend | he | Dob\u{a0} | a lame fox"), (37, "Dob saw to it.")],
-    )
+  changes = each(
+    [("Millbrook", "Miller's End"), ("into <home>", "into Miller’s End")],
+    [("Dob", "Jos\u{e9}"), (combs_last_line, "Jose\u{301} saw to it.")],
+    [("Dob", "Dob\u{a0}"), (combs_last_line, "Dob saw to it.")],
   )
-  expect unwrapped_answer(["plant comb.tale"]).starts_with("comb.tale:33: The words spell out ")
+  expect after_planting(edited(comb, changes)).starts_with("comb.tale:33: The words spell out ")
 }
 
 test "two people have one name even if it's typed in two ways" {
-  rewrite([
-    (8, "person: wren | hero | she | O'Hara | a miller's girl"),
-    (10, "person: dob | friend | he | O’Hara | a lame fox"),
-  ])
-  expect unwrapped_answer(["plant comb.tale"]) == "comb.tale:10: Two people are called O’Hara."
+  expect after_planting(edited(comb, [("Wren", "O'Hara"), ("Dob", "O’Hara")]))
+    == "comb.tale:10: Two people are called O’Hara."
 }

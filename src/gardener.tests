@@ -1,5 +1,7 @@
 import ./events { Consequence }
-import ./helpers { all_people, all_things, bell, changed, comb, deed, every_branch_of, what, who }
+import ./helpers {
+  all_people, all_things, bell, comb, deed, edited, every_branch_of, tale_in, what, who,
+}
 import ./history { History }
 import ./manuscripts
 import ./proofreader
@@ -80,9 +82,8 @@ test "a bridge is short" { expect grafted(:ember, 2, :bell, 5) fails :too_far(4)
 // The bridge from the comb's first event to this ending, which follows the bell's fourth.
 fn bridge_to(ending: Str, left_out: Int? = none) -> Text {
   file = "{bell.cut_text("event: The wager").0}event: The end\n{ending}"
-  donor = changed(file, [])
-  joined =
-    graft(Trunk { tale: changed(comb, []), last: 1 }, Branch { tale: donor, first: 5, left_out })
+  donor = tale_in(file)
+  joined = graft(Trunk { tale: tale_in(comb), last: 1 }, Branch { tale: donor, first: 5, left_out })
   words.render((joined.bridge else return "").words, joined.story.setting)
 }
 
@@ -110,9 +111,9 @@ test "a stranger whom the event left out moved is met where she's needed, or els
 }
 
 test "a stranger whom the event left out introduced is met where it put him" {
-  donor = changed(comb.cut_text("event: A quiet").0 + "event: The end\n<dob> sighed.", [
+  donor = tale_in(edited(comb.cut_text("event: A quiet").0 + "event: The end\n<dob> sighed.", [
     ("event: Setting out", "event: A pause\nTime passed.\nevent: Setting out"),
-  ])
+  ]))
   trunk = Trunk { tale: Native.bell.tale(), last: 1 }
   joined = graft(trunk, Branch { tale: donor, first: 2, left_out: 3 })
   expect joined.story.paragraphs()[1..] == [
@@ -124,14 +125,14 @@ test "a stranger whom the event left out introduced is met where it put him" {
 
 // The bridge from the bell's second event to a scene at the lair, where Dob has got by these steps.
 fn bridge_to_lair(first: Str, second: Str) -> Text {
-  donor = changed(comb.cut_text("event: A quiet").0, [
+  donor = tale_in(edited(comb.cut_text("event: A quiet").0, [
     ("shears, dob at road", "shears, {first}"),
     (
       "knew the way.",
       "knew the way.\nevent: On\nthen: {second}\n<wren> and <dob> sighed.\n"
         + "event: In\nneeds: wren at lair, dob at lair\nAll was dark.",
     ),
-  ])
+  ]))
   joined = graft(Trunk { tale: Native.bell.tale(), last: 2 }, Branch { tale: donor, first: 4 })
   words.render(joined.bridge?.words else [], joined.story.setting)
 }
@@ -151,7 +152,7 @@ fn bridge_after(consequences: Str, donor: Tale, first: Int) -> Text {
   file = comb.cut_text("event: Full sail").0
     + "event: Later\nneeds: wren has comb, dob at road, hush at lair\nthen: {consequences}\nSo.\n"
     + "event: The end\nAll was still."
-  joined = graft(Trunk { tale: changed(file, []), last: 4 }, Branch { tale: donor, first })
+  joined = graft(Trunk { tale: tale_in(file), last: 4 }, Branch { tale: donor, first })
   words.render(joined.bridge?.words else [], joined.story.setting)
 }
 
@@ -164,9 +165,9 @@ test "a friend who has been away says goodbye, but has come far enough only besi
 }
 
 test "a hero loses heart only if the prize hasn't been won, or has been stolen again" {
-  donor = changed("{comb}event: Home\nneeds: wren at home, dob at home\nAll was still.", [
+  donor = tale_in(edited("{comb}event: Home\nneeds: wren at home, dob at home\nAll was still.", [
     ("tale: comb", "tale: other"),
-  ])
+  ]))
   expect bridge_after(each("", "dob has comb", "comb gone"), donor, 5)
     == "Wren and Dob turned for home, and came at last to Millbrook."
   expect bridge_after("hush has comb", donor, 5)
@@ -177,7 +178,7 @@ test "a hero loses heart only if the prize hasn't been won, or has been stolen a
 fn bridge_between(consequences: Str, places: Str) -> Text {
   ending = "event: Away\nthen: {places}\n<wren>, <dob> and <hush> sighed.\n"
     + "event: Apart\nneeds: {places}\nAll was still."
-  bridge_after(consequences, changed("{comb}{ending}", [("tale: comb", "tale: other")]), 6)
+  bridge_after(consequences, tale_in(edited("{comb}{ending}", [("tale: comb", "tale: other")])), 6)
 }
 
 test "nobody promises help to a home that the hero is carrying the prize away from" {
@@ -199,13 +200,13 @@ test "the rival doesn't catch up like a friend who couldn't bear the waiting" {
 }
 
 test "a stranger is introduced before finding anything, even an object of a new kind" {
-  donor = changed(comb, [
+  donor = tale_in(edited(comb, [
     ("| blade", "| charm"),
     ("wren has shears, dob at road", "dob at road, dob has shears"),
     ("wren at road, dob at road, hush at lair, hush has comb, wren has", "hush has comb, dob has"),
     ("<wren> snipped", "<dob> snipped"),
     ("wren at road, dob at road, wren has comb", "wren has comb"),
-  ])
+  ]))
   joined = graft(Trunk { tale: Native.bell.tale(), last: 2 }, Branch { tale: donor, first: 3 })
   expect words.render(joined.bridge?.words else [], joined.story.setting)
     == "On the way Maren fell in with a one-legged heron called Pike, who had nothing better to "
@@ -215,29 +216,29 @@ test "a stranger is introduced before finding anything, even an object of a new 
 test "a join that would give two objects one name is refused with the name" {
   trunk = Trunk { tale: Native.bell.tale(), last: 3 }
   name = each("the knife", "THE Knife", "the tide bell")
-  donor = changed(comb, [("blade | the shears", "charm | {name}")])
+  donor = tale_in(edited(comb, [("blade | the shears", "charm | {name}")]))
   expect graft(trunk, Branch { tale: donor, first: 3 }) fails :shared_name(name)
 }
 
 test "a name is shared only if both who bear it are in the story" {
   trunk = Trunk { tale: Native.bell.tale(), last: 3 }
   columns = each("blade | the knife", "charm | the lantern", "charm | Maren")
-  donor = changed(comb, [("blade | the shears", columns), ("| Dob |", "| Oda |")])
+  donor = tale_in(edited(comb, [("blade | the shears", columns), ("| Dob |", "| Oda |")]))
   expect graft(trunk, Branch { tale: donor, first: 3 }) succeeds
 }
 
 test "a guest can't join a namesake, so another casting is used if there is one" {
   branch = Branch { tale: Native.bell.tale(), first: 5 }
   expect graft(
-    Trunk { tale: changed(comb, [("| Dob |", "| oda |")]), last: 2 },
+    Trunk { tale: tale_in(edited(comb, [("| Dob |", "| oda |")])), last: 2 },
     branch,
   ) fails :shared_name("Oda")
 
-  two_friends = changed(comb, [
+  two_friends = tale_in(edited(comb, [
     ("| Dob |", "| Oda |"),
     ("deed:", "person: al | friend | he | Al | a mole\ndeed:"),
     ("were quiet.", "were quiet, and so did <al.introduced>."),
-  ])
+  ]))
   joined = graft(Trunk { tale: two_friends, last: 1 }, Branch { ..branch, first: 2 })
   expect joined.casting.player(who("pike")).known_as == "Al"
 }
@@ -485,8 +486,9 @@ test "every tale's opening takes all five other endings, and every cut takes som
 
 // The comb's tale, once for each column of this line, with these words added to that column.
 fn combs_with(at: Int, addition: Str) -> List<Text> {
-  lines =
-    comb.replace("the promise\n", "the promise\nexcuse: was bored\n").lines().map(line => "{line}")
+  lines = edited(comb, [("the promise\n", "the promise\nexcuse: was bored\n")])
+    .lines()
+    .map(line => "{line}")
   columns = lines[at].split('|').map(column => "{column}")
   List.filled_by(columns.size, i => {
     var new_columns = copy columns, new_lines = copy lines

@@ -1,4 +1,5 @@
 // What the tests share. They name the six tales' people, objects and deeds by their keys.
+import system { FakeDisk }
 import ./cuts { Branch }
 import ./events { Consequence, Deed, Event, Need }
 import ./manuscripts
@@ -10,16 +11,27 @@ import ./words { Roster }
 
 pub const bell: Str = embed "tales/bell.tale"
 pub const comb: Str = embed "../examples/comb.tale"
+pub const combs_last_line = "<dob> saw to it that the nights were quiet."
 
-// The tale in this file, with each of these changes made to it.
-pub fn changed(file: Str, changes: [(Str, Str)]) -> Tale {
-  var text = "{file}"
+// The text with each of these changes made to it, in turn. Each has to match something.
+pub fn edited(text: Str, changes: [(Str, Str)]) -> Text {
+  var changed = "{text}"
   for (original, replacement) in changes {
-    expect text.contains(original)
-    text = text.replace(original, replacement)
+    expect changed.contains(original)
+    changed = changed.replace(original, replacement)
   }
 
-  manuscripts.read(text, []) catch e { panic("{e.line}: {e.message}") }
+  changed
+}
+
+pub fn tale_in(file: Str) -> Tale {
+  manuscripts.read(file, []) catch e { panic("{e.line}: {e.message}") }
+}
+
+// Returns "LINE: message" for the file once it's edited, or "none".
+pub fn fault_with(file: Str, changes: [(Str, Str)]) -> Text {
+  _ = manuscripts.read(edited(file, changes), []) catch e { return "{e.line}: {e.message}" }
+  "none"
 }
 
 pub fn ask(edit visit: Session, line: Str) -> Text {
@@ -37,6 +49,13 @@ pub fn last_answer(lines: [Str]) -> Text {
 pub fn unwrapped(text: Str) -> Text { text.words().list().join(" ") }
 
 pub fn unwrapped_answer(lines: [Str]) -> Text { unwrapped(last_answer(lines)) }
+
+// Plants this text as comb.tale and types these lines. Returns the last answer, on one line.
+pub fn after_planting(file: Str, lines: [Str] = []) -> Text {
+  var disk = FakeDisk.new()
+  disk.files["comb.tale"] = copy file.bytes
+  with Fs, Disk, FileInfo, FileControl = take disk { unwrapped_answer(["plant comb.tale"] + lines) }
+}
 
 // A story's title comes first.
 pub fn paragraphs_in(page: Str) -> List<Text> {

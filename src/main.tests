@@ -1,7 +1,7 @@
 // These tests run the real main on a simulated machine.
 import tasks
 import server/scenarios { becomes_true, run_command, start_command, write_file }
-import ./helpers { comb }
+import ./helpers { comb, edited }
 
 // Returns what the program prints after its welcome.
 fn printed(input: [u8]) -> Text {
@@ -47,7 +47,7 @@ test "each line is answered as it's typed" with scenarios {
 test "files on the command line are planted in order, before the welcome" with scenarios {
   scenarios.run(main, autostart: false, () => {
     write_file("comb.tale", comb)
-    write_file("brush.tale", comb.replace("tale: comb", "tale: brush"))
+    write_file("brush.tale", edited(comb, [("tale: comb", "tale: brush")]))
     outcome = run_command("comb.tale brush.tale", input: "cut bell 3\n")
     expect outcome.exit_code == 0 and outcome.stderr == ""
     expect outcome.stdout.starts_with("The Orchard of Grafted Tales\n")
@@ -60,8 +60,8 @@ test "files on the command line are planted in order, before the welcome" with s
 
 test "a file on the command line that can't be planted ends the program" with scenarios {
   scenarios.run(main, autostart: false, () => {
-    write_file("good.tale", comb.replace("tale: comb", "tale: good"))
-    write_file("comb.tale", comb.replace("| friend", "| hero"))
+    write_file("good.tale", edited(comb, [("tale: comb", "tale: good")]))
+    write_file("comb.tale", edited(comb, [("| friend", "| hero")]))
     (file, message) = each(
       ("comb.tale", "comb.tale:10: Dob can't be the hero, since Wren is already.\n"),
       ("no.tale", "Can't read no.tale: no such file or folder. Check the name, and try again.\n"),

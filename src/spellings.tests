@@ -1,8 +1,7 @@
 // Types one name in two ways, and tries them wherever names are compared.
 import ./cuts { Branch, Trunk }
 import ./gardener
-import ./helpers { changed, comb }
-import ./manuscripts
+import ./helpers { comb, edited, fault_with, tale_in }
 import ./words
 
 // Each has two forms that look alike.
@@ -31,39 +30,33 @@ fn both_ways(start: Typing, end: Typing) -> (Text, Text) {
   (first, second)
 }
 
-// Returns "LINE: message" for the comb with these changes, or "none".
-fn fault_with(changes: [(Str, Str)]) -> Text {
-  var file = "{comb}"
-  for (original, replacement) in changes { file = file.replace(original, replacement) }
-  _ = manuscripts.read(file, []) catch e { return "{e.line}: {e.message}" }
-  "none"
-}
-
 test "a name is spelled out however it's typed, and no other is" (start: Typing, end: Typing) {
   (name, typed) = both_ways(start, end)
   for declared in ["Dob", "the shears", "Millbrook"] {
     for said in [typed, words.capitalized(typed)] {
-      expect fault_with([(declared, name), ("were quiet.", "were quiet. {said} left.")])
+      expect fault_with(comb, [(declared, name), ("were quiet.", "were quiet. {said} left.")])
         .starts_with("33: The words spell out")
     }
 
-    expect fault_with([(declared, name), ("quiet.", "quiet. {typed.replace("\u{e9}", "e")}")])
+    expect fault_with(comb, [(declared, name), ("quiet.", "quiet. {typed.replace("\u{e9}", "e")}")])
       == "none"
   }
 
-  expect fault_with([("Dob", name), ("every sail", typed)]).starts_with("7: This line spells out")
-  expect fault_with([("Dob", name), ("sheep", typed)]).starts_with("12: This line spells out")
+  expect fault_with(comb, [("Dob", name), ("every sail", typed)])
+    .starts_with("7: This line spells out")
+  expect fault_with(comb, [("Dob", name), ("sheep", typed)]).starts_with("12: This line spells out")
 }
 
 test "a name is shared however it's typed, in a tale or a graft" (start: Typing, end: Typing) {
   (name, typed) = both_ways(start, end)
-  expect fault_with([("Wren", name), ("Dob", typed)]).starts_with("10: Two people")
-  expect fault_with([("the wind comb", name), ("the shears", typed)]).starts_with("12: Two objects")
+  expect fault_with(comb, [("Wren", name), ("Dob", typed)]).starts_with("10: Two people")
+  expect fault_with(comb, [("the wind comb", name), ("the shears", typed)])
+    .starts_with("12: Two objects")
 
   // The donor's charm is found beside the trunk's shears, and its elder is a guest beside Dob.
   for (declared, new_sort) in [("the shears", ("blade", "charm")), ("Dob", ("friend", "elder"))] {
-    trunk = Trunk { tale: changed(comb, [(declared, name)]), last: 2 }
-    donor = changed(comb, [("tale: comb", "tale: other"), (declared, typed), new_sort])
+    trunk = Trunk { tale: tale_in(edited(comb, [(declared, name)])), last: 2 }
+    donor = tale_in(edited(comb, [("tale: comb", "tale: other"), (declared, typed), new_sort]))
     expect gardener.graft(trunk, Branch { tale: donor, first: 3 }) fails :shared_name(_)
   }
 }
