@@ -1,8 +1,8 @@
 import ./helpers { all_people, all_things, what, who }
 import ./tales { Native, Tale }
 
-// The bridge that supplies these wants just after the bell's opening.
-fn bridge_for(wants: [Need]) -> Text {
+// The words that supply these wants just after the bell's opening, whatever the branch wants.
+fn supplying(wants: [Need]) -> Text {
   trunk = Trunk { tale: Native.bell.tale(), last: 1 }
   bridge =
     draft(trunk, Branch { tale: Native.jug.tale(), first: 2 }, Casting(), wants) else return ""
@@ -10,7 +10,7 @@ fn bridge_for(wants: [Need]) -> Text {
 }
 
 test "a second finder is named" {
-  expect bridge_for([:has(who("maren"), what("rope")), :has(who("oda"), what("mirror"))])
+  expect supplying([:has(who("maren"), what("rope")), :has(who("oda"), what("mirror"))])
     == "Soon after, coiled behind a milestone, Maren found forty feet of good rope. And after "
       + "that, at the bottom of a puddle, Oda found a mirror of polished copper."
 }
@@ -33,7 +33,7 @@ test "a reader takes each object to be found by the one who wanted it" (
 ) {
   pairs = finds.map(((number, finder)) => (all_things()[number], who(finder.name)))
   finders = Map.of_pairs(pairs.filter(((thing, _)) => not thing.is_prize()))
-  text = bridge_for(finders.map((thing, finder) => Need.has(finder, thing)))
+  text = supplying(finders.map((thing, finder) => Need.has(finder, thing)))
   for thing, finder in finders {
     (before, some(_)) = text.cut_text(thing.introduction) else panic("nobody finds {thing}")
     since_named = before.split_text(finder.known_as).list()[1..].last()

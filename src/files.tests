@@ -1,7 +1,8 @@
 // These tests type the commands that read and write files.
 import system { FakeDisk }
 import ./helpers {
-  after_planting, ask, comb, combs_last_line, edited, paragraphs_in, unwrapped_answer,
+  after_planting, ask, bell, bridge_in, comb, combs_last_line, edited, grafted, jug, paragraphs_in,
+  slate, spindle, unwrapped_answer,
 }
 import ./session { Session }
 import ./tales { Native }
@@ -272,17 +273,10 @@ test "dialogue gets its capitals in a graft, and keeps them when its tale is sav
   expect unwrapped_answer(["plant twin.tale", "cut bell 4", "graft twin 3", "read 1"]) == story
 }
 
-// The bridge that's reported when the comb is planted and this join is made.
-fn bridge_for(cut: Str, graft: Str) -> Text {
-  report = unwrapped_answer(["plant comb.tale", "cut {cut}", "graft {graft}"])
-  (_, some(rest)) = report.cut_text("adds a bridge: ") else panic("there's no bridge in: {report}")
-  rest.cut_text(" To read").0
-}
-
 test "a hero who hasn't left home falls in with nobody on the way" {
-  bridge = bridge_for("jug 1", "bell 2 without 3")
+  bridge = bridge_in(grafted(jug, 1, bell, 2, left_out: 3))
   expect bridge.contains("a very large toad called Ambrose") and not bridge.contains("Suri")
-  expect bridge_for("bell 1", "slate 6").starts_with(
+  expect bridge_in(grafted(bell, 1, slate, 6)).starts_with(
     "Maren followed the salt road to its end, and walked straight into the Salt House. Behind "
       + "Maren came a one-legged heron called Pike"
   )
@@ -290,8 +284,7 @@ test "a hero who hasn't left home falls in with nobody on the way" {
 
 test "a hero who has won the prize doesn't lose heart" {
   feast = "event: The feast\nneeds: wren at home, wren has comb\n<wren> showed <comb> to everyone."
-  Fs.files["comb.tale"] = concat([comb, feast])
-  bridge = bridge_for("bell 6", "comb 5")
+  bridge = bridge_in(grafted(bell, 6, "{comb}{feast}", 5))
   expect bridge.contains("Gullhaven") and not bridge.contains("lost heart")
 }
 
@@ -301,8 +294,7 @@ test "the rival brings no word of help" {
     ("after promise", "hush at home"),
     (combs_last_line, "<hush> was burning the houses."),
   ])
-  io.save("comb.tale", file)
-  bridge = bridge_for("bell 5", "comb 4")
+  bridge = bridge_in(grafted(bell, 5, file, 4))
   expect bridge.starts_with("The Salt King") and bridge.contains("Gullhaven")
   expect not bridge.contains("help")
 }
@@ -314,8 +306,7 @@ test "a captive is met at the lair, and not behind the hero" {
     ("did promise", "did promise, dob at road"),
     (`"No more noise at night," <dob> promised.`, "<dob> had been in chains there for a year."),
   ])
-  io.save("comb.tale", file)
-  bridge = bridge_for("bell 2", "comb 3").cut('.').0
+  bridge = bridge_in(grafted(bell, 2, file, 3)).cut('.').0
   expect bridge.contains("called Pike") and bridge.contains("the Salt House")
   expect not bridge.contains("Maren")
 }
@@ -330,8 +321,7 @@ test "a friend who has never left home gets no goodbye" {
     ("needs: wren at road, dob at road", "needs: wren at road"),
     (`"No more noise at night," <dob> promised.`, ""),
   ])
-  io.save("comb.tale", file)
-  expect bridge_for("comb 3", "spindle 6")
+  expect bridge_in(grafted(file, 3, spindle, 6))
     == "Meanwhile a midwife called Mother Wick came to stay in Millbrook, and heard so much about "
       + "Wren that she took to watching the road."
 }

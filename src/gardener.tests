@@ -1,6 +1,7 @@
 import ./events { Consequence }
 import ./helpers {
-  all_people, all_things, bell, comb, deed, edited, every_branch_of, tale_in, what, who,
+  all_people, all_things, bell, bridge_in, comb, deed, edited, egg, ember, every_branch_of, grafted,
+  jug, slate, spindle, tale_in, what, who,
 }
 import ./history { History }
 import ./manuscripts
@@ -8,239 +9,218 @@ import ./proofreader
 import ./tales { Native }
 import ./words { Backdrop }
 
-fn grafted(tale: Native, last: Int, donor: Native, first: Int, left_out: Int? = none) -> Graft {
-  graft(Trunk { tale: tale.tale(), last }, Branch { tale: donor.tale(), first, left_out })
-}
-
 test "an ending is retold with the trunk's people, prize, places and trouble" {
-  told = grafted(:bell, 5, :egg, 6).story.paragraphs()
+  told = grafted(bell, 5, egg, 6).story.paragraphs()
   expect told.size == 7 and told[..5] == Native.bell.tale().story().paragraphs()[..5]
   expect told[5].starts_with("That night Maren unwrapped the tide bell, only to see")
   expect told[6].contains("In Gullhaven, year after year, the boats lay on their sides in the mud")
 }
 
 test "a join that won't take is refused with the reason" {
-  expect grafted(:bell, 3, :bell, 4) fails :same_tale
-  expect grafted(:bell, 4, :ember, 4) fails :nobody_to_play(who("jory"))
-  expect grafted(:bell, 4, :egg, 6) fails :missing(:has(who("maren"), what("tide_bell")))
-  expect grafted(:bell, 5, :egg, 7) fails :missing(:after(deed("quarrel")))
-  expect grafted(:egg, 1, :slate, 7) fails :missing(:after(deed("bargain")))
+  expect grafted(bell, 3, bell, 4) fails :same_tale
+  expect grafted(bell, 4, ember, 4) fails :nobody_to_play(who("jory"))
+  expect grafted(bell, 4, egg, 6) fails :missing(:has(who("maren"), what("tide_bell")))
+  expect grafted(bell, 5, egg, 7) fails :missing(:after(deed("quarrel")))
+  expect grafted(egg, 1, slate, 7) fails :missing(:after(deed("bargain")))
 }
 
 test "a branch that can't do without the event left out is refused with what that supplied" {
-  expect grafted(:jug, 3, :bell, 4, left_out: 5) fails :missing(:has(who("suri"), what("rain_jug")))
-  expect grafted(:jug, 1, :slate, each(2, 4), left_out: 5) fails :missing(:at(who("suri"), :lair))
-  expect grafted(:jug, 4, :ember, 5, left_out: 6) fails :missing(:after(deed("invitation")))
-}
-
-fn bridge_of(tale: Native, last: Int, donor: Native, first: Int, left_out: Int? = none) -> Text {
-  joined = grafted(tale, last, donor, first, left_out)
-  words.render((joined.bridge else return "").words, joined.story.setting)
+  expect grafted(jug, 3, bell, 4, left_out: 5) fails :missing(:has(who("suri"), what("rain_jug")))
+  expect grafted(jug, 1, slate, each(2, 4), left_out: 5) fails :missing(:at(who("suri"), :lair))
+  expect grafted(jug, 4, ember, 5, left_out: 6) fails :missing(:after(deed("invitation")))
 }
 
 test "there's no bridge when nothing is missing" {
-  expect bridge_of(:bell, 1, :slate, 2) == "" and bridge_of(:egg, 4, :slate, 5) == ""
+  expect bridge_in(grafted(bell, 1, slate, 2)) == "" and bridge_in(grafted(egg, 4, slate, 5)) == ""
 }
 
 test "a bridge moves people, brings in strangers and finds objects" {
-  expect bridge_of(:bell, 1, :jug, 5)
+  expect bridge_in(grafted(bell, 1, jug, 5))
     == "Maren set out along the salt road before anyone could give advice. On the way Maren fell "
       + "in with a one-legged heron called Pike, who had nothing to offer but conversation. Soon "
       + "after, at the bottom of a puddle, Maren found a mirror of polished copper."
 }
 
 test "a bridge brings in whoever and whatever the event left out would have, if they're missing" {
-  expect bridge_of(:jug, 1, :bell, 2, left_out: 3).contains("a very large toad called Ambrose")
-  expect bridge_of(:egg, 2, :bell, 3, left_out: 4)
+  expect bridge_in(grafted(jug, 1, bell, 2, left_out: 3))
+    .contains("a very large toad called Ambrose")
+  expect bridge_in(grafted(egg, 2, bell, 3, left_out: 4))
     == "Soon after, in the window of an empty house, Corin found a little horn lantern."
-  expect bridge_of(:slate, 2, :bell, 3, left_out: 4)
+  expect bridge_in(grafted(slate, 2, bell, 3, left_out: 4))
     == "Soon after, stuck in a gatepost, Anselm found a knife worn thin as a willow leaf."
 }
 
 test "a companion who has no role says goodbye" {
-  expect bridge_of(:bell, 5, :spindle, 6) == "Here Pike said goodbye, having come quite far enough."
+  expect bridge_in(grafted(bell, 5, spindle, 6))
+    == "Here Pike said goodbye, having come quite far enough."
 }
 
 test "the rival steals the prize back, or someone else does if the rival is gone" {
-  expect bridge_of(:bell, 5, :jug, 5)
+  expect bridge_in(grafted(bell, 5, jug, 5))
     .starts_with("But that night the Salt King came creeping after")
-  expect bridge_of(:bell, 6, :jug, 5).starts_with("But Dame Whelk had thought about the tide bell")
+  expect bridge_in(grafted(bell, 6, jug, 5))
+    .starts_with("But Dame Whelk had thought about the tide bell")
 }
 
 test "a thief comes after the prize only if she isn't with it already" {
-  expect not bridge_of(:ember, 6, :jug, 5).contains("Widow Frost came creeping after")
-  expect bridge_of(:bell, 6, :ember, 5)
+  expect not bridge_in(grafted(ember, 6, jug, 5)).contains("Widow Frost came creeping after")
+  expect bridge_in(grafted(bell, 6, ember, 5))
     .starts_with("But Oda had thought about the tide bell for too long, and one night came")
 }
 
 test "nobody becomes the rival without stealing the prize" {
-  expect grafted(:jug, 5, :bell, 6) fails :nobody_to_play(who("salt_king"))
+  expect grafted(jug, 5, bell, 6) fails :nobody_to_play(who("salt_king"))
 }
 
-test "a bridge is short" { expect grafted(:ember, 2, :bell, 5) fails :too_far(4) }
+test "a bridge is short" { expect grafted(ember, 2, bell, 5) fails :too_far(4) }
 
-// The bridge from the comb's first event to this ending, which follows the bell's fourth.
-fn bridge_to(ending: Str, left_out: Int? = none) -> Text {
-  file = "{bell.cut_text("event: The wager").0}event: The end\n{ending}"
-  donor = tale_in(file)
-  joined = graft(Trunk { tale: tale_in(comb), last: 1 }, Branch { tale: donor, first: 5, left_out })
-  words.render((joined.bridge else return "").words, joined.story.setting)
+// The bell's first four events, and then this ending.
+fn bell_ending_in(ending: Str) -> Text {
+  "{bell.cut_text("event: The wager").0}event: The end\n{ending}"
 }
 
 test "a bridge introduces a guest who is only named, at the place where she stood in her own tale" {
-  expect bridge_to("<maren> thought of <oda>.")
+  expect bridge_in(grafted(comb, 1, bell_ending_in("<maren> thought of <oda>."), 5))
     == "Meanwhile a fisherman's widow called Oda came to stay in Millbrook."
-  expect bridge_to("needs: maren at road\n<maren> thought of <oda>.").ends_with(
+
+  on_the_road = bell_ending_in("needs: maren at road\n<maren> thought of <oda>.")
+  expect bridge_in(grafted(comb, 1, on_the_road, 5)).ends_with(
     "Meanwhile a fisherman's widow called Oda came to stay in Millbrook, and heard so much "
       + "about Wren that she took to watching the road."
   )
 }
 
 test "a bridge introduces strangers to a branch that has no hero" {
-  expect bridge_to("<oda> wrote to <whelk>.")
+  expect bridge_in(grafted(comb, 1, bell_ending_in("<oda> wrote to <whelk>."), 5))
     == "Meanwhile a fisherman's widow called Oda came to stay in Millbrook. Along the chalk road "
       + "came a retired pirate called Dame Whelk, who knew exactly how such things should be done."
 }
 
 test "a stranger whom the event left out moved is met where she's needed, or else where she began" {
-  start = "<oda> sighed.\nevent: Away\nthen: oda at lair\n<oda> left.\nevent: Later\n"
-  expect bridge_to("{start}needs: oda at lair\n<oda> sat.", left_out: 6)
+  start =
+    bell_ending_in("<oda> sighed.\nevent: Away\nthen: oda at lair\n<oda> left.\nevent: Later\n")
+  expect bridge_in(grafted(comb, 1, "{start}needs: oda at lair\n<oda> sat.", 5, left_out: 6))
     .starts_with("To the Still House came a fisherman's widow called Oda,")
-  expect bridge_to("{start}<oda> sat.", left_out: 6)
+  expect bridge_in(grafted(comb, 1, "{start}<oda> sat.", 5, left_out: 6))
     == "Meanwhile a fisherman's widow called Oda came to stay in Millbrook."
 }
 
 test "a stranger whom the event left out introduced is met where it put him" {
-  donor = tale_in(edited(comb.cut_text("event: A quiet").0 + "event: The end\n<dob> sighed.", [
+  donor = edited(comb.cut_text("event: A quiet").0 + "event: The end\n<dob> sighed.", [
     ("event: Setting out", "event: A pause\nTime passed.\nevent: Setting out"),
-  ]))
-  trunk = Trunk { tale: Native.bell.tale(), last: 1 }
-  joined = graft(trunk, Branch { tale: donor, first: 2, left_out: 3 })
-  expect joined.story.paragraphs()[1..] == [
+  ])
+  expect grafted(bell, 1, donor, 2, left_out: 3).story.paragraphs()[1..] == [
     "Along the salt road came a one-legged heron called Pike, who had nothing better to do.",
     "Time passed.",
     "Pike sighed.",
   ]
 }
 
-// The bridge from the bell's second event to a scene at the lair, where Dob has got by these steps.
-fn bridge_to_lair(first: Str, second: Str) -> Text {
-  donor = tale_in(edited(comb.cut_text("event: A quiet").0, [
-    ("shears, dob at road", "shears, {first}"),
-    (
-      "knew the way.",
-      "knew the way.\nevent: On\nthen: {second}\n<wren> and <dob> sighed.\n"
-        + "event: In\nneeds: wren at lair, dob at lair\nAll was dark.",
-    ),
-  ]))
-  joined = graft(Trunk { tale: Native.bell.tale(), last: 2 }, Branch { tale: donor, first: 4 })
-  words.render(joined.bridge?.words else [], joined.story.setting)
+// The comb's tale with a fourth event at the lair, where Dob has got by these two steps.
+fn comb_ending_at_lair(first: Str, second: Str) -> Text {
+  edited(comb.cut_text("event: A quiet").0, [("shears, dob at road", "shears, {first}")])
+    + "event: On\nthen: {second}\n<wren> and <dob> sighed.\n"
+    + "event: In\nneeds: wren at lair, dob at lair\nAll was dark."
 }
 
 test "a stranger comes into the lair behind the hero only if his role wasn't there before her" {
   entry = "Maren followed the salt road to its end, and walked straight into the Salt House."
-  expect bridge_to_lair("dob at road", "wren at lair, dob at lair")
+  together = comb_ending_at_lair("dob at road", "wren at lair, dob at lair")
+  expect bridge_in(grafted(bell, 2, together, 4))
     == "{entry} Behind Maren came a one-legged heron called Pike, who had nothing better to do."
 
   start = each("dob at lair", "dob at lair, wren at lair", "dob at road, dob at lair")
-  expect bridge_to_lair(start, "wren at lair")
+  expect bridge_in(grafted(bell, 2, comb_ending_at_lair(start, "wren at lair"), 4))
     == "{entry} Now at the Salt House there was a one-legged heron called Pike."
 }
 
-// The bridge to this branch from an event with these consequences, just after Wren wins the comb.
-fn bridge_after(consequences: Str, donor: Tale, first: Int) -> Text {
-  file = comb.cut_text("event: Full sail").0
+// The comb's tale with these consequences in its fourth event, just after Wren wins the comb.
+fn comb_won_then(consequences: Str) -> Text {
+  comb.cut_text("event: Full sail").0
     + "event: Later\nneeds: wren has comb, dob at road, hush at lair\nthen: {consequences}\nSo.\n"
     + "event: The end\nAll was still."
-  joined = graft(Trunk { tale: tale_in(file), last: 4 }, Branch { tale: donor, first })
-  words.render(joined.bridge?.words else [], joined.story.setting)
 }
 
 test "a friend who has been away says goodbye, but has come far enough only beside the hero" {
-  spindle = Native.spindle.tale()
-  expect bridge_after("dob at home", spindle, 6)
+  expect bridge_in(grafted(comb_won_then("dob at home"), 4, spindle, 6))
     .starts_with("Dob said goodbye to the whole business, and stayed put. Meanwhile")
-  expect bridge_after("dob at home, wren at home", spindle, 6)
+  expect bridge_in(grafted(comb_won_then("dob at home, wren at home"), 4, spindle, 6))
     .starts_with("Here Dob said goodbye, having come quite far enough. Wren set out")
 }
 
 test "a hero loses heart only if the prize hasn't been won, or has been stolen again" {
-  donor = tale_in(edited("{comb}event: Home\nneeds: wren at home, dob at home\nAll was still.", [
-    ("tale: comb", "tale: other"),
-  ]))
-  expect bridge_after(each("", "dob has comb", "comb gone"), donor, 5)
+  donor = edited(comb, [("tale: comb", "tale: other")])
+    + "event: Home\nneeds: wren at home, dob at home\nAll was still."
+  expect bridge_in(grafted(comb_won_then(each("", "dob has comb", "comb gone")), 4, donor, 5))
     == "Wren and Dob turned for home, and came at last to Millbrook."
-  expect bridge_after("hush has comb", donor, 5)
+  expect bridge_in(grafted(comb_won_then("hush has comb"), 4, donor, 5))
     == "Wren and Dob lost heart, and turned back to Millbrook."
 }
 
-// The same, to an ending that needs people to be at these places.
-fn bridge_between(consequences: Str, places: Str) -> Text {
-  ending = "event: Away\nthen: {places}\n<wren>, <dob> and <hush> sighed.\n"
+// Another tale like the comb's, whose sixth event needs people to be at these places.
+fn comb_needing(places: Str) -> Text {
+  edited(comb, [("tale: comb", "tale: other")])
+    + "event: Away\nthen: {places}\n<wren>, <dob> and <hush> sighed.\n"
     + "event: Apart\nneeds: {places}\nAll was still."
-  bridge_after(consequences, tale_in(edited("{comb}{ending}", [("tale: comb", "tale: other")])), 6)
 }
 
 test "nobody promises help to a home that the hero is carrying the prize away from" {
-  expect bridge_between("wren at home", "wren at road, dob at home")
+  donor = comb_needing("wren at road, dob at home")
+  expect bridge_in(grafted(comb_won_then("wren at home"), 4, donor, 6))
     == "Wren set out along the chalk road before anyone could give advice. Dob made for Millbrook "
       + "by the shortest way."
 }
 
 test "nobody promises help who brings the prize, or whom the hero follows home" {
   plain = "Dob made for Millbrook by the shortest way."
-  expect bridge_between("dob has comb", "wren at road, dob at home") == plain
-  expect bridge_between("wren at lair", "dob at home, wren at home")
+  apart = comb_needing("wren at road, dob at home")
+  expect bridge_in(grafted(comb_won_then("dob has comb"), 4, apart, 6)) == plain
+
+  both_home = comb_needing("dob at home, wren at home")
+  expect bridge_in(grafted(comb_won_then("wren at lair"), 4, both_home, 6))
     == "{plain} Wren turned for home, and came at last to Millbrook."
 }
 
 test "the rival doesn't catch up like a friend who couldn't bear the waiting" {
-  expect bridge_between("hush at home", "wren at road, dob at road, hush at road")
+  donor = comb_needing("wren at road, dob at road, hush at road")
+  expect bridge_in(grafted(comb_won_then("hush at home"), 4, donor, 6))
     == "Lord Hush took to the chalk road, and did not stop to explain."
 }
 
 test "a stranger is introduced before finding anything, even an object of a new kind" {
-  donor = tale_in(edited(comb, [
+  donor = edited(comb, [
     ("| blade", "| charm"),
     ("wren has shears, dob at road", "dob at road, dob has shears"),
     ("wren at road, dob at road, hush at lair, hush has comb, wren has", "hush has comb, dob has"),
     ("<wren> snipped", "<dob> snipped"),
     ("wren at road, dob at road, wren has comb", "wren has comb"),
-  ]))
-  joined = graft(Trunk { tale: Native.bell.tale(), last: 2 }, Branch { tale: donor, first: 3 })
-  expect words.render(joined.bridge?.words else [], joined.story.setting)
+  ])
+  expect bridge_in(grafted(bell, 2, donor, 3))
     == "On the way Maren fell in with a one-legged heron called Pike, who had nothing better to "
       + "do. Soon after, under a hedge, Pike found a pair of sheep shears."
 }
 
 test "a join that would give two objects one name is refused with the name" {
-  trunk = Trunk { tale: Native.bell.tale(), last: 3 }
   name = each("the knife", "THE Knife", "the tide bell")
-  donor = tale_in(edited(comb, [("blade | the shears", "charm | {name}")]))
-  expect graft(trunk, Branch { tale: donor, first: 3 }) fails :shared_name(name)
+  donor = edited(comb, [("blade | the shears", "charm | {name}")])
+  expect grafted(bell, 3, donor, 3) fails :shared_name(name)
 }
 
 test "a name is shared only if both who bear it are in the story" {
-  trunk = Trunk { tale: Native.bell.tale(), last: 3 }
   columns = each("blade | the knife", "charm | the lantern", "charm | Maren")
-  donor = tale_in(edited(comb, [("blade | the shears", columns), ("| Dob |", "| Oda |")]))
-  expect graft(trunk, Branch { tale: donor, first: 3 }) succeeds
+  donor = edited(comb, [("blade | the shears", columns), ("| Dob |", "| Oda |")])
+  expect grafted(bell, 3, donor, 3) succeeds
 }
 
 test "a guest can't join a namesake, so another casting is used if there is one" {
-  branch = Branch { tale: Native.bell.tale(), first: 5 }
-  expect graft(
-    Trunk { tale: tale_in(edited(comb, [("| Dob |", "| oda |")])), last: 2 },
-    branch,
-  ) fails :shared_name("Oda")
+  expect grafted(edited(comb, [("| Dob |", "| oda |")]), 2, bell, 5) fails :shared_name("Oda")
 
-  two_friends = tale_in(edited(comb, [
+  two_friends = edited(comb, [
     ("| Dob |", "| Oda |"),
     ("deed:", "person: al | friend | he | Al | a mole\ndeed:"),
     ("were quiet.", "were quiet, and so did <al.introduced>."),
-  ]))
-  joined = graft(Trunk { tale: two_friends, last: 1 }, Branch { ..branch, first: 2 })
-  expect joined.casting.player(who("pike")).known_as == "Al"
+  ])
+  expect grafted(two_friends, 1, bell, 2).casting.player(who("pike")).known_as == "Al"
 }
 
 // The tests below try every cut of every tale with every branch, whole or with an event left out.
@@ -354,8 +334,8 @@ test "whoever is said to be alone has no company" {
 
 test "every bridge has one to three sentences" {
   for joined in every_graft_on(each(Native.all).tale()) {
-    bridge = joined.bridge else continue
-    expect 1 <= words.render(bridge.words, joined.story.setting).count(".") <= 3
+    if joined.bridge is none { continue }
+    expect 1 <= bridge_in(joined).count(".") <= 3
   }
 }
 
@@ -449,7 +429,7 @@ test "whoever takes an object in a bridge is said to come for it just if it was 
   for joined in every_graft_on(each(Native.all).tale()) {
     bridge = joined.bridge else continue
     at_cut = joined.trunk.history()
-    text = words.render(bridge.words, joined.story.setting)
+    text = bridge_in(joined)
     for step in bridge.consequences {
       :gets(taker, thing) = step else continue
       holder = at_cut.holder_of(thing) else continue
@@ -470,7 +450,7 @@ fn last_words(joined: Graft) -> Text {
 fn count_endings(grafts: [Graft]) -> Int { Set.of(grafts.map(joined => last_words(joined))).size }
 
 test "one ending under two castings counts once" {
-  twins = [grafted(:bell, 4, :jug, 5), grafted(:spindle, 4, :jug, 5)]
+  twins = [grafted(bell, 4, jug, 5), grafted(spindle, 4, jug, 5)]
   expect twins[0].story.paragraphs().last() != twins[1].story.paragraphs().last()
   expect count_endings(twins) == 1
 }

@@ -1,7 +1,8 @@
 // What the tests share. They name the six tales' people, objects and deeds by their keys.
 import system { FakeDisk }
-import ./cuts { Branch }
+import ./cuts { Branch, Trunk }
 import ./events { Consequence, Deed, Event, Need }
+import ./gardener { Graft }
 import ./manuscripts
 import ./people { Character, Person }
 import ./session { Session }
@@ -10,6 +11,11 @@ import ./things { Item, Thing }
 import ./words { Roster }
 
 pub const bell: Str = embed "tales/bell.tale"
+pub const ember: Str = embed "tales/ember.tale"
+pub const spindle: Str = embed "tales/spindle.tale"
+pub const slate: Str = embed "tales/slate.tale"
+pub const jug: Str = embed "tales/jug.tale"
+pub const egg: Str = embed "tales/egg.tale"
 pub const comb: Str = embed "../examples/comb.tale"
 pub const combs_last_line = "<dob> saw to it that the nights were quiet."
 
@@ -32,6 +38,17 @@ pub fn tale_in(file: Str) -> Tale {
 pub fn fault_with(file: Str, changes: [(Str, Str)]) -> Text {
   _ = manuscripts.read(edited(file, changes), []) catch e { return "{e.line}: {e.message}" }
   "none"
+}
+
+// Cuts the tale in one file after event `last`, and grafts the other's from event `first`.
+pub fn grafted(file: Str, last: Int, donor: Str, first: Int, left_out: Int? = none) -> Graft {
+  trunk = Trunk { tale: tale_in(file), last }
+  gardener.graft(trunk, Branch { tale: tale_in(donor), first, left_out })
+}
+
+// The words of its bridge, or "" if it has none.
+pub fn bridge_in(joined: Graft) -> Text {
+  words.render(joined.bridge?.words else [], joined.story.setting)
 }
 
 pub fn ask(edit visit: Session, line: Str) -> Text {

@@ -3,10 +3,9 @@ import random { Rng }
 import ./pages
 import ./people { Part, Person }
 import ./events
-import ./helpers { every_branch_of }
+import ./helpers { bridge_in, every_branch_of }
 import ./history { History }
 import ./proofreader
-import ./words
 
 // Something to add to a tale's last event. It may well be a mistake.
 data Addition { declaration: Text = "", need: Text = "", consequence: Text = "", words: Text = "" }
@@ -127,7 +126,7 @@ fn check_graft(joined: Graft) {
 
   proofreader.check_bridge(joined)
   bridge = joined.bridge else return
-  expect 1 <= words.render(bridge.words, joined.story.setting).count(".") <= 3
+  expect 1 <= bridge_in(joined).count(".") <= 3
   for at, piece in bridge.words {
     if piece is :person(person, form) and form is not :introduced {
       expect joined.trunk.has_met(person) or bridge.words[..at].has(:person(person, :introduced))

@@ -1,6 +1,7 @@
 // Reads a bridge as a listener would, and holds what its words imply against the story so far.
 import ./events { Place }
 import ./gardener { Graft }
+import ./helpers { bridge_in }
 import ./history { History }
 import ./people { Person }
 import ./words
@@ -143,8 +144,7 @@ pub fn check_bridge(joined: Graft) {
     expect not sayings.is_empty()
     for saying in sayings {
       if sentence.people.first_where(who => not is_true(saying, who, joined)) is some(who) {
-        text = words.render(bridge.words, joined.story.setting)
-        panic("\"{saying.words}\" isn't true of {who.known_as} in: {text}")
+        panic("\"{saying.words}\" isn't true of {who.known_as} in: {bridge_in(joined)}")
       }
     }
   }

@@ -1,7 +1,5 @@
 // Types one name in two ways, and tries them wherever names are compared.
-import ./cuts { Branch, Trunk }
-import ./gardener
-import ./helpers { comb, edited, fault_with, tale_in }
+import ./helpers { comb, edited, fault_with, grafted }
 import ./words
 
 // Each has two forms that look alike.
@@ -55,8 +53,8 @@ test "a name is shared however it's typed, in a tale or a graft" (start: Typing,
 
   // The donor's charm is found beside the trunk's shears, and its elder is a guest beside Dob.
   for (declared, new_sort) in [("the shears", ("blade", "charm")), ("Dob", ("friend", "elder"))] {
-    trunk = Trunk { tale: tale_in(edited(comb, [(declared, name)])), last: 2 }
-    donor = tale_in(edited(comb, [("tale: comb", "tale: other"), (declared, typed), new_sort]))
-    expect gardener.graft(trunk, Branch { tale: donor, first: 3 }) fails :shared_name(_)
+    trunk = edited(comb, [(declared, name)])
+    donor = edited(comb, [("tale: comb", "tale: other"), (declared, typed), new_sort])
+    expect grafted(trunk, 2, donor, 3) fails :shared_name(_)
   }
 }
