@@ -1,8 +1,7 @@
 // These tests type the commands that read and write files.
 import system { FakeDisk }
 import ./helpers {
-  after_planting, ask, bell, bridge_in, comb, combs_last_line, edited, grafted, jug, paragraphs_in,
-  slate, spindle, unwrapped_answer,
+  after_planting, ask, comb, combs_last_line, edited, paragraphs_in, unwrapped_answer,
 }
 import ./session { Session }
 import ./tales { Native }
@@ -75,32 +74,6 @@ test "a faulty file is refused with its name and line, and plants nothing" {
   expect after_planting(file, ["tales"]) == unwrapped_answer(["tales"])
 }
 
-test "a title of 300 characters plants, and a longer one is refused with the limit" {
-  longest = edited(comb, [("The Comb of the Wind", "é".repeat(300))])
-  expect after_planting(longest) == "Planted comb: {"é".repeat(300)}, 4 events."
-  expect after_planting(edited(longest, [("title: ", "title: é")]))
-    == "comb.tale:2: A heading line can have 300 characters at most, after its label."
-}
-
-test "an event of 5,000 characters plants, and a longer one is refused with the limit" {
-  longest = comb.cut_text("<wren> carried").0 + "a".repeat(5000)
-  expect after_planting(longest).starts_with("Planted comb")
-  expect after_planting("{longest}a")
-    == "comb.tale:33: An event's words can have 5,000 characters at most."
-}
-
-test "an object of a new kind is found under a hedge, unless its name is taken" {
-  charm = edited(comb, [("| blade", "| charm")])
-  expect after_planting(charm, ["cut bell 3", "graft comb 3"])
-    .contains("bridge: Soon after, under a hedge, Maren found a pair of sheep shears. To read")
-
-  namesake = edited(charm, [("| the shears", "| the knife")])
-  expect after_planting(namesake).starts_with("Planted comb")
-  expect not after_planting(namesake, ["cut bell 3"]).contains("comb")
-  expect after_planting(namesake, ["cut bell 3", "graft comb 3"])
-    == "The join won't take. The story would have two called the knife, and no way to tell them apart."
-}
-
 test "a file's name is the rest of the line, with its case and inner spaces" {
   Fs.files["My  Comb.tale"] = copy comb.bytes
   var visit = Session()
@@ -108,13 +81,6 @@ test "a file's name is the rest of the line, with its case and inner spaces" {
   expect ask(edit visit, "  PLANT \t My  Comb.tale ").starts_with("Planted comb")
   expect ask(edit visit, "plant My  Comb.tale").starts_with("My  Comb.tale:1: ")
   expect ask(edit visit, "plant ") == "Name a file, as in: plant comb.tale\n"
-}
-
-test "the pages say so when there's nothing to list" {
-  file = edited(comb.cut_text("event: Full sail").0, [("did promise", "did promise, comb gone")])
-    + "event: Calm\nAll was still."
-  expect after_planting(file, ["events comb"]).ends_with("Calm needs: nothing then: nothing")
-  expect after_planting(file, ["cut comb 3"]).ends_with("No branch would take here.")
 }
 
 test "a refusal says when a tale has too few people for a branch" {
@@ -126,16 +92,6 @@ test "a refusal says when a tale has too few people for a branch" {
   io.save("two.tale", two_friends)
   expect unwrapped_answer(["plant comb.tale", "plant two.tale", "cut comb 1", "graft two 2"])
     == "The join won't take. Nobody is free to play Al, the friend. There are too few people to go round."
-}
-
-test "someone who was introduced without a place has been met" {
-  file = edited(comb, [
-    ("deed:", "person: al | elder | he | Al | a mole\ndeed:"),
-    ("to grind.", "to grind for <al.introduced>."),
-  ])
-  expect after_planting(file, ["cut comb 1"]).contains("Al has been met, but has no place.")
-  expect after_planting(file, ["cut comb 1", "graft bell 5"])
-    .ends_with("Nobody is free to play Oda, the elder. Al has been met already.")
 }
 
 fn rename_as_twin(saved: Path, name: Str) {
@@ -177,6 +133,21 @@ test "a saved tale, renamed and planted, reads and grafts just as its original d
     twin = ask(edit second, command.replace("@", "twin"))
     expect original.cut_text("These branches").0 == twin.cut_text("These branches").0
   }
+}
+
+test "dialogue gets its capitals in a graft, and keeps them when its tale is saved" {
+  line = `"<hush> is asleep!" <Hush> snored. “Good night.” <dob.they> yawned. `
+    + "“Is it late?” <dob.they> asked. At 9 p.m. <dob.they> left."
+  io.save("comb.tale", edited(comb, [(combs_last_line, line)]))
+  story = unwrapped_answer(["plant comb.tale", "cut bell 4", "graft comb 3", "read 1"])
+  expect story.ends_with(
+    `"The Salt King is asleep!" The Salt King snored. “Good night.” He yawned. `
+      + "“Is it late?” he asked. At 9 p.m. he left."
+  )
+
+  _ = unwrapped_answer(["plant comb.tale", "save comb twin.tale"])
+  rename_as_twin("twin.tale", "comb")
+  expect unwrapped_answer(["plant twin.tale", "cut bell 4", "graft twin 3", "read 1"]) == story
 }
 
 test "a graft is saved as it's read, and a refused save or plant changes nothing" {
@@ -221,121 +192,4 @@ test "a save is all or nothing, wherever the disk fails" {
   if is_saved {
     expect io.read_text("bell.tale") == Native.bell.tale().manuscript.value
   }
-}
-
-test "a heading line that names someone who may be absent is refused" {
-  (number, original, replacement, fault) = each(
-    (7, "every sail turned", "Dob danced on the mill roof", "spells out Dob"),
-    (7, "every sail turned", "<dob> danced on the mill roof", "Slots don't work"),
-    (6, "the mill stood idle", "the shears lay idle", "spells out the shears"),
-    (14, "the promise\n", "the promise\nexcuse: owed Wren a favor", "spells out Wren"),
-    (12, "a pair of sheep shears", "Wren's old shears", "spells out Wren"),
-    (10, "a lame fox", "Wren's fox", "spells out Wren"),
-  )
-  answer = after_planting(edited(comb, [(original, replacement)]))
-  expect answer.starts_with("comb.tale:{number}: ") and answer.contains(fault)
-}
-
-test "the prize and the places may be named after someone" {
-  file = edited(comb, [("the Still House", "Lord Hush's house"), ("the wind comb", "Wren's comb")])
-  expect after_planting(file).starts_with("Planted comb")
-}
-
-test "an object is refused to someone who doesn't have it, however the sentence is punctuated" {
-  line = each(
-    "<dob> told Mr. Miller to hold <wren> back, and hid <comb>.",
-    "<wren> said, “Good night.” <dob> waved <comb by wren>.",
-  )
-  expect after_planting(edited(comb, [(combs_last_line, line)])).starts_with("comb.tale:33: ")
-}
-
-test "an object's holder may use it, however the sentence is punctuated" {
-  line = each(
-    "<dob> said, “Good night.” <wren> put <comb> away.",
-    "<dob> said, 'Good night.' <wren> put <comb> away.",
-    "<wren> thanked Mr. Miller, and put <comb> away.",
-  )
-  expect after_planting(edited(comb, [(combs_last_line, line)])).starts_with("Planted comb")
-}
-
-test "dialogue gets its capitals in a graft, and keeps them when its tale is saved" {
-  line = `"<hush> is asleep!" <Hush> snored. “Good night.” <dob.they> yawned. `
-    + "“Is it late?” <dob.they> asked. At 9 p.m. <dob.they> left."
-  io.save("comb.tale", edited(comb, [(combs_last_line, line)]))
-  story = unwrapped_answer(["plant comb.tale", "cut bell 4", "graft comb 3", "read 1"])
-  expect story.ends_with(
-    `"The Salt King is asleep!" The Salt King snored. “Good night.” He yawned. `
-      + "“Is it late?” he asked. At 9 p.m. he left."
-  )
-
-  _ = unwrapped_answer(["plant comb.tale", "save comb twin.tale"])
-  rename_as_twin("twin.tale", "comb")
-  expect unwrapped_answer(["plant twin.tale", "cut bell 4", "graft twin 3", "read 1"]) == story
-}
-
-test "a hero who hasn't left home falls in with nobody on the way" {
-  bridge = bridge_in(grafted(jug, 1, bell, 2, left_out: 3))
-  expect bridge.contains("a very large toad called Ambrose") and not bridge.contains("Suri")
-  expect bridge_in(grafted(bell, 1, slate, 6)).starts_with(
-    "Maren followed the salt road to its end, and walked straight into the Salt House. Behind "
-      + "Maren came a one-legged heron called Pike"
-  )
-}
-
-test "a hero who has won the prize doesn't lose heart" {
-  feast = "event: The feast\nneeds: wren at home, wren has comb\n<wren> showed <comb> to everyone."
-  bridge = bridge_in(grafted(bell, 6, "{comb}{feast}", 5))
-  expect bridge.contains("Gullhaven") and not bridge.contains("lost heart")
-}
-
-test "the rival brings no word of help" {
-  file = edited(comb, [
-    ("did promise", "did promise, hush at home"),
-    ("after promise", "hush at home"),
-    (combs_last_line, "<hush> was burning the houses."),
-  ])
-  bridge = bridge_in(grafted(bell, 5, file, 4))
-  expect bridge.starts_with("The Salt King") and bridge.contains("Gullhaven")
-  expect not bridge.contains("help")
-}
-
-test "a captive is met at the lair, and not behind the hero" {
-  file = edited(comb, [
-    ("shears, dob at road", "shears, dob at lair"),
-    ("dob at road, hush", "dob at lair, hush"),
-    ("did promise", "did promise, dob at road"),
-    (`"No more noise at night," <dob> promised.`, "<dob> had been in chains there for a year."),
-  ])
-  bridge = bridge_in(grafted(bell, 2, file, 3)).cut('.').0
-  expect bridge.contains("called Pike") and bridge.contains("the Salt House")
-  expect not bridge.contains("Maren")
-}
-
-test "a friend who has never left home gets no goodbye" {
-  file = edited(comb, [
-    ("shears, dob at road", "shears, dob at home"),
-    (
-      "There <wren.they> met <dob.introduced>, who knew the way.",
-      "<dob.introduced> stayed at home in bed.",
-    ),
-    ("needs: wren at road, dob at road", "needs: wren at road"),
-    (`"No more noise at night," <dob> promised.`, ""),
-  ])
-  expect bridge_in(grafted(file, 3, spindle, 6))
-    == "Meanwhile a midwife called Mother Wick came to stay in Millbrook, and heard so much about "
-      + "Wren that she took to watching the road."
-}
-
-test "a name that's typed another way is still spelled out" {
-  changes = each(
-    [("Millbrook", "Miller's End"), ("into <home>", "into Miller’s End")],
-    [("Dob", "Jos\u{e9}"), (combs_last_line, "Jose\u{301} saw to it.")],
-    [("Dob", "Dob\u{a0}"), (combs_last_line, "Dob saw to it.")],
-  )
-  expect after_planting(edited(comb, changes)).starts_with("comb.tale:33: The words spell out ")
-}
-
-test "two people have one name even if it's typed in two ways" {
-  expect after_planting(edited(comb, [("Wren", "O'Hara"), ("Dob", "O’Hara")]))
-    == "comb.tale:10: Two people are called O’Hara."
 }

@@ -1,4 +1,4 @@
-import ./helpers { bell, comb, edited, fault_with, tale_in }
+import ./helpers { after_planting, bell, comb, edited, fault_with, tale_in }
 
 test "blank lines, comments, extra spaces and Windows line ends are harmless" {
   expect tale_in(edited(bell, [("\n", each("\r\n", "\n\n# event: No\n", " \n\t"))]))
@@ -110,6 +110,24 @@ test "a calling or an object may not name another person, but may name an object
   expect fault_with(comb, [("sheep shears", "shears as old as the wind comb")]) == "none"
 }
 
+test "a heading line that names someone who may be absent is refused" {
+  (number, original, replacement, fault) = each(
+    (7, "every sail turned", "Dob danced on the mill roof", "spells out Dob"),
+    (7, "every sail turned", "<dob> danced on the mill roof", "Slots don't work"),
+    (6, "the mill stood idle", "the shears lay idle", "spells out the shears"),
+    (14, "the promise\n", "the promise\nexcuse: owed Wren a favor", "spells out Wren"),
+    (12, "a pair of sheep shears", "Wren's old shears", "spells out Wren"),
+    (10, "a lame fox", "Wren's fox", "spells out Wren"),
+  )
+  answer = after_planting(edited(comb, [(original, replacement)]))
+  expect answer.starts_with("comb.tale:{number}: ") and answer.contains(fault)
+}
+
+test "the prize and the places may be named after someone" {
+  file = edited(comb, [("the Still House", "Lord Hush's house"), ("the wind comb", "Wren's comb")])
+  expect after_planting(file).starts_with("Planted comb")
+}
+
 test "a tale has one hero, rival and prize, and its first event introduces them" {
   expect fault_with(comb, [("| friend", "| hero")])
     == "10: Dob can't be the hero, since Wren is already."
@@ -201,12 +219,26 @@ test "every heading line has 300 characters at most, not counting extra spaces" 
     == "{number}: A heading line can have 300 characters at most, after its label."
 }
 
+test "a title of 300 characters plants, and a longer one is refused with the limit" {
+  longest = edited(comb, [("The Comb of the Wind", "é".repeat(300))])
+  expect after_planting(longest) == "Planted comb: {"é".repeat(300)}, 4 events."
+  expect after_planting(edited(longest, [("title: ", "title: é")]))
+    == "comb.tale:2: A heading line can have 300 characters at most, after its label."
+}
+
 test "an event's words have 5,000 characters at most, with slots as they're written" {
   start = "were quiet.\nevent: More\n  <dob>  \r\n\n# Not counted.\n\t<home>   "
   longest = start + "é".repeat(5000 - "<dob> <home> ".size)
   expect fault_with(comb, [("were quiet.", "{longest} \n")]) == "none"
   expect fault_with(comb, [("were quiet.", "{longest}.")])
     == "38: An event's words can have 5,000 characters at most."
+}
+
+test "an event of 5,000 characters plants, and a longer one is refused with the limit" {
+  longest = comb.cut_text("<wren> carried").0 + "a".repeat(5000)
+  expect after_planting(longest).starts_with("Planted comb")
+  expect after_planting("{longest}a")
+    == "comb.tale:33: An event's words can have 5,000 characters at most."
 }
 
 test "an event's title, needs and consequences count towards neither limit" {

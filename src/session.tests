@@ -1,4 +1,6 @@
-import ./helpers { ask, last_answer, paragraphs_in, unwrapped, unwrapped_answer }
+import ./helpers {
+  after_planting, ask, comb, edited, last_answer, paragraphs_in, unwrapped, unwrapped_answer,
+}
 import ./tales { Native }
 
 test "a graft is reported with its casting and its bridge" {
@@ -101,6 +103,35 @@ test "a cut shows how things stand, and what would take" {
 
     """
   expect last_answer(["cut bell 1"]).contains("graft jug      2* or 3 or 4 or 5\n")
+}
+
+test "the pages say so when there's nothing to list" {
+  file = edited(comb.cut_text("event: Full sail").0, [("did promise", "did promise, comb gone")])
+    + "event: Calm\nAll was still."
+  expect after_planting(file, ["events comb"]).ends_with("Calm needs: nothing then: nothing")
+  expect after_planting(file, ["cut comb 3"]).ends_with("No branch would take here.")
+}
+
+test "someone who was introduced without a place has been met" {
+  file = edited(comb, [
+    ("deed:", "person: al | elder | he | Al | a mole\ndeed:"),
+    ("to grind.", "to grind for <al.introduced>."),
+  ])
+  expect after_planting(file, ["cut comb 1"]).contains("Al has been met, but has no place.")
+  expect after_planting(file, ["cut comb 1", "graft bell 5"])
+    .ends_with("Nobody is free to play Oda, the elder. Al has been met already.")
+}
+
+test "an object of a new kind is found under a hedge, unless its name is taken" {
+  charm = edited(comb, [("| blade", "| charm")])
+  expect after_planting(charm, ["cut bell 3", "graft comb 3"])
+    .contains("bridge: Soon after, under a hedge, Maren found a pair of sheep shears. To read")
+
+  namesake = edited(charm, [("| the shears", "| the knife")])
+  expect after_planting(namesake).starts_with("Planted comb")
+  expect not after_planting(namesake, ["cut bell 3"]).contains("comb")
+  expect after_planting(namesake, ["cut bell 3", "graft comb 3"])
+    == "The join won't take. The story would have two called the knife, and no way to tell them apart."
 }
 
 test "a tale's events are shown with their needs and consequences" {

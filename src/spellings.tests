@@ -1,5 +1,5 @@
 // Types one name in two ways, and tries them wherever names are compared.
-import ./helpers { comb, edited, fault_with, grafted }
+import ./helpers { after_planting, comb, combs_last_line, edited, fault_with, grafted }
 import ./words
 
 // Each has two forms that look alike.
@@ -26,6 +26,20 @@ fn both_ways(start: Typing, end: Typing) -> (Text, Text) {
   }
 
   (first, second)
+}
+
+test "a name that's typed another way is still spelled out" {
+  changes = each(
+    [("Millbrook", "Miller's End"), ("into <home>", "into Miller’s End")],
+    [("Dob", "Jos\u{e9}"), (combs_last_line, "Jose\u{301} saw to it.")],
+    [("Dob", "Dob\u{a0}"), (combs_last_line, "Dob saw to it.")],
+  )
+  expect after_planting(edited(comb, changes)).starts_with("comb.tale:33: The words spell out ")
+}
+
+test "two people have one name even if it's typed in two ways" {
+  expect after_planting(edited(comb, [("Wren", "O'Hara"), ("Dob", "O’Hara")]))
+    == "comb.tale:10: Two people are called O’Hara."
 }
 
 test "a name is spelled out however it's typed, and no other is" (start: Typing, end: Typing) {
