@@ -39,6 +39,17 @@ test "a thief comes after the prize only if she isn't with it already" {
     .starts_with("But Oda had thought about the tide bell for too long, and one night came")
 }
 
+test "a thief who is with the prize already just takes it" {
+  expect bridge_in(grafted(ember, 6, jug, 5)).starts_with(
+    "But that night Widow Frost had a change of heart, stole the ember pot back, and carried it "
+      + "off to the White Hall."
+  )
+  expect bridge_in(grafted(jug, 5, spindle, 5)).starts_with(
+    "But Ambrose had thought about the rain jug for too long, and one night made off with it to "
+      + "the Glass Palace, where there was a vacancy."
+  )
+}
+
 test "a companion who has no role says goodbye" {
   expect bridge_in(grafted(bell, 5, spindle, 6))
     == "Here Pike said goodbye, having come quite far enough."
@@ -71,6 +82,27 @@ test "a friend who has never left home gets no goodbye" {
   expect bridge_in(grafted(file, 3, spindle, 6))
     == "Meanwhile a midwife called Mother Wick came to stay in Millbrook, and heard so much about "
       + "Wren that she took to watching the road."
+}
+
+test "a journey is told by who goes, from where and to where" {
+  expect bridge_in(grafted(spindle, 5, ember, 6))
+    == "Mother Wick could not bear the waiting in Nodding, and caught up by a short cut."
+  expect bridge_in(grafted(slate, 5, bell, 5, left_out: 6))
+    == "Anselm and Monday slipped out of the Counting House, and went back down the old toll road "
+      + "to think again."
+  expect bridge_in(grafted(ember, 6, bell, 6))
+    == "Widow Frost thought better of the whole thing, and went back to the White Hall. Jory "
+      + "hurried off to Thornwick, to say that help was coming. Soon after, stuck in a gatepost, "
+      + "Tobin found a knife worn thin as a willow leaf."
+}
+
+test "someone who is wanted by the wayside sits down there" {
+  donor = edited(comb, [
+    ("shears, dob at road", "shears, dob at wayside"),
+    ("dob at road, hush", "dob at wayside, hush"),
+    ("did promise", "did promise, dob at road"),
+  ])
+  expect bridge_in(grafted(bell, 3, donor, 3)) == "Pike sat down by the wayside."
 }
 
 test "a hero who has won the prize doesn't lose heart" {
@@ -136,6 +168,12 @@ test "a hero who hasn't left home falls in with nobody on the way" {
     "Maren followed the salt road to its end, and walked straight into the Salt House. Behind "
       + "Maren came a one-legged heron called Pike"
   )
+}
+
+test "a stranger waits beside the road for a hero who is still at home" {
+  expect bridge_in(grafted(spindle, 1, egg, 2, left_out: 3))
+    == "Meanwhile a gray cat called Thimble was waiting beside the poppy road, in the hope of "
+      + "company."
 }
 
 // The bell's first four events, and then this ending.
@@ -218,6 +256,19 @@ test "an excuse is told as it was written, even if it looks like a slot" {
   bridge = draft(trunk, branch, casting, [:at(who("pike"), :road)]) else panic("Pike is missing")
   expect words.render(bridge.event.words, trunk.tale.story().setting)
     == "On the way Maren fell in with a one-legged heron called Pike, who thought 2 < <who>."
+}
+
+test "an excuse's own full stop doesn't make a bridge too long" {
+  donor = edited(comb, [("the promise\n", "the promise\nexcuse: was bored. Very bored")])
+  expect bridge_in(grafted(bell, 1, donor, 3)).ends_with(
+    "called Pike, who was bored. Very bored. Soon after, stuck in a gatepost, Maren found a pair "
+      + "of sheep shears."
+  )
+}
+
+test "a kind with a capital is another kind" {
+  expect bridge_in(grafted(bell, 3, edited(comb, [("| blade", "| Blade")]), 3))
+    == "Soon after, under a hedge, Maren found a pair of sheep shears."
 }
 
 test "a stranger is introduced before finding anything, even an object of a new kind" {

@@ -1,4 +1,4 @@
-import ./helpers { after_planting, bell, comb, edited, fault_with, tale_in }
+import ./helpers { after_planting, bell, comb, combs_last_line, edited, fault_with, tale_in }
 
 test "blank lines, comments, extra spaces and Windows line ends are harmless" {
   expect tale_in(edited(bell, [("\n", each("\r\n", "\n\n# event: No\n", " \n\t"))]))
@@ -6,11 +6,37 @@ test "blank lines, comments, extra spaces and Windows line ends are harmless" {
   expect tale_in("\u{feff}{bell}") == tale_in(bell.trim())
 }
 
+test "a line of words that begins with # is dropped" {
+  file = edited(comb, [(combs_last_line, "#1 in the town was <dob>.")])
+  expect after_planting(file, ["read comb"]).ends_with("every sail turned.")
+}
+
 test "a fault is blamed on its line, or on the first if something is missing" {
   expect fault_with(bell, [("home: Gullhaven", "")]) == "1: The home: line is missing."
   expect fault_with(bell, [("home: Gullhaven", "home:")]) == "3: The home: line is empty."
   expect fault_with(bell, [("lair: the", "home: the")]) == "5: There's a home: line already."
   expect fault_with(bell, [("lair: the", "den: the")]).starts_with("5: Before the first event")
+}
+
+test "of two faults, a repeated line comes before a faulty declaration" {
+  file = edited(comb, [("| hero", "| heroine"), ("the promise\n", "the promise\nhome: Elsewhere")])
+  expect after_planting(file) == "comb.tale:14: There's a home: line already."
+}
+
+test "of two faults, a faulty declaration comes before a name in the heading" {
+  file = edited(comb, [
+    ("the wind got up and every sail turned", "Dob danced"),
+    (" | a pair of sheep shears", ""),
+  ])
+  expect after_planting(file).starts_with("comb.tale:12: Write an object as")
+}
+
+test "of two faults, a name in an event's words comes before an unmet need" {
+  file = edited(comb, [
+    ("wren at road, dob at road, wren has comb", "wren at lair, dob at road, wren has comb"),
+    (combs_last_line, "Dob saw to it."),
+  ])
+  expect after_planting(file).starts_with("comb.tale:33: The words spell out Dob")
 }
 
 test "a declaration has all its columns, and a key of its own" {
@@ -78,6 +104,11 @@ test "other words aren't taken for a name" {
   expect fault_with(comb, [("were quiet.", "were quiet. {other}")]) == "none"
 }
 
+test "a name is found in a contraction" {
+  file = edited(comb, [("Dob", "Don"), (combs_last_line, "Don't ask.")])
+  expect after_planting(file).starts_with("comb.tale:33: The words spell out Don")
+}
+
 test "an accent makes another name, and a blank name is nowhere spelled out" {
   file =
     edited(comb, [("were quiet.", "were quiet, and so was {each("Jos\u{e9}", "Jose\u{301}")}.")])
@@ -126,6 +157,10 @@ test "a heading line that names someone who may be absent is refused" {
 test "the prize and the places may be named after someone" {
   file = edited(comb, [("the Still House", "Lord Hush's house"), ("the wind comb", "Wren's comb")])
   expect after_planting(file).starts_with("Planted comb")
+}
+
+test "a person may be named after someone" {
+  expect after_planting(edited(comb, [("Dob", "Wren's mother")])).starts_with("Planted comb")
 }
 
 test "a tale has one hero, rival and prize, and its first event introduces them" {

@@ -38,6 +38,17 @@ test "a refusal gives its reason, and grows nothing" {
   expect last_answer([lines[0], lines[1], "read 1"]) == "There's no graft 1.\n"
 }
 
+test "of two reasons, a refusal gives what's missing, then a shared name, then a long bridge" {
+  expect after_planting(comb, ["cut comb 1", "graft bell 5"])
+    .contains("The bridge would run to 5 sentences")
+
+  namesake = edited(comb, [("Dob", "Oda")])
+  expect after_planting(namesake, ["cut comb 1", "graft bell 5"])
+    .contains("The story would have two called Oda")
+  expect after_planting(namesake, ["cut comb 1", "graft bell 7"])
+    .contains("The branch assumes that Wren has the wind comb")
+}
+
 test "a branch isn't grafted twice at one cut" {
   expect last_answer(["cut bell 3", "graft jug 4", "graft jug 4"])
     == "That branch already grows here, as graft 1.\n"

@@ -1,4 +1,4 @@
-import ./helpers { everyone, who }
+import ./helpers { after_planting, comb, combs_last_line, edited, everyone, who }
 
 fn parsed(template: Str) -> List<Piece> { parse(template, everyone()) }
 
@@ -21,6 +21,11 @@ test "slots are filled with names, pronouns, objects and places" {
     == "It was a one-legged heron called Pike, with a little horn lantern."
   expect told("In <home>,\n  <trouble> until <mending>.")
     == "In Gullhaven, the tide was out until the tide came in."
+}
+
+test "a slot may spell out its usual form" {
+  file = edited(comb, [(combs_last_line, "<wren.named> put <comb.used> away.")])
+  expect after_planting(file, ["read comb"]).ends_with("Wren put the wind comb away.")
 }
 
 test "a slot gets a capital only at the start of a sentence" {
