@@ -64,23 +64,26 @@ pub fn draft(trunk: Trunk, branch: Branch, casting: Casting, wants: [Need]) -> B
   Bridge { event, sentence_count: bridge.sentences.size }
 }
 
-// The gardener's own words, with the slots <who>, <lead> and <what>. Nothing from a tale goes into
-// the template, since two tales may have the same keys, and an excuse may look like a slot.
+// Fills in the gardener's own words, which have the slots <who>, <hero> and <what>. <who> names the
+// whole party, and its other forms are for a party of one. No text from a tale goes into a
+// template, since it would be searched for slots and for the ends of sentences.
 fn phrase(
   template: Str,
-  who: Person? = none,
-  lead: Person? = none,
+  party: [Person],
+  hero: Person? = none,
   what: Thing? = none,
 ) -> List<Piece> {
   var roster = Roster {}
-  if who is some(person) { roster.people["who"] = person }
-  if lead is some(person) { roster.people["lead"] = person }
-  if what is some(thing) { roster.things["what"] = thing }
-  parse(template, roster)
-}
+  for i, person in party {
+    roster.people[if i == 0 { "who" } else { "who{i}" }] = person
+  }
 
-fn parse(template: Str, roster: Roster) -> List<Piece> {
-  words.parse(template, roster) catch e { panic("a bridge has the bad slot {e.slot}") }
+  everyone = roster.people.map((key, _) => "<{key}>").join(" and ")
+  if hero is some(person) { roster.people["hero"] = person }
+  if what is some(thing) { roster.things["what"] = thing }
+  words.parse(template.replace("<who>", everyone), roster) catch e {
+    panic("a bridge has the bad slot {e.slot}")
+  }
 }
 
 fn Draft.add(edit self, sentence: [Piece], consequences: [Consequence]) {
@@ -97,16 +100,16 @@ fn Draft.missing(self) -> List<Need> {
   @wants.filter(need => not @so_far.meets(need))
 }
 
-// Whoever plays the hero, or none if the branch goes on without one.
-fn Draft.lead(self) -> Person? { @casting.players.get(@branch.tale.player_of(:hero)) }
+// Whoever plays the branch's hero or rival, or none if the branch goes on without that role.
+fn Draft.hero_player(self) -> Person? { @casting.players.get(@branch.tale.player_of(:hero)) }
+fn Draft.rival_player(self) -> Person? { @casting.players.get(@branch.tale.player_of(:rival)) }
 
-// The one whom a listener is following.
-fn Draft.hero(self) -> Person { @lead() else @trunk.tale.player_of(:hero) }
+// The one whom a listener is following, even if the branch has no use for a hero.
+fn Draft.protagonist(self) -> Person { @hero_player() else @trunk.tale.player_of(:hero) }
 
-// Whoever plays the rival, or none if the branch goes on without one.
-fn Draft.rival(self) -> Person? { @casting.players.get(@branch.tale.player_of(:rival)) }
-
-fn Draft.is_villain(self, person: Person) -> Bool { person.part is :rival or @rival() == person }
+fn Draft.is_villain(self, person: Person) -> Bool {
+  person.part is :rival or @rival_player() == person
+}
 
 // Puts the prize back in the lair. If the rival is gone, the one who takes over the role turns
 // thief.
@@ -114,7 +117,7 @@ fn Draft.steal_prize(edit self) {
   claim if (old self).is_needless() { identical(self, old self) }
 
   prize = @trunk.tale.prize()
-  thief = @rival() else return
+  thief = @rival_player() else return
   holder = @so_far.holder_of(prize) else return
   is_rival = thief.part is :rival
   if not @wants.has(:has(thief, prize)) or (is_rival and holder == thief) { return }
@@ -133,7 +136,7 @@ fn Draft.steal_prize(edit self) {
   }
 
   @needs.push(:has(holder, prize))
-  @add(phrase(sentence, thief, what: prize), [:gets(thief, prize), :moves(thief, :lair)])
+  @add(phrase(sentence, [thief], what: prize), [:gets(thief, prize), :moves(thief, :lair)])
 }
 
 // A companion who has no role would otherwise drop out of the story without a word.
@@ -143,16 +146,16 @@ fn Draft.say_farewells(edit self) {
   idle = @trunk.tale.people.filter(person => @is_idle(person))
   if idle.is_empty() { return }
   if idle.all(person => @has_come_along(person)) {
-    sentence = "Here <party> said goodbye, having come quite far enough."
-    @add(tell_of(idle, sentence), idle.map(person => :moves(person, :wayside)))
+    sentence = "Here <who> said goodbye, having come quite far enough."
+    @add(phrase(sentence, idle), idle.map(person => :moves(person, :wayside)))
   } else {
-    @add(tell_of(idle, "<party> said goodbye to the whole business, and stayed put."), [])
+    @add(phrase("<who> said goodbye to the whole business, and stayed put.", idle), [])
   }
 }
 
-// Whether they've come some way, and are with the hero if there is one.
+// Whether they've come some way, and are with the protagonist if she has a place.
 fn Draft.has_come_along(self, person: Person) -> Bool {
-  here = @so_far.place_of(@hero())
+  here = @so_far.place_of(@protagonist())
   @so_far.has_traveled(person) and (here is none or here == @so_far.place_of(person))
 }
 
@@ -178,33 +181,33 @@ fn Draft.travel(edit self) {
   }
 
   for (from, to), party in parties {
-    sentence = "<party> {@journey(party, from, to)}."
-    @add(tell_of(party, sentence), party.map(person => :moves(person, to)))
+    sentence = "<who> {@journey(party, from, to)}."
+    @add(phrase(sentence, party), party.map(person => :moves(person, to)))
   }
 }
 
 // The last arm for each place takes nothing for granted.
 fn Draft.journey(self, party: [Person], from: Place, to: Place) -> Str {
-  has_lead = party.any(person => @lead() == person)
+  has_hero = party.any(person => @hero_player() == person)
   has_villain = party.any(person => @is_villain(person))
   match (from, to) {
-    (_, :home) if has_lead and @is_empty_handed(party) => "lost heart, and turned back to <home>"
-    (_, :home) if has_lead => "turned for home, and came at last to <home>"
+    (_, :home) if has_hero and @is_empty_handed(party) => "lost heart, and turned back to <home>"
+    (_, :home) if has_hero => "turned for home, and came at last to <home>"
     (_, :home) if not has_villain and @is_help_coming(party) =>
       "hurried off to <home>, to say that help was coming"
     (_, :home) => "made for <home> by the shortest way"
 
-    (:home, :road) if has_lead => "set out along <road> before anyone could give advice"
-    (:home, :road) if not has_villain and @hero_keeps_to([:road]) =>
+    (:home, :road) if has_hero => "set out along <road> before anyone could give advice"
+    (:home, :road) if not has_villain and @protagonist_keeps_to([:road]) =>
       "could not bear the waiting in <home>, and caught up by a short cut"
     (:lair, :road)
       if @is_empty_handed(party) and party.all(person => @so_far.has_traveled(person)) =>
         "slipped out of <lair>, and went back down <road> to think again"
-    (:wayside, :road) if @hero_keeps_to([:road, :lair]) =>
+    (:wayside, :road) if @protagonist_keeps_to([:road, :lair]) =>
       "could not stop wondering how it would all end, and came hurrying after"
     (_, :road) => "took to <road>, and did not stop to explain"
 
-    (_, :lair) if has_lead => "followed <road> to its end, and walked straight into <lair>"
+    (_, :lair) if has_hero => "followed <road> to its end, and walked straight into <lair>"
     (:road, :lair) if party.all(person => @so_far.has_been(person, :lair)) =>
       "thought better of the whole thing, and went back to <lair>"
     (_, :lair) => "made for <lair> by the shortest way"
@@ -213,11 +216,13 @@ fn Draft.journey(self, party: [Person], from: Place, to: Place) -> Str {
   }
 }
 
-// The hero is at one of these places, and isn't about to leave for any other.
-fn Draft.hero_keeps_to(self, places: [Place]) -> Bool {
-  hero = @hero()
-  places.any(place => @so_far.meets(:at(hero, place)))
-    and not @wants.any(need => need is :at(person, to) and person == hero and not places.has(to))
+// The protagonist is at one of these places, and isn't about to leave for any other.
+fn Draft.protagonist_keeps_to(self, places: [Place]) -> Bool {
+  protagonist = @protagonist()
+  places.any(place => @so_far.meets(:at(protagonist, place)))
+    and not @wants.any(
+      need => need is :at(person, to) and person == protagonist and not places.has(to)
+    )
 }
 
 // The party doesn't have the prize, and it has never been won or else has been stolen again.
@@ -231,7 +236,7 @@ fn Draft.is_empty_handed(self, party: [Person]) -> Bool {
 // The hero is still away, these messengers don't have the prize, and it hasn't just been safe at
 // home.
 fn Draft.is_help_coming(self, party: [Person]) -> Bool {
-  if not @hero_keeps_to([:road, :wayside, :lair]) { return false }
+  if not @protagonist_keeps_to([:road, :wayside, :lair]) { return false }
   holder = @so_far.holder_of(@trunk.tale.prize()) else return true
   was_home = @trunk.history().meets(:at(holder, :home)) or @so_far.meets(:at(holder, :home))
   not party.has(holder) and (@is_villain(holder) or not was_home)
@@ -245,10 +250,9 @@ fn Draft.meet_strangers(edit self) {
     if not @so_far.meets(:stranger(person)) { continue }
 
     place = @meeting_place(person)
-    lead = if @lead() is some(hero) and @so_far.meets(:known(hero)) { hero } else { none }
-    arrival = @arrival(@role_of(person), place, lead)
-    var pieces = phrase(arrival, person, lead)
-    if arrival.ends_with(",") { pieces.push(:plain(" who {@branch.tale.excuse}.")) }
+    arrival = @arrival(@role_of(person), place)
+    ending = if arrival.gives_excuse { ", who {@branch.tale.excuse}." } else { "." }
+    pieces = phrase(arrival.template, [person], @hero_player()) + [Piece.plain(ending)]
     @add(pieces, [:moves(person, place)])
   }
 }
@@ -269,30 +273,38 @@ fn Draft.role_of(self, player: Person) -> Person {
     else panic("only players are wanted")
 }
 
-// How the role's player comes into the story. Words that end in a comma go on with the excuse.
-fn Draft.arrival(self, role: Person, place: Place, lead: Person?) -> Text {
-  stay = "Meanwhile <who.introduced> came to stay in <home>."
-  at_lair = "Now at <lair> there was <who.introduced>."
-  if place is :lair and @branch.lives_at_lair(role) { return at_lair }
-  hero = lead else return match place {
-    :home => stay
-    :lair => "To <lair> came <who.introduced>,"
-    :road | :wayside => "Along <road> came <who.introduced>,"
+// The ways in which a stranger comes into the story.
+table Arrival   | gives_excuse: Bool | template: Str {
+  stays         | false              | "Meanwhile <who.introduced> came to stay in <home>"
+  watches_road  | false              | "Meanwhile <who.introduced> came to stay in <home>, and heard so much about <hero> that <who.they> took to watching the road"
+  is_at_lair    | false              | "Now at <lair> there was <who.introduced>"
+  comes_to_lair | true               | "To <lair> came <who.introduced>"
+  follows_hero  | true               | "Behind <hero> came <who.introduced>"
+  comes_along   | true               | "Along <road> came <who.introduced>"
+  falls_in      | true               | "On the way <hero> fell in with <who.introduced>"
+  waits         | false              | "Meanwhile <who.introduced> was waiting beside <road>, in the hope of company"
+}
+
+// How the role's player comes to be at this place.
+fn Draft.arrival(self, role: Person, place: Place) -> Arrival {
+  if place is :lair and @branch.lives_at_lair(role) { return :is_at_lair }
+  if @hero_player() is some(hero) and @so_far.place_of(hero) is some(hero_at) {
+    has_moved = @trunk.history().place_of(hero) is some(start) and hero_at != start
+    return match place {
+      :home if has_moved or hero_at != :home => :watches_road
+      :home => :stays
+      :lair if hero_at == :lair and @branch.follows_hero_to_lair(role) => :follows_hero
+      :lair => :is_at_lair
+      :road | :wayside if has_moved or hero_at == :road => :falls_in
+      :road | :wayside => :waits
+    }
   }
 
-  now = @so_far.place_of(hero)
-  has_moved = @trunk.history().place_of(hero) is some(start) and now != start
+  // There's no hero in the story for the stranger to meet.
   match place {
-    :home if has_moved or now != :home => "Meanwhile <who.introduced> came to stay in <home>, and "
-      + "heard so much about <lead> that <who.they> took to watching the road."
-    :home => stay
-    :lair if now == :lair and @branch.follows_hero_to_lair(role) =>
-      "Behind <lead> came <who.introduced>,"
-    :lair => at_lair
-    :road | :wayside if has_moved or now == :road =>
-      "On the way <lead> fell in with <who.introduced>,"
-    :road | :wayside =>
-      "Meanwhile <who.introduced> was waiting beside <road>, in the hope of company."
+    :home => :stays
+    :lair => :comes_to_lair
+    :road | :wayside => :comes_along
   }
 }
 
@@ -308,7 +320,7 @@ fn Draft.find_things(edit self) {
     when = if last_finder is none { "Soon after" } else { later }
     who = if last_finder == person { "<who.they>" } else { "<who>" }
     sentence = "{when}, {hiding_place(thing.kind)}, {who} found <what.introduced>."
-    @add(phrase(sentence, person, what: thing), [:gets(person, thing)])
+    @add(phrase(sentence, [person], what: thing), [:gets(person, thing)])
     last_finder = person
   }
 }
@@ -321,12 +333,4 @@ table hiding_place(kind: Str) -> Str {
   "pipe"   => "in last year's crow's nest"
   "mirror" => "at the bottom of a puddle"
   else     => "under a hedge"
-}
-
-// The gardener's own sentence, in which <party> stands for all of these people.
-fn tell_of(party: [Person], template: Str) -> List<Piece> {
-  var roster = Roster {}
-  for i, person in party { roster.people["{i}"] = person }
-  slots = roster.people.map((key, _) => "<{key}>").join(" and ")
-  parse(template.replace("<party>", slots), roster)
 }
