@@ -1,59 +1,71 @@
 // Reads and checks the lines of a tale's file that come before its first event.
-import ./events { Deed }
+import ./declarations { Declarations }
 import ./layout { Fault, Label, Line }
-import ./people { Character, Part, Person, Pronouns }
 import ./tales { Tale }
-import ./things { Item, Thing }
-import ./words { Backdrop, Roster }
+import ./words { Setting }
 
 const max_name_size = 12
-const max_people = 7
-const max_things = 12
 const max_heading_chars = 300
 
-pub data Heading {
-  facts: Map<Label, Text> = Map(),
-  roster: Roster = Roster {},
-  deeds: Map<Text, Frozen<Deed>> = Map(),
-  key_lines: Map<Text, Int> = Map(),  // where each key is declared
-}
+pub data Heading { name: Text, title: Text, excuse: Text, setting: Setting, declared: Declarations }
 
+// The lines that a heading has once at most.
+type Facts = Map<Label, Line>
+
+// Of several faults, one in a line's form is found first, then one in a declaration, then a name
+// that's spelled out, and then something missing. But declarations need the tale's name.
 pub fn read(lines: [Line], growing: [Tale]) -> Heading {
-  var heading = Heading {}
+  var facts = Facts(), declaring = List<Line>()
   for line in lines {
-    label = line.label else fail line.fault(
-      "Before the first event, a line has to begin with a label such as title: or person:."
-    )
-    if label is :needs | :then {
-      fail line.fault("A {label.name}: line belongs under an event.")
+    label = checked_label(line)
+    if label is :person | :object | :deed {
+      declaring.push(line)
+      continue
     }
 
-    if line.text.char_count() > max_heading_chars {
-      fail line.fault(
-        "A heading line can have {max_heading_chars} characters at most, after its label."
-      )
-    }
-
-    if line.text.has('<') {
-      fail line.fault("Slots don't work in a heading line, so it can't have a <.")
-    }
-
-    if label is :person | :object | :deed { continue }
-    if heading.facts.has(label) { fail line.fault("There's a {label.name}: line already.") }
+    if facts.has(label) { fail line.fault("There's a {label.name}: line already.") }
     if line.text.is_empty() { fail line.fault("The {label.name}: line is empty.") }
     if label is :tale { check_name(line, growing) }
-    heading.facts[label] = line.text
+    facts[label] = line
   }
 
-  tale = heading.fact(:tale)
-  for line in lines {
-    if line.label == :person { heading.declare_person(line, tale) }
-    if line.label == :object { heading.declare_thing(line, tale) }
-    if line.label == :deed { heading.declare_deed(line, tale) }
+  name = required(facts, :tale)
+  declared = declarations.read(declaring, name)
+  for retold in retold_words(facts, declared) { retold.check() }
+  title = required(facts, :title)
+  setting = Setting {
+    home: required(facts, :home),
+    road: required(facts, :road),
+    lair: required(facts, :lair),
+    trouble: required(facts, :trouble),
+    mending: required(facts, :mending),
   }
 
-  for line in lines { heading.check_names_in(line) }
-  heading
+  declared.check_leads()
+  excuse = facts.get(:excuse)?.text else "had nothing better to do"
+  Heading { name, title, excuse, setting, declared }
+}
+
+// Checks what every line of a heading has in common, and returns its label.
+fn checked_label(line: Line) -> Label {
+  label = line.label else fail line.fault(
+    "Before the first event, a line has to begin with a label such as title: or person:."
+  )
+  if label is :needs | :then {
+    fail line.fault("A {label.name}: line belongs under an event.")
+  }
+
+  if line.text.char_count() > max_heading_chars {
+    fail line.fault(
+      "A heading line can have {max_heading_chars} characters at most, after its label."
+    )
+  }
+
+  if line.text.has('<') {
+    fail line.fault("Slots don't work in a heading line, so it can't have a <.")
+  }
+
+  label
 }
 
 fn check_name(line: Line, growing: [Tale]) {
@@ -67,140 +79,45 @@ fn check_name(line: Line, growing: [Tale]) {
   }
 }
 
-fn Heading.declare_person(edit self, line: Line, tale: Str) {
-  [key, part_name, pronoun, known_as, calling] = line.columns()
-    else fail line.fault("Write a person as: person: KEY | PART | she or he | NAME | CALLING")
-  @declare_key(key, line)
-  part = Part.from_name(part_name) else fail line.fault(
-    "\"{part_name}\" isn't a part. Write hero, rival, elder, friend or wayfarer."
-  )
-  pronouns = Pronouns.from_name(pronoun) else fail line.fault(
-    "{words.capitalized(known_as)} has to be she or he, and not \"{pronoun}\"."
-  )
-  if part is :hero | :rival and @player_of(part) is some(first) {
-    fail line.fault(
-      "{words.capitalized(known_as)} can't be the {part.name}, since {first.known_as} is already."
-    )
-  }
-
-  if @roster.people.any((_, other) => words.is_same_name(other.known_as, known_as)) {
-    fail line.fault("Two people are called {known_as}.")
-  }
-
-  if @roster.people.size == max_people {
-    fail line.fault(
-      "{words.capitalized(known_as)} is one too many. A tale can have {max_people} people at most."
-    )
-  }
-
-  @roster.people[key] = Frozen.of(Character { key, tale, part, pronouns, known_as, calling })
+fn required(facts: Facts, label: Label) -> Text {
+  facts.get(label)?.text else fail Fault { line: 1, message: "The {label.name}: line is missing." }
 }
 
-fn Heading.declare_thing(edit self, line: Line, tale: Str) {
-  [key, kind, known_as, introduction] = line.columns()
-    else fail line.fault("Write an object as: object: KEY | KIND | NAME | INTRODUCTION")
-  @declare_key(key, line)
-  if kind.has(' ') {
-    fail line.fault("The kind of {known_as} has to be one word.")
-  }
+// Words that a graft tells as they're written, whoever is gone from it or was never there.
+data Retold { line: Int, text: Str, banned_names: List<Str> }
 
-  thing = Frozen.of(Item { key, tale, kind, known_as, introduction })
-  if thing.is_prize() and @prize() is some(first) {
-    fail line.fault(
-      "{words.capitalized(known_as)} can't be the prize, since {first.known_as} is already."
-    )
-  }
-
-  if @roster.things.any((_, other) => words.is_same_name(other.known_as, known_as)) {
-    fail line.fault("Two objects are called {known_as}.")
-  }
-
-  if @roster.things.size == max_things {
-    fail line.fault(
-      "{words.capitalized(known_as)} is one too many. A tale can have {max_things} objects at most."
-    )
-  }
-
-  @roster.things[key] = thing
-}
-
-fn Heading.declare_deed(edit self, line: Line, tale: Str) {
-  [key, known_as] = line.columns() else fail line.fault("Write a deed as: deed: KEY | NAME")
-  @declare_key(key, line)
-  @deeds[key] = Frozen.of(Deed { key, tale, known_as })
-}
-
-fn Heading.declare_key(edit self, key: Str, line: Line) {
-  if not key.bytes.all(c => c is 'a'..='z' | '_') {
-    fail line.fault("The key \"{key}\" has to be lower-case letters and underscores.")
-  }
-
-  if Backdrop.from_name(key) is not none {
-    fail line.fault("\"{key}\" can't be a key, since <{key}> is a slot already.")
-  }
-
-  if @key_lines.get(key) is some(first) {
-    fail line.fault("The key \"{key}\" is used already, on line {first}.")
-  }
-
-  @key_lines[key] = line.number
-}
-
-// A graft tells these lines as they're written, whoever is gone from it or was never there. Only
-// names are let off: the places and the prize may be called after someone.
-fn Heading.check_names_in(self, line: Line) {
-  if line.label is some(:trouble | :mending | :excuse) {
-    check_omits(line, line.text, @roster.people.map((_, person) => person.known_as))
-    check_omits(line, line.text, @roster.things.map((_, thing) => thing.known_as))
-  }
-
-  if line.label is not some(:person | :object) { return }
-  key = line.columns()[0]
-  others = @roster.people.values().filter(other => other.key != key).map(other => other.known_as)
-  if @roster.people.get(key) is some(person) { check_omits(line, person.calling, others) }
-  if @roster.things.get(key) is some(thing) and not thing.is_prize() {
-    check_omits(line, thing.known_as, others)
-    check_omits(line, thing.introduction, others)
-  }
-}
-
-fn check_omits(line: Line, text: Str, names: [Text]) {
-  name = names.first_where(name => words.spells_out([:plain(text)], name)) else return
-  fail line.fault(
-    "This line spells out {name}, which a graft may have lost or never had. Reword it."
-  )
-}
-
-pub fn Heading.fact(self, label: Label) -> Text {
-  @facts.get(label) else fail Fault { line: 1, message: "The {label.name}: line is missing." }
-}
-
-fn Heading.player_of(self, part: Part) -> Person? {
-  @roster.people.values().first_where(person => person.part == part)
-}
-
-pub fn Heading.prize(self) -> Thing? {
-  @roster.things.values().first_where(thing => thing.is_prize())
-}
-
-pub fn Heading.check_leads(self) {
-  for part in [Part.hero, :rival] {
-    if @player_of(part) is none {
-      fail Fault { line: 1, message: "The tale has no {part.name}." }
+// In the order of their lines. The places, the prize and people's names are let off, since they may
+// be called after someone.
+fn retold_words(facts: Facts, declared: Declarations) -> List<Retold> {
+  roster = declared.roster
+  people = roster.people.map((_, person) => person.known_as[..])
+  things = roster.things.map((_, thing) => thing.known_as[..])
+  var all = List<Retold>()
+  for label, line in facts {
+    if label is :trouble | :mending | :excuse {
+      all.push(Retold { line: line.number, text: line.text, banned_names: people + things })
     }
   }
 
-  if @prize() is none { fail Fault { line: 1, message: "The tale has no prize." } }
+  for key, person in roster.people {
+    others = people.filter(name => name != person.known_as)
+    all.push(Retold { line: declared.key_lines[key], text: person.calling, banned_names: others })
+  }
+
+  for key, thing in roster.things {
+    if thing.is_prize() { continue }
+    for text in [thing.known_as[..], thing.introduction[..]] {
+      all.push(Retold { line: declared.key_lines[key], text, banned_names: people })
+    }
+  }
+
+  all.sorted_by(retold => retold.line)
 }
 
-pub fn Heading.check_all_appear(self, people: [Person], things: [Thing]) {
-  for key, line in @key_lines {
-    if @roster.people.get(key) is some(person) and not people.has(person) {
-      fail Fault { line, message: "{words.capitalized(person.known_as)} never appears." }
-    }
-
-    if @roster.things.get(key) is some(thing) and not things.has(thing) {
-      fail Fault { line, message: "{words.capitalized(thing.known_as)} never appears." }
-    }
+fn Retold.check(self) {
+  name = @banned_names.first_where(name => words.spells_out([:plain(@text)], name)) else return
+  fail Fault {
+    line: @line,
+    message: "This line spells out {name}, which a graft may have lost or never had. Reword it.",
   }
 }

@@ -6,7 +6,6 @@ import ./layout { Fault }
 import ./passages
 import ./stories { Story }
 import ./tales { Tale }
-import ./words { Setting }
 
 const min_events = 2
 const max_events = 15
@@ -20,17 +19,6 @@ pub fn read(contents: [u8], growing: [Tale]) -> Tale {
   }
 
   heading = headings.read(lines[..starts.first() else lines.size], growing)
-  name = heading.fact(:tale)
-  title = heading.fact(:title)
-  setting = Setting {
-    home: heading.fact(:home),
-    road: heading.fact(:road),
-    lair: heading.fact(:lair),
-    trouble: heading.fact(:trouble),
-    mending: heading.fact(:mending),
-  }
-
-  heading.check_leads()
   if starts.size < min_events {
     fail Fault { line: 1, message: "A tale needs at least {min_events} events." }
   }
@@ -49,19 +37,21 @@ pub fn read(contents: [u8], growing: [Tale]) -> Tale {
       passages.find_spelled_out(heading, event)
     }
 
-    if (slip else flaws.explain(all, event, setting)) is some(why) { fail lines[start].fault(why) }
+    if (slip else flaws.explain(all, event, heading.setting)) is some(why) {
+      fail lines[start].fault(why)
+    }
+
     all.push(event)
   }
 
   people = events.people_in(all)
   things = events.things_in(all)
-  heading.check_all_appear(people, things)
-  story = Story.of(setting, all) else panic("each name and each event has been checked")
-  excuse = heading.facts.get(:excuse) else "had nothing better to do"
+  heading.declared.check_all_appear(people, things)
+  story = Story.of(heading.setting, all) else panic("each name and each event has been checked")
   Tale {
-    name,
-    title,
-    excuse,
+    name: heading.name,
+    title: heading.title,
+    excuse: heading.excuse,
     people,
     things,
     telling: Frozen.of(story),

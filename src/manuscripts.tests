@@ -1,4 +1,5 @@
 import ./helpers { after_planting, bell, comb, combs_last_line, edited, fault_with, tale_in }
+import ./words
 
 test "blank lines, comments, extra spaces and Windows line ends are harmless" {
   expect tale_in(edited(bell, [("\n", each("\r\n", "\n\n# event: No\n", " \n\t"))]))

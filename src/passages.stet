@@ -2,8 +2,8 @@
 import ./events { Consequence, Event, Need, Place }
 import ./flaws
 import ./headings { Heading }
-import ./layout { Label, Line }
-import ./words
+import ./layout { Line }
+import ./words { Backdrop }
 
 const max_words_chars = 5000
 
@@ -40,12 +40,12 @@ pub fn read(top: Line, body: [Line], heading: Heading) -> Event {
     fail top.fault("An event's words can have {max_words_chars.with_commas()} characters at most.")
   }
 
-  pieces = words.parse(text, heading.roster) catch e {
+  pieces = words.parse(text, heading.declared.roster) catch e {
     if not e.is_closed {
       fail top.fault("The slot <{e.slot.first_bytes(20)} has no closing >.")
     }
 
-    fail top.fault(flaws.explain_slot(e.slot, heading.roster))
+    fail top.fault(flaws.explain_slot(e.slot, heading.declared.roster))
   }
 
   Event.of(top.text, needs, consequences, pieces)
@@ -54,12 +54,12 @@ pub fn read(top: Line, body: [Line], heading: Heading) -> Event {
 fn read_need(heading: Heading, line: Line, item: Str) -> Need {
   match item.words().list() {
     [who, "at", place] =>
-      :at(find(heading.roster.people, who, "person", line), read_place(place, line))
+      :at(find(heading.declared.roster.people, who, "person", line), read_place(place, line))
     [who, "has", what] => :has(
-      find(heading.roster.people, who, "person", line),
-      find(heading.roster.things, what, "object", line),
+      find(heading.declared.roster.people, who, "person", line),
+      find(heading.declared.roster.things, what, "object", line),
     )
-    ["after", deed] => :after(find(heading.deeds, deed, "deed", line))
+    ["after", deed] => :after(find(heading.declared.deeds, deed, "deed", line))
     else => fail line.fault(
       "\"{item}\" isn't a need. Write PERSON at PLACE, PERSON has OBJECT or after DEED."
     )
@@ -69,14 +69,14 @@ fn read_need(heading: Heading, line: Line, item: Str) -> Need {
 fn read_consequence(heading: Heading, line: Line, item: Str) -> Consequence {
   match item.words().list() {
     [who, "at", place] =>
-      :moves(find(heading.roster.people, who, "person", line), read_place(place, line))
+      :moves(find(heading.declared.roster.people, who, "person", line), read_place(place, line))
     [who, "has", what] => :gets(
-      find(heading.roster.people, who, "person", line),
-      find(heading.roster.things, what, "object", line),
+      find(heading.declared.roster.people, who, "person", line),
+      find(heading.declared.roster.things, what, "object", line),
     )
-    [who, "gone"] if heading.roster.people.get(who) is some(person) => :leaves(person)
-    [what, "gone"] if heading.roster.things.get(what) is some(thing) => :spends(thing)
-    ["did", deed] => :does(find(heading.deeds, deed, "deed", line))
+    [who, "gone"] if heading.declared.roster.people.get(who) is some(person) => :leaves(person)
+    [what, "gone"] if heading.declared.roster.things.get(what) is some(thing) => :spends(thing)
+    ["did", deed] => :does(find(heading.declared.deeds, deed, "deed", line))
     [key, "gone"] => fail line.fault("No person or object has the key \"{key}\".")
     else => fail line.fault(
       "\"{item}\" isn't a consequence. Write PERSON at PLACE, PERSON has OBJECT, PERSON gone, "
@@ -96,22 +96,24 @@ fn read_place(name: Str, line: Line) -> Place {
 
 // A branch never includes an opening, so it relies on this of whichever one it grows on.
 pub fn find_unintroduced(heading: Heading, opening: Event) -> Text? {
-  for key, person in heading.roster.people {
+  for key, person in heading.declared.roster.people {
     if person.part is :hero | :rival and not opening.needs.has(:stranger(person)) {
       return "The first event has to introduce {person.known_as}, the {person.part.name}, with "
         + "<{key}.introduced>."
     }
   }
 
-  prize = try heading.prize()
+  prize = try heading.declared.roster.things.values().first_where(thing => thing.is_prize())
   if opening.needs.has(:unseen(prize)) { return none }
   "The first event has to introduce {prize.known_as}, the prize, with <{prize.key}.introduced>."
 }
 
 pub fn find_spelled_out(heading: Heading, event: Event) -> Text? {
-  slots = heading.roster.people.map((key, person) => (key, person.known_as))
-    + heading.roster.things.map((key, thing) => (key, thing.known_as))
-    + [Label.home, :road, :lair].map(place => ("{place.name}", heading.facts[place]))
+  slots = heading.declared.roster.people.map((key, person) => (key, person.known_as))
+    + heading.declared.roster.things.map((key, thing) => (key, thing.known_as))
+    + [Backdrop.home, :road, :lair].map(
+      place => ("{place.name}", "{heading.setting.describe(place)}")
+    )
   (key, name) = try slots.first_where(((_, name)) => words.spells_out(event.words, name))
   "The words spell out {name}, which couldn't be recast. Write <{key}> instead."
 }
