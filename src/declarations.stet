@@ -18,8 +18,8 @@ data Member { sort: Sort, known_as: Text, lead: Lead? }
 
 pub type Declarations {
   pub readonly roster: Roster = Roster {},
-  pub readonly deeds: Map<Text, Frozen<Deed>> = Map(),
   pub readonly key_lines: Map<Text, Int> = Map(),  // where each key is declared
+  deeds: Map<Text, Frozen<Deed>> = Map(),
   members: List<Member> = [],
 }
 
@@ -109,6 +109,19 @@ fn Declarations.admit(edit self, take newcomer: Member, line: Line) {
   }
 
   @members.push(newcomer)
+}
+
+// This and the next two look up a key that the line uses.
+pub fn Declarations.person(self, key: Str, line: Line) -> Person {
+  @roster.people.get(key) else fail line.fault("No person has the key \"{key}\".")
+}
+
+pub fn Declarations.thing(self, key: Str, line: Line) -> Thing {
+  @roster.things.get(key) else fail line.fault("No object has the key \"{key}\".")
+}
+
+pub fn Declarations.deed(self, key: Str, line: Line) -> Frozen<Deed> {
+  @deeds.get(key) else fail line.fault("No deed has the key \"{key}\".")
 }
 
 pub fn Declarations.check_leads(self) {

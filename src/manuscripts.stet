@@ -1,6 +1,6 @@
-// Reads a tale from the file in which it's written. README.md gives the layout.
+// Reads a tale from the file in which it's written. README.md gives the layout. Every check on
+// the way fails with a layout.Fault, so the first fault found is the one that's told.
 import ./events { Event }
-import ./flaws
 import ./headings
 import ./layout { Fault }
 import ./passages
@@ -29,19 +29,8 @@ pub fn read(contents: [u8], growing: [Tale]) -> Tale {
 
   var all = List<Event>()
   for i, start in starts {
-    event =
-      passages.read(lines[start], lines[start + 1..starts.get(i + 1) else lines.size], heading)
-    slip = if i == 0 {
-      passages.find_unintroduced(heading, event)
-    } else {
-      passages.find_spelled_out(heading, event)
-    }
-
-    if (slip else flaws.explain(all, event, heading.setting)) is some(why) {
-      fail lines[start].fault(why)
-    }
-
-    all.push(event)
+    body = lines[start + 1..starts.get(i + 1) else lines.size]
+    all.push(passages.read(lines[start], body, heading, all))
   }
 
   people = events.people_in(all)
