@@ -60,16 +60,11 @@ fn candidates_for(trunk: Trunk, branch: Branch, wants: [Need], role: Person) -> 
 }
 
 fn can_play(trunk: Trunk, player: Person, branch: Branch, wants: [Need], role: Person) -> Bool {
-  so_far = trunk.history()
-
-  // Nobody is introduced twice, and nobody plays who is gone or was never given a place.
-  if trunk.has_met(player) and (wants.has(:stranger(role)) or not so_far.meets(:known(player))) {
-    return false
-  }
-
+  if is_ruled_out_by_meeting(trunk, player, wants, role) { return false }
   if role.part == player.part { return true }
   if player.part is :hero | :rival { return false }
 
+  so_far = trunk.history()
   match role.part {
     :hero => player.part is :friend and so_far.is_gone(trunk.tale.player_of(:hero))
     // A new rival has to be someone whom we know, and has to earn the role by stealing the prize.
@@ -78,6 +73,13 @@ fn can_play(trunk: Trunk, player: Person, branch: Branch, wants: [Need], role: P
       and wants.has(:has(role, branch.tale.prize()))
     :elder | :friend | :wayfarer => true
   }
+}
+
+// Whether having been met keeps the player from the role. Nobody is introduced twice, and nobody
+// plays who is gone or was never given a place.
+pub fn is_ruled_out_by_meeting(trunk: Trunk, player: Person, wants: [Need], role: Person) -> Bool {
+  trunk.has_met(player)
+    and (wants.has(:stranger(role)) or not trunk.history().meets(:known(player)))
 }
 
 // An object that the branch starts with is replaced if its user has one of that kind to spare.

@@ -82,41 +82,40 @@ pub fn prunings_of(whole: Branch) -> List<Branch> {
   prunings
 }
 
-// The needs that the branch doesn't see to by itself, and so brings to the join.
-pub fn Branch.wants(self) -> List<Need> {
-  var wanted = List<Need>(), past = List<Consequence>()
-  for event in @events() {
-    for need in event.needs {
-      if not past.any(step => settles(step, need)) { wanted.push_unique(need) }
-    }
+// What a branch brings to a join.
+pub data Demands {
+  wants: List<Need>,  // the needs that it doesn't see to by itself
 
-    past.extend(event.consequences)
-  }
-
-  wanted
+  // The first need that the event left out saw to, and that the kept events before it rule out. No
+  // bridge can supply it, since a bridge comes before the whole branch.
+  gap: Need?,
 }
 
-// The needs that the event left out saw to, and that the kept events before them rule out. No
-// bridge can supply one, since it comes before the whole branch.
-pub fn Branch.gaps(self) -> List<Need> {
-  if @left_out is none { return [] }
-  var gaps = List<Need>(), wanted = List<Need>(), so_far = History { past: [] }
+pub fn Branch.demands(self) -> Demands {
+  var wants = List<Need>(), gap: Need? = none, so_far = History { past: [] }
   for event in @events() {
     for need in event.needs {
-      if so_far.past.any(step => settles(step, need)) {
-        if not so_far.meets(need) { gaps.push_unique(need) }
-      } else if wanted.any(earlier => rules_out(earlier, need)) {
-        gaps.push_unique(need)
-      } else {
-        wanted.push_unique(need)
+      is_settled = so_far.past.any(step => settles(step, need))
+      if @left_out is not none and gap is none {
+        is_ruled_out = if is_settled {
+          not so_far.meets(need)
+        } else {
+          wants.any(earlier => rules_out(earlier, need))
+        }
+
+        if is_ruled_out { gap = need }
       }
+
+      if not is_settled { wants.push_unique(need) }
     }
 
     so_far.past.extend(event.consequences)
   }
 
-  gaps
+  Demands { wants, gap }
 }
+
+pub fn Branch.wants(self) -> List<Need> { @demands().wants }
 
 // Whether something has to happen between the two needs.
 fn rules_out(earlier: Need, later: Need) -> Bool {

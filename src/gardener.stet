@@ -2,7 +2,7 @@
 import ./auditions
 import ./bridges { lacks_nothing }
 import ./castings { Casting }
-import ./cuts { Branch, Trunk }
+import ./cuts { Branch, Demands, Trunk }
 import ./events { Event, Need }
 import ./people { Person }
 import ./stories { Story }
@@ -60,12 +60,11 @@ pub fn graft(trunk: Trunk, branch: Branch) -> Graft {
   castings = auditions.castings(trunk, branch) catch e { fail Refusal.nobody_to_play(e.role) }
 
   // There can be over a hundred castings, so what they share is worked out once.
-  own_wants = branch.wants()
-  gaps = branch.gaps()
+  demands = branch.demands()
   present = roll_call(events.people_in(trunk.events()), events.things_in(trunk.events()))
   var refusals = List<Refusal>()
   for casting in castings {
-    return join(trunk, branch, casting, own_wants, gaps, present) catch refusal {
+    return join(trunk, branch, casting, demands, present) catch refusal {
       refusals.push(refusal)
       continue
     }
@@ -92,20 +91,20 @@ fn roll_call(people: [Person], things: [Thing]) -> List<Piece> {
     + things.map(thing => Piece.thing(thing, :mentioned))
 }
 
-// `own_wants` and `gaps` are the branch's, and `present` is the roll call of the trunk.
+// `demands` are the branch's, and `present` is the roll call of the trunk.
 fn join(
   trunk: Trunk,
   branch: Branch,
   casting: Casting,
-  own_wants: [Need],
-  gaps: [Need],
+  demands: Demands,
   present: [Piece],
 ) -> Graft {
-  wants = wants_of(own_wants, casting)
+  wants = wants_of(demands.wants, casting)
   bridge = bridges.draft(trunk, branch, casting, wants)
   var so_far = trunk.history()
   if bridge is some(drafted) { so_far.past.extend(drafted.event.consequences) }
-  unmet = wants_of(gaps, casting) + wants.filter(need => not so_far.meets(need))
+  var unmet = wants.filter(need => not so_far.meets(need))
+  if demands.gap is some(gap) { unmet.insert(0, casting.recast_need(gap)) }
 
   // A missing deed is named first, since it rules the branch out whatever else is mended.
   if unmet.min_by(need => need is not :after(_)) is some(need) { fail Refusal.missing(need) }

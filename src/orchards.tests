@@ -178,6 +178,6 @@ test "a branch has a gap just if no opening would suit it" (seed: u64) {
   set_time_limit(120s)
   var rng = random.new(seed)
   for branch in every_branch_of(manuscripts.read(made_up(edit rng, "one"), [])) {
-    expect branch.gaps().is_empty() == could_be_told(branch)
+    expect (branch.demands().gap is none) == could_be_told(branch)
   }
 }

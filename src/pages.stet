@@ -1,6 +1,7 @@
 // What the storyteller sees. Each page is whole lines of text.
 import unicode
 import unicode/wrapping
+import ./auditions
 import ./bridges
 import ./cuts { Branch, Trunk }
 import ./events { Consequence, Need, Place }
@@ -138,8 +139,7 @@ fn why_so_few(trunk: Trunk, branch: Branch, role: Person) -> Text {
     if so_far.is_gone(person) {
       text.add(" {words.capitalized(person.known_as)} is gone.")
     } else if person.part == role.part
-        and trunk.has_met(person)
-        and (branch.wants().has(:stranger(role)) or not so_far.meets(:known(person))) {
+        and auditions.is_ruled_out_by_meeting(trunk, person, branch.wants(), role) {
       text.add(" {words.capitalized(person.known_as)} has been met already.")
     }
   }
