@@ -12,7 +12,11 @@ import ./words { Piece }
 // Any more, and the gardener would be telling the story and not joining it.
 pub const max_sentences = 3
 
-pub data Bridge { event: Event, sentence_count: Int }
+pub data Bridge {
+  event: Event?,  // none if there's nothing to add
+  sentence_count: Int,
+  unmet: List<Need>,  // the wants that it couldn't supply
+}
 
 type Draft {
   scene: Scene,
@@ -43,10 +47,10 @@ spec fn is_companion(past: [Consequence], person: Person) -> Bool {
       and any place: Place { place != :home and past.has(:moves(person, place)) })
 }
 
-// Supplies what it can of `wants`, and returns none if it has nothing to add. It never wins the
-// prize for the hero or makes up a deed, since that is a tale's own work.
-pub fn draft(trunk: Trunk, branch: Branch, casting: Casting, wants: [Need]) -> Bridge? {
-  claim if lacks_nothing(trunk.history().past, casting, wants) { result is none }
+// Supplies what it can of `wants`. It never wins the prize for the hero or makes up a deed, since
+// that is a tale's own work.
+pub fn draft(trunk: Trunk, branch: Branch, casting: Casting, wants: [Need]) -> Bridge {
+  claim if lacks_nothing(trunk.history().past, casting, wants) { result.event is none }
 
   var bridge = Draft { scene: Scene { trunk, branch, casting, wants, so_far: trunk.history() } }
   bridge.steal_prize()
@@ -54,11 +58,12 @@ pub fn draft(trunk: Trunk, branch: Branch, casting: Casting, wants: [Need]) -> B
   bridge.travel()
   bridge.meet_strangers()
   bridge.find_things()
-  if bridge.sentences.is_empty() { return none }
+  Bridge { event: bridge.event(), sentence_count: bridge.sentences.size, unmet: bridge.missing() }
+}
 
-  pieces = bridge.sentences.join([Piece.plain(" ")])
-  event = Event.of("The bridge", bridge.needs, bridge.consequences, pieces)
-  Bridge { event, sentence_count: bridge.sentences.size }
+fn Draft.event(self) -> Event? {
+  if @sentences.is_empty() { return none }
+  Event.of("The bridge", @needs, @consequences, @sentences.join([Piece.plain(" ")]))
 }
 
 fn Draft.add(edit self, sentence: [Piece], consequences: [Consequence]) {

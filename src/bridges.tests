@@ -253,8 +253,9 @@ test "an excuse is told as it was written, even if it looks like a slot" {
   branch = Branch { tale: Tale { ..Native.jug.tale(), excuse: "thought 2 < <who>" }, first: 4 }
   with_hero = Casting().with_player(who("suri"), who("maren")) else panic("Maren is free")
   casting = with_hero.with_player(who("ambrose"), who("pike")) else panic("Pike is free")
-  bridge = draft(trunk, branch, casting, [:at(who("pike"), :road)]) else panic("Pike is missing")
-  expect words.render(bridge.event.words, trunk.tale.story().setting)
+  bridge =
+    draft(trunk, branch, casting, [:at(who("pike"), :road)]).event else panic("Pike is missing")
+  expect words.render(bridge.words, trunk.tale.story().setting)
     == "On the way Maren fell in with a one-legged heron called Pike, who thought 2 < <who>."
 }
 
@@ -287,9 +288,9 @@ test "a stranger is introduced before finding anything, even an object of a new 
 // The words that supply these wants just after the bell's opening, whatever the branch wants.
 fn supplying(wants: [Need]) -> Text {
   trunk = Trunk { tale: Native.bell.tale(), last: 1 }
-  bridge =
-    draft(trunk, Branch { tale: Native.jug.tale(), first: 2 }, Casting(), wants) else return ""
-  words.render(bridge.event.words, trunk.tale.story().setting)
+  bridge = draft(trunk, Branch { tale: Native.jug.tale(), first: 2 }, Casting(), wants).event
+    else return ""
+  words.render(bridge.words, trunk.tale.story().setting)
 }
 
 test "a second finder is named" {

@@ -8,7 +8,6 @@ import ./people { Person }
 import ./stories { Story }
 import ./tales { Tale }
 import ./things { Thing }
-import ./words { Piece }
 
 pub type Refusal =
   | same_tale
@@ -58,13 +57,10 @@ pub fn graft(trunk: Trunk, branch: Branch) -> Graft {
 
   if trunk.tale == branch.tale { fail Refusal.same_tale }
   castings = auditions.castings(trunk, branch) catch e { fail Refusal.nobody_to_play(e.role) }
-
-  // There can be over a hundred castings, so what they share is worked out once.
-  demands = branch.demands()
-  present = roll_call(events.people_in(trunk.events()), events.things_in(trunk.events()))
+  joint = Joint(trunk, branch)
   var refusals = List<Refusal>()
   for casting in castings {
-    return join(trunk, branch, casting, demands, present) catch refusal {
+    return joint.join(casting) catch refusal {
       refusals.push(refusal)
       continue
     }
@@ -85,39 +81,48 @@ fn wants_of(own_wants: [Need], casting: Casting) -> List<Need> {
   own_wants.map(need => casting.recast_need(need))
 }
 
-// A slot for each of these people and objects.
-fn roll_call(people: [Person], things: [Thing]) -> List<Piece> {
-  people.map(person => Piece.person(person, :named))
-    + things.map(thing => Piece.thing(thing, :mentioned))
+// Where a trunk and a branch meet. There can be over a hundred castings to try there, so it holds
+// what they share.
+type Joint {
+  trunk: read Trunk,
+  branch: read Branch,
+  demands: Demands,
+  people_met: List<Person>,
+  things_seen: List<Thing>,
 }
 
-// `demands` are the branch's, and `present` is the roll call of the trunk.
-fn join(
-  trunk: Trunk,
-  branch: Branch,
-  casting: Casting,
-  demands: Demands,
-  present: [Piece],
-) -> Graft {
-  wants = wants_of(demands.wants, casting)
-  bridge = bridges.draft(trunk, branch, casting, wants)
-  var so_far = trunk.history()
-  if bridge is some(drafted) { so_far.past.extend(drafted.event.consequences) }
-  var unmet = wants.filter(need => not so_far.meets(need))
-  if demands.gap is some(gap) { unmet.insert(0, casting.recast_need(gap)) }
-
-  // A missing deed is named first, since it rules the branch out whatever else is mended.
-  if unmet.min_by(need => need is not :after(_)) is some(need) { fail Refusal.missing(need) }
-  everyone = present + roll_call(casting.players.values(), casting.props.values())
-  if stories.find_shared_name(everyone) is some(name) { fail Refusal.shared_name(name) }
-  if bridge is some(drafted) and drafted.sentence_count > bridges.max_sentences {
-    fail Refusal.too_far(drafted.sentence_count)
+fn Joint.new(trunk: Trunk, branch: Branch) -> Joint {
+  Joint {
+    trunk,
+    branch,
+    demands: branch.demands(),
+    people_met: events.people_in(trunk.events()),
+    things_seen: events.things_in(trunk.events()),
   }
+}
 
-  var all = copy trunk.events()
-  if bridge is some(drafted) { all.push(drafted.event) }
-  all.append(branch.events().map(event => casting.recast(event)))
-  story = Story.of(trunk.tale.story().setting, all)
+fn Joint.join(self, casting: Casting) -> Graft {
+  bridge = bridges.draft(@trunk, @branch, casting, wants_of(@demands.wants, casting))
+  if @first_missing(casting, bridge.unmet) is some(need) { fail Refusal.missing(need) }
+  if @shared_name(casting) is some(name) { fail Refusal.shared_name(name) }
+  if bridge.sentence_count > bridges.max_sentences { fail Refusal.too_far(bridge.sentence_count) }
+
+  var all = copy @trunk.events()
+  if bridge.event is some(event) { all.push(event) }
+  all.append(@branch.events().map(event => casting.recast(event)))
+  story = Story.of(@trunk.tale.story().setting, all)
     else panic("a branch that has all it wants holds together")
-  Graft { trunk, branch, casting, bridge: bridge?.event, story }
+  Graft { trunk: @trunk, branch: @branch, casting, bridge: bridge.event, story }
+}
+
+// A missing deed is named first, since it rules the branch out whatever else is mended.
+fn Joint.first_missing(self, casting: Casting, unmet: [Need]) -> Need? {
+  unmet.first_where(need => need is :after(_))
+    else @demands.gap.map(gap => casting.recast_need(gap))
+    else unmet.first()
+}
+
+fn Joint.shared_name(self, casting: Casting) -> Text? {
+  stories.find_shared_name(@people_met + casting.players.values())
+    else stories.find_shared_name(@things_seen + casting.props.values())
 }

@@ -1,8 +1,8 @@
 // A story is a run of events that holds together. Tales and grafts are both told from one.
 import ./events { Consequence, Event, Need }
 import ./history { History, can_happen, got_last, is_gain, is_in_hand, is_met }
-import ./people { Person }
-import ./things { Thing }
+import ./people { Character, Person }
+import ./things { Item, Thing }
 import ./words { Piece, Setting }
 
 pub type Story { pub readonly setting: Setting, pub readonly events: List<Event> }
@@ -153,40 +153,38 @@ spec fn has_no_namesakes(pieces: [Piece]) -> Bool {
   }
 }
 
-// Returns a name that two people share, or two objects.
-pub fn find_shared_name(pieces: [Piece]) -> Text? {
-  claim (result is none) == has_no_namesakes(pieces)
+// A person or an object.
+pub trait Named { name(self) -> Str }
 
-  var people = Map<Text, Person>(), things = Map<Text, Thing>()
-  for at, piece in pieces {
-    invariant every done in pieces[..at] {
-      if done is :person(person, _) { people.get(words.name_key(person.known_as)) == person }
-    }
+pub Character is Named {
+  fn name(self) -> Str { @known_as }
+}
 
-    invariant every done in pieces[..at] {
-      if done is :thing(thing, _) { things.get(words.name_key(thing.known_as)) == thing }
-    }
+pub Item is Named {
+  fn name(self) -> Str { @known_as }
+}
 
-    invariant every key, person in people {
-      key == words.name_key(person.known_as)
-        and any done in pieces { done is :person(named, _) and named == person }
+spec fn are_named_apart<T: Named + Equal + Copy + Owned>(all: [Frozen<T>]) -> Bool {
+  every a in all {
+    every b in all {
+      a == b or words.name_key(a.name()) != words.name_key(b.name())
     }
+  }
+}
 
-    invariant every key, thing in things {
-      key == words.name_key(thing.known_as)
-        and any done in pieces { done is :thing(named, _) and named == thing }
-    }
+// Returns a name that two of these share. The same one may be listed many times.
+pub fn find_shared_name<T: Named + Equal + Copy + Owned>(all: [Frozen<T>]) -> Text? {
+  claim (result is none) == are_named_apart(all)
 
-    // A long name's key is slow to work out, so that's done once and not for each slot.
-    if piece is :person(person, _) and not people.any((_, seen) => seen == person) {
-      first = people.get_or_insert(words.name_key(person.known_as), person)
-      if first != person { return person.known_as }
-    }
+  var by_key = Map<Text, Frozen<T>>()
+  for at, next in all {
+    invariant every done in all[..at] { by_key.get(words.name_key(done.name())) == done }
+    invariant every key, seen in by_key { key == words.name_key(seen.name()) and all.has(seen) }
 
-    if piece is :thing(thing, _) and not things.any((_, seen) => seen == thing) {
-      first = things.get_or_insert(words.name_key(thing.known_as), thing)
-      if first != thing { return thing.known_as }
-    }
+    // A long name's key is slow to work out, so that's done once for each.
+    if by_key.any((_, seen) => seen == next) { continue }
+    first = by_key.get_or_insert(words.name_key(next.name()), next)
+    if first != next { return next.name() }
   }
 
   none
@@ -202,8 +200,16 @@ pub fn Story.of(setting: Setting, all: [Event]) -> Story? {
     if not is_possible(all[..i], event) { return none }
   }
 
-  if find_shared_name(all.flat_map(event => event.words)) is not none { return none }
+  if has_namesakes(all.flat_map(event => event.words)) { return none }
   Story { setting, events: all }
+}
+
+fn has_namesakes(pieces: [Piece]) -> Bool {
+  claim result == not has_no_namesakes(pieces)
+
+  people = pieces.filter_map(piece => if piece is :person(person, _) { person } else { none })
+  things = pieces.filter_map(piece => if piece is :thing(thing, _) { thing } else { none })
+  find_shared_name(people) is not none or find_shared_name(things) is not none
 }
 
 fn is_possible(earlier: [Event], event: Event) -> Bool {
