@@ -260,46 +260,55 @@ fn provides_for(event: Event, step: Consequence) -> Bool {
   }
 }
 
-fn find_misspoken(so_far: History, event: Event) -> Int? {
-  // Searching all the earlier words for each use of an object would be slow in a long event.
-  var takings = List<Piece>()
-  for at, piece in event.words {
-    invariant has_same_takers(takings, event.words[..at])
+// What an event's words have done with objects so far. Searching all the earlier words for each
+// slot would be slow in a long event.
+data Recap { introduced: List<Thing> = [], takings: List<Piece> = [] }
 
-    if not may_say(so_far, event, event.words[..at], takings, piece) { return at }
-    if piece is :thing(_, :taken(_)) { takings.push(piece) }
+spec fn Recap.sums_up(self, said: [Piece]) -> Bool {
+  every thing: Thing {
+    @introduced.has(thing) == said.has(:thing(thing, :introduced))
+      and last_taking(@takings, thing) == last_taking(said, thing)
+  }
+}
+
+fn find_misspoken(so_far: History, event: Event) -> Int? {
+  var recap = Recap {}
+  for at, piece in event.words {
+    invariant recap.sums_up(event.words[..at])
+
+    if not may_say(so_far, event, at, recap) { return at }
+    if piece is :thing(thing, :introduced) { recap.introduced.push(thing) }
+    if piece is :thing(_, :taken(_)) { recap.takings.push(piece) }
   }
 
   none
 }
 
-spec fn has_same_takers(takings: [Piece], said: [Piece]) -> Bool {
-  every thing: Thing { last_taking(takings, thing) == last_taking(said, thing) }
-}
+// Whether the piece at this position in the event's words can come after those before it.
+fn may_say(so_far: History, event: Event, at: Int, recap: Recap) -> Bool {
+  claim if recap.sums_up(event.words[..at]) {
+    result == fits(so_far.past, event, event.words[..at], event.words[at])
+  }
 
-fn may_say(so_far: History, event: Event, said: [Piece], takings: [Piece], piece: Piece) -> Bool {
-  claim if has_same_takers(takings, said) { result == fits(so_far.past, event, said, piece) }
-
-  match piece {
+  match event.words[at] {
     :person(person, _) => not so_far.is_gone(person)
     :thing(thing, handling) => event.needs_thing(thing) and match handling {
       :introduced => event.needs.has(:unseen(thing)) and last_gain(event, thing) is not none
-      :mentioned => may_name(event, said, thing)
-      :taken(user) => may_name(event, said, thing) and may_take(event, user, thing)
-      :used(user) => may_use(event, takings, user, thing)
+      :mentioned => may_name(event, recap, thing)
+      :taken(user) => may_name(event, recap, thing) and may_take(event, user, thing)
+      :used(user) => holds_after(event, last_taking(recap.takings, thing), user, thing)
     }
     :plain(_) | :backdrop(_) | :capital => true
   }
 }
 
-fn may_name(event: Event, said: [Piece], thing: Thing) -> Bool {
-  said.has(:thing(thing, :introduced))
-    or event.needs.any(need => need is :has(_, held) and held == thing)
+fn may_name(event: Event, recap: Recap, thing: Thing) -> Bool {
+  recap.introduced.has(thing) or event.needs.any(need => need is :has(_, held) and held == thing)
 }
 
 // Whoever takes an object last in the words has to get it last in the consequences.
 fn may_take(event: Event, user: Person, thing: Thing) -> Bool {
-  if not may_use(event, event.words, user, thing) {
+  if not holds_after(event, last_taking(event.words, thing), user, thing) {
     return event.consequences.has(:gets(user, thing))
   }
 
@@ -310,13 +319,14 @@ fn last_gain(event: Event, thing: Thing) -> Consequence? {
   event.consequences.last_where(step => step is :gets(_, gotten) and gotten == thing)
 }
 
-fn may_use(event: Event, said: [Piece], user: Person, thing: Thing) -> Bool {
-  taking = last_taking(said, thing) else return event.needs.has(:has(user, thing))
+// Whether the user has the object after this taking of it, or as the event begins if there's none.
+fn holds_after(event: Event, taking: Piece?, user: Person, thing: Thing) -> Bool {
+  if taking is none { return event.needs.has(:has(user, thing)) }
   taking == :thing(thing, :taken(user))
 }
 
-fn last_taking(said: [Piece], thing: Thing) -> Piece? {
-  said.last_where(piece => piece is :thing(taken, :taken(_)) and taken == thing)
+fn last_taking(pieces: [Piece], thing: Thing) -> Piece? {
+  pieces.last_where(piece => piece is :thing(taken, :taken(_)) and taken == thing)
 }
 
 // Returns one paragraph for each event.
