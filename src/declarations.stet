@@ -1,7 +1,9 @@
 // The people, objects and deeds that a tale's heading declares.
 import ./events { Deed }
 import ./layout { Fault, Line }
+import ./names
 import ./people { Character, Part, Person, Pronouns }
+import ./sentences
 import ./things { Item, Thing }
 import ./words { Backdrop, Roster }
 
@@ -46,7 +48,7 @@ fn Declarations.declare_person(edit self, line: Line, tale: Str) {
     "\"{part_name}\" isn't a part. Write hero, rival, elder, friend or wayfarer."
   )
   pronouns = Pronouns.from_name(pronoun) else fail line.fault(
-    "{words.capitalized(known_as)} has to be she or he, and not \"{pronoun}\"."
+    "{sentences.capitalized(known_as)} has to be she or he, and not \"{pronoun}\"."
   )
   @admit(Member { sort: :people, known_as, lead: Lead.from_name(part.name) }, line)
   @roster.people[key] = Frozen.of(Character { key, tale, part, pronouns, known_as, calling })
@@ -94,17 +96,17 @@ fn Declarations.admit(edit self, take newcomer: Member, line: Line) {
   Member { sort, known_as, lead } = newcomer
   if lead is some(wanted) and @members.first_where(member => member.lead == wanted) is some(first) {
     fail line.fault(
-      "{words.capitalized(known_as)} can't be the {wanted.name}, since {first.known_as} is already."
+      "{sentences.capitalized(known_as)} can't be the {wanted.name}, since {first.known_as} is already."
     )
   }
 
-  if @members.any(member => member.sort == sort and words.is_same_name(member.known_as, known_as)) {
+  if @members.any(member => member.sort == sort and names.is_same_name(member.known_as, known_as)) {
     fail line.fault("Two {sort.name} are called {known_as}.")
   }
 
   if @members.count(member => member.sort == sort) == sort.limit {
     fail line.fault(
-      "{words.capitalized(known_as)} is one too many. A tale can have {sort.limit} {sort.name} at most."
+      "{sentences.capitalized(known_as)} is one too many. A tale can have {sort.limit} {sort.name} at most."
     )
   }
 
@@ -135,11 +137,11 @@ pub fn Declarations.check_leads(self) {
 pub fn Declarations.check_all_appear(self, people: [Person], things: [Thing]) {
   for key, line in @key_lines {
     if @roster.people.get(key) is some(person) and not people.has(person) {
-      fail Fault { line, message: "{words.capitalized(person.known_as)} never appears." }
+      fail Fault { line, message: "{sentences.capitalized(person.known_as)} never appears." }
     }
 
     if @roster.things.get(key) is some(thing) and not things.has(thing) {
-      fail Fault { line, message: "{words.capitalized(thing.known_as)} never appears." }
+      fail Fault { line, message: "{sentences.capitalized(thing.known_as)} never appears." }
     }
   }
 }

@@ -3,6 +3,7 @@ import ./events { Consequence, Event, Need }
 import ./history { History }
 import ./pages
 import ./people { Person }
+import ./sentences
 import ./stories
 import ./things { Thing }
 import ./words { Handling, Roster, Setting }
@@ -14,7 +15,7 @@ pub fn explain(earlier: [Event], event: Event, setting: Setting) -> Text? {
     :unmet(need) => why_unmet(so_far, need, setting)
     :misspoken(at) => match event.words[at] {
       :thing(thing, handling) => why_misspoken(so_far, event, thing, handling)
-      :person(person, _) => "{words.capitalized(person.known_as)} is gone."
+      :person(person, _) => "{sentences.capitalized(person.known_as)} is gone."
       :plain(_) | :backdrop(_) | :capital => panic("plain words and places always fit")
     }
     :unlisted(step) => "The then: line says that {pages.outcome(step, setting)}, but "
@@ -65,11 +66,10 @@ fn why_misspoken(so_far: History, event: Event, thing: Thing, handling: Handling
   match handling {
     :introduced => "The words introduce {name}, but the then: line gives it to nobody."
     :mentioned => "The words name {name} before they introduce it."
-    :taken(user) =>
-      "{words.capitalized(user.known_as)} takes {name}, so it has to have been introduced, and the "
-        + "then: line has to give it to each taker, ending with the last."
+    :taken(user) => "{sentences.capitalized(user.known_as)} takes {name}, so it has to have been introduced, and the "
+      + "then: line has to give it to each taker, ending with the last."
     :used(user) =>
-      "{words.capitalized(user.known_as)} uses {name} without having it, or having taken it."
+      "{sentences.capitalized(user.known_as)} uses {name} without having it, or having taken it."
   }
 }
 

@@ -1,6 +1,7 @@
 // Reads and checks the lines of a tale's file that come before its first event.
 import ./declarations { Declarations }
 import ./layout { Fault, Label, Line }
+import ./names { Spelling }
 import ./tales { Tale }
 import ./words { Setting }
 
@@ -115,7 +116,7 @@ fn retold_words(facts: Facts, declared: Declarations) -> List<Retold> {
 }
 
 fn Retold.check(self) {
-  name = @banned_names.first_where(name => words.spells_out([:plain(@text)], name)) else return
+  name = @banned_names.first_where(name => Spelling(name).is_in(@text)) else return
   fail Fault {
     line: @line,
     message: "This line spells out {name}, which a graft may have lost or never had. Reword it.",

@@ -8,7 +8,7 @@ import ./people { Character, Person }
 import ./session { Session }
 import ./tales { Tale }
 import ./things { Item, Thing }
-import ./words { Roster }
+import ./words { Handling, Piece, Roster, Setting }
 
 pub const bell: Str = embed "tales/bell.tale"
 pub const ember: Str = embed "tales/ember.tale"
@@ -122,4 +122,24 @@ pub fn everyone() -> Roster {
 pub fn written(title: Str, needs: [Need], consequences: [Consequence], text: Str) -> Event {
   pieces = words.parse(text, everyone()) catch e { panic("a test has the bad slot {e.slot}") }
   Event.of(title, needs, consequences, pieces)
+}
+
+pub fn parsed(template: Str) -> List<Piece> { words.parse(template, everyone()) }
+
+// The template with its slots filled in.
+pub fn told(template: Str) -> Text {
+  setting = Setting {
+    home: "Gullhaven",
+    road: "the salt road",
+    lair: "the Salt House",
+    trouble: "the tide was out",
+    mending: "the tide came in",
+  }
+
+  words.render(parsed(template), setting)
+}
+
+// Returns what the words do with the last object in them.
+pub fn handling_in(template: Str) -> Handling? {
+  parsed(template).filter_map(piece => if piece is :thing(_, how) { how } else { none }).last()
 }

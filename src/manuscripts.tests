@@ -1,5 +1,5 @@
 import ./helpers { after_planting, bell, comb, combs_last_line, edited, fault_with, tale_in }
-import ./words
+import ./sentences
 
 test "blank lines, comments, extra spaces and Windows line ends are harmless" {
   expect tale_in(edited(bell, [("\n", each("\r\n", "\n\n# event: No\n", " \n\t"))]))
@@ -128,7 +128,7 @@ test "the trouble, the mending and the excuse spell out no person or object, but
   (number, label) = each((6, "trouble"), (7, "mending"), (8, "excuse"))
   file = edited(comb, [("sail turned\n", "sail turned\nexcuse: was bored\n")])
   name = each("Wren", "Lord Hush", "Dob", "the wind comb", "the shears")
-  expect fault_with(file, [("{label}:", "{label}: {words.capitalized(name)},")])
+  expect fault_with(file, [("{label}:", "{label}: {sentences.capitalized(name)},")])
     == "{number}: This line spells out {name}, which a graft may have lost or never had. Reword it."
   expect fault_with(file, [("{label}:", "{label}: in Millbrook, Dobbin")]) == "none"
 }

@@ -5,8 +5,9 @@ import ./auditions
 import ./bridges
 import ./cuts { Branch, Trunk }
 import ./events { Consequence, Need, Place }
-import ./people { Person }
 import ./gardener { Graft, Refusal }
+import ./people { Person }
+import ./sentences
 import ./tales { Tale }
 import ./words { Setting }
 
@@ -63,7 +64,7 @@ pub fn cut(trunk: Trunk, donors: [Tale]) -> Text {
   last_event = trunk.events()[trunk.last - 1]
   var page = "You cut {trunk.tale.title} after event {trunk.last}, \"{last_event.title}\".\n"
   for person in trunk.tale.people {
-    page.add(paragraph("{words.capitalized(person.known_as)} {standing(trunk, person)}.", "  "))
+    page.add(paragraph("{sentences.capitalized(person.known_as)} {standing(trunk, person)}.", "  "))
   }
 
   prospects = gardener.prospects(trunk, donors)
@@ -100,12 +101,12 @@ pub fn new_graft(number: Int, graft: Graft) -> Text {
   var page = "The join takes.\n"
   for role, player in graft.casting.players {
     playing = if player == role { "comes as a guest" } else { "plays {role.known_as}" }
-    page.add("  {words.capitalized(player.known_as)} {playing}, the {role.part.name}.\n")
+    page.add("  {sentences.capitalized(player.known_as)} {playing}, the {role.part.name}.\n")
   }
 
   for thing, prop in graft.casting.props {
     if prop != thing {
-      page.add("  {words.capitalized(prop.known_as)} will stand in for {thing.known_as}.\n")
+      page.add("  {sentences.capitalized(prop.known_as)} will stand in for {thing.known_as}.\n")
     }
   }
 
@@ -137,10 +138,10 @@ fn why_so_few(trunk: Trunk, branch: Branch, role: Person) -> Text {
   var text = ""
   for person in trunk.tale.people {
     if so_far.is_gone(person) {
-      text.add(" {words.capitalized(person.known_as)} is gone.")
+      text.add(" {sentences.capitalized(person.known_as)} is gone.")
     } else if person.part == role.part
         and auditions.is_ruled_out_by_meeting(trunk, person, branch.wants(), role) {
-      text.add(" {words.capitalized(person.known_as)} has been met already.")
+      text.add(" {sentences.capitalized(person.known_as)} has been met already.")
     }
   }
 

@@ -2,6 +2,7 @@
 // a graft only by what's printed about it.
 import ./events
 import ./helpers { all_people, all_things, ask, paragraphs_in, unwrapped }
+import ./sentences
 import ./session { Session }
 import ./tales { Native }
 import ./things { Thing }
@@ -147,7 +148,7 @@ test "when nobody can play a role, the refusal says what keeps the obvious playe
       page = unwrapped(ask(edit visit, "graft {branch.tale.name} {branch.first}"))
       (_, some(rest)) = page.cut_text("Nobody is free to play ") else continue
       role = person_called(rest.cut(',').0)
-      player = words.capitalized(root.player_of(role.part).known_as)
+      player = sentences.capitalized(root.player_of(role.part).known_as)
       refusal_count += 1
       expect events.people_in(branch.events()).has(role)
       if standings.contains("{player} is gone.") {

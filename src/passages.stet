@@ -4,6 +4,7 @@ import ./events { Consequence, Event, Need, Place }
 import ./flaws
 import ./headings { Heading }
 import ./layout { Line }
+import ./names { Spelling }
 import ./words { Backdrop, Roster }
 
 const max_words_chars = 5000
@@ -122,7 +123,8 @@ fn check_spells_nothing_out(top: Line, event: Event, heading: Heading) {
     + roster.things.map((key, thing) => (key[..], thing.known_as[..]))
     + [Backdrop.home, :road, :lair].map(place => (place.name, heading.setting.describe(place)))
   for (key, name) in slots {
-    if words.spells_out(event.words, name) {
+    spelling = Spelling(name)
+    if event.words.any(piece => piece is :plain(text) and spelling.is_in(text)) {
       fail top.fault("The words spell out {name}, which couldn't be recast. Write <{key}> instead.")
     }
   }

@@ -1,6 +1,7 @@
 // A story is a run of events that holds together. Tales and grafts are both told from one.
 import ./events { Consequence, Event, Need }
 import ./history { History, can_happen, got_last, is_gain, is_in_hand, is_met }
+import ./names
 import ./people { Character, Person }
 import ./things { Item, Thing }
 import ./words { Piece, Setting }
@@ -144,10 +145,10 @@ spec fn has_no_namesakes(pieces: [Piece]) -> Bool {
   every piece in pieces {
     every other in pieces {
       (if piece is :person(a, _) and other is :person(b, _) and a != b {
-        words.name_key(a.known_as) != words.name_key(b.known_as)
+        names.name_key(a.known_as) != names.name_key(b.known_as)
       })
         and (if piece is :thing(a, _) and other is :thing(b, _) and a != b {
-          words.name_key(a.known_as) != words.name_key(b.known_as)
+          names.name_key(a.known_as) != names.name_key(b.known_as)
         })
     }
   }
@@ -167,7 +168,7 @@ pub Item is Named {
 spec fn are_named_apart<T: Named + Equal + Copy + Owned>(all: [Frozen<T>]) -> Bool {
   every a in all {
     every b in all {
-      a == b or words.name_key(a.name()) != words.name_key(b.name())
+      a == b or names.name_key(a.name()) != names.name_key(b.name())
     }
   }
 }
@@ -178,12 +179,12 @@ pub fn find_shared_name<T: Named + Equal + Copy + Owned>(all: [Frozen<T>]) -> Te
 
   var by_key = Map<Text, Frozen<T>>()
   for at, next in all {
-    invariant every done in all[..at] { by_key.get(words.name_key(done.name())) == done }
-    invariant every key, seen in by_key { key == words.name_key(seen.name()) and all.has(seen) }
+    invariant every done in all[..at] { by_key.get(names.name_key(done.name())) == done }
+    invariant every key, seen in by_key { key == names.name_key(seen.name()) and all.has(seen) }
 
     // A long name's key is slow to work out, so that's done once for each.
     if by_key.any((_, seen) => seen == next) { continue }
-    first = by_key.get_or_insert(words.name_key(next.name()), next)
+    first = by_key.get_or_insert(names.name_key(next.name()), next)
     if first != next { return next.name() }
   }
 

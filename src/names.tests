@@ -1,6 +1,5 @@
 // Types one name in two ways, and tries them wherever names are compared.
 import ./helpers { after_planting, comb, combs_last_line, edited, fault_with, grafted }
-import ./words
 
 // Each has two forms that look alike.
 table Glyph       | usual: Str | other: Str {
@@ -45,7 +44,7 @@ test "two people have one name even if it's typed in two ways" {
 test "a name is spelled out however it's typed, and no other is" (start: Typing, end: Typing) {
   (name, typed) = both_ways(start, end)
   for declared in ["Dob", "the shears", "Millbrook"] {
-    for said in [typed, words.capitalized(typed)] {
+    for said in [typed, sentences.capitalized(typed)] {
       expect fault_with(comb, [(declared, name), ("were quiet.", "were quiet. {said} left.")])
         .starts_with("33: The words spell out")
     }
