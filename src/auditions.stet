@@ -66,9 +66,9 @@ fn can_play(trunk: Trunk, player: Person, branch: Branch, wants: [Need], role: P
 
   so_far = trunk.history()
   match role.part {
-    :hero => player.part is :friend and so_far.is_gone(trunk.tale.player_of(:hero))
+    :hero => player.part is :friend and so_far.is_gone(trunk.tale.hero())
     // A new rival has to be someone whom we know, and has to earn the role by stealing the prize.
-    :rival => so_far.is_gone(trunk.tale.player_of(:rival))
+    :rival => so_far.is_gone(trunk.tale.rival())
       and so_far.meets(:known(player))
       and wants.has(:has(role, branch.tale.prize()))
     :elder | :friend | :wayfarer => true

@@ -48,9 +48,13 @@ test "the hero and the rival keep their own roles, and have understudies only on
         for role, player in casting.players {
           if role.part == player.part { continue }
           expect player.part is not :hero | :rival
-          if role.part is :hero | :rival { expect at_cut.is_gone(tale.player_of(role.part)) }
-          if role.part is :hero { expect player.part is :friend }
-          if role.part is :rival { expect at_cut.place_of(player) is not none }
+          if role.part is :hero {
+            expect at_cut.is_gone(tale.hero()) and player.part is :friend
+          }
+
+          if role.part is :rival {
+            expect at_cut.is_gone(tale.rival()) and at_cut.place_of(player) is not none
+          }
         }
       }
     }
@@ -105,7 +109,8 @@ test "an earlier object of the kind is passed over if its user doesn't have it" 
 
 test "two friends can't be played by one" {
   donor = crowded("two")
-  expect best_keys(tale_in(comb), 2, donor, 3) fails NobodyToPlay { role: donor.player_of(:friend) }
+  friend = donor.player_of(:friend) else panic("it has two")
+  expect best_keys(tale_in(comb), 2, donor, 3) fails NobodyToPlay { role: friend }
 }
 
 test "someone who was introduced without a place isn't introduced again" {

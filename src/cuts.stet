@@ -49,7 +49,7 @@ pub fn Branch.follows_hero_to_lair(self, role: Person) -> Bool {
   earlier = @tale.story().events[..@left_out else (@first - 1)]
   at = earlier.find_last_where(event => event.consequences.has(:moves(role, :lair)))
     else return false
-  History.after(earlier[..at + 1]).meets(:at(@tale.player_of(:hero), :lair))
+  History.after(earlier[..at + 1]).meets(:at(@tale.hero(), :lair))
 }
 
 pub fn Trunk.has_met(self, person: Person) -> Bool {

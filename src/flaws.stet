@@ -49,10 +49,10 @@ fn why_unmet(so_far: History, need: Need, setting: Setting) -> Text {
   match need {
     :stranger(person) => "The words introduce {person.known_as}, who has appeared already."
     :unseen(thing) => "The words introduce {thing.known_as}, which has appeared already."
-    :known(person) => "The words name {person.known_as}, but {standing(so_far, person, setting)}."
-    :at(person, _) => "This event assumes that {pages.condition(need, setting)}, but {standing(so_far, person, setting)}."
-    :has(_, thing) =>
-      "This event assumes that {pages.condition(need, setting)}, but {keeping(so_far, thing)}."
+    :known(person) =>
+      "The words name {person.known_as}, but {where_person_is(so_far, person, setting)}."
+    :at(person, _) => "This event assumes that {pages.condition(need, setting)}, but {where_person_is(so_far, person, setting)}."
+    :has(_, thing) => "This event assumes that {pages.condition(need, setting)}, but {where_thing_is(so_far, thing)}."
     :after(deed) => "This event comes after {deed.known_as}, which no earlier event has done."
   }
 }
@@ -85,27 +85,28 @@ fn why_unlisted(so_far: History, event: Event, step: Consequence) -> Text {
 
 fn why_impossible(so_far: History, step: Consequence, setting: Setting) -> Text {
   match step {
-    :gets(person, thing) if so_far.meets(:known(person)) => keeping(so_far, thing)
-    :moves(person, _) | :leaves(person) | :gets(person, _) => standing(so_far, person, setting)
-    :spends(thing) => keeping(so_far, thing)
+    :gets(person, thing) if so_far.meets(:known(person)) => where_thing_is(so_far, thing)
+    :moves(person, _) | :leaves(person) | :gets(person, _) =>
+      where_person_is(so_far, person, setting)
+    :spends(thing) => where_thing_is(so_far, thing)
     :does(_) => panic("a deed can always be done")
   }
 }
 
 // Why an event can't touch an object that its needs leave out.
 fn unclaimed(so_far: History, thing: Thing) -> Text {
-  holder = so_far.holder_of(thing) else return keeping(so_far, thing)
+  holder = so_far.holder_of(thing) else return where_thing_is(so_far, thing)
   "the needs: line doesn't say that {holder.known_as} has {thing.known_as}"
 }
 
-fn standing(so_far: History, person: Person, setting: Setting) -> Text {
+fn where_person_is(so_far: History, person: Person, setting: Setting) -> Text {
   if so_far.is_gone(person) { return "{person.known_as} is gone" }
   place =
     so_far.place_of(person) else return "no then: line has given {person.known_as} a place yet"
   pages.condition(:at(person, place), setting)
 }
 
-fn keeping(so_far: History, thing: Thing) -> Text {
+fn where_thing_is(so_far: History, thing: Thing) -> Text {
   if so_far.holder_of(thing) is some(holder) { return "{holder.known_as} has {thing.known_as}" }
   "{thing.known_as} {if so_far.meets(:unseen(thing)) { "hasn't appeared yet" } else { "is gone" }}"
 }

@@ -17,14 +17,14 @@ pub data AlreadyGrowing { number: Int }
 
 pub fn Orchard.new() -> Orchard { Orchard { tales: tales.natives() } }
 
-// Adds the tale that's written in this file, after the others.
-pub fn Orchard.plant(edit self, file: [u8]) -> Tale {
+// Adds the tale that's written in a file with these contents, after the others.
+pub fn Orchard.plant(edit self, contents: [u8]) -> Tale {
   claim if fails { identical(self, old self) }
   claim if succeeds {
     @tales == old @tales + [result] and identical(@grafts, old @grafts)
   }
 
-  tale = manuscripts.read(file, @tales)
+  tale = manuscripts.read(contents, @tales)
   @tales.push(tale)
   tale
 }

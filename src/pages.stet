@@ -64,7 +64,9 @@ pub fn cut(trunk: Trunk, donors: [Tale]) -> Text {
   last_event = trunk.events()[trunk.last - 1]
   var page = "You cut {trunk.tale.title} after event {trunk.last}, \"{last_event.title}\".\n"
   for person in trunk.tale.people {
-    page.add(paragraph("{sentences.capitalized(person.known_as)} {standing(trunk, person)}.", "  "))
+    page.add(
+      paragraph("{sentences.capitalized(person.known_as)} {state_at_cut(trunk, person)}.", "  ")
+    )
   }
 
   prospects = gardener.prospects(trunk, donors)
@@ -82,7 +84,7 @@ pub fn cut(trunk: Trunk, donors: [Tale]) -> Text {
   page
 }
 
-fn standing(trunk: Trunk, person: Person) -> Text {
+fn state_at_cut(trunk: Trunk, person: Person) -> Text {
   so_far = trunk.history()
   if so_far.is_gone(person) { return "is gone" }
   if not trunk.has_met(person) { return "hasn't appeared yet" }

@@ -148,7 +148,8 @@ test "when nobody can play a role, the refusal says what keeps the obvious playe
       page = unwrapped(ask(edit visit, "graft {branch.tale.name} {branch.first}"))
       (_, some(rest)) = page.cut_text("Nobody is free to play ") else continue
       role = person_called(rest.cut(',').0)
-      player = sentences.capitalized(root.player_of(role.part).known_as)
+      obvious = root.player_of(role.part) else panic("each of the six has every part")
+      player = sentences.capitalized(obvious.known_as)
       refusal_count += 1
       expect events.people_in(branch.events()).has(role)
       if standings.contains("{player} is gone.") {

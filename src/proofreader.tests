@@ -89,8 +89,8 @@ fn is_true(saying: Saying, who: Person, joined: Graft) -> Bool {
   before = joined.trunk.history()
   after = History { past: before.past + steps }
   players = joined.casting.players
-  hero = players.get(joined.branch.tale.player_of(:hero)) else joined.trunk.tale.player_of(:hero)
-  rival = players.get(joined.branch.tale.player_of(:rival))
+  hero = players.get(joined.branch.tale.hero()) else joined.trunk.tale.hero()
+  rival = players.get(joined.branch.tale.rival())
   prize = joined.trunk.tale.prize()
   victim = before.holder_of(prize) else who
   keeper = after.holder_of(prize)
@@ -105,7 +105,7 @@ fn is_true(saying: Saying, who: Person, joined: Graft) -> Bool {
     :stole_back => is_thief and before.past.has(:gets(who, prize))
     :off_to_lair | :off_with_it => is_thief and before.place_of(victim) != :lair
     :depths => is_thief and before.place_of(victim) == :lair
-    :vacancy => is_thief and before.is_gone(joined.trunk.tale.player_of(:rival))
+    :vacancy => is_thief and before.is_gone(joined.trunk.tale.rival())
     :goodbye => trail(before, who).any(place => place != :home) and not players.values().has(who)
     :far_enough => has_come_far(before, who)
       and (before.place_of(hero) is none or before.place_of(hero) == was_at)

@@ -14,13 +14,13 @@ pub data Scene {
 }
 
 // Whoever plays the branch's hero, or none if the branch goes on without one.
-pub fn Scene.hero_player(self) -> Person? { @casting.players.get(@branch.tale.player_of(:hero)) }
+pub fn Scene.hero_player(self) -> Person? { @casting.players.get(@branch.tale.hero()) }
 
 // Whoever plays the branch's rival, or none if the branch goes on without one.
-pub fn Scene.rival_player(self) -> Person? { @casting.players.get(@branch.tale.player_of(:rival)) }
+pub fn Scene.rival_player(self) -> Person? { @casting.players.get(@branch.tale.rival()) }
 
 // The one whom a listener is following, even if the branch has no use for a hero.
-pub fn Scene.protagonist(self) -> Person { @hero_player() else @trunk.tale.player_of(:hero) }
+pub fn Scene.protagonist(self) -> Person { @hero_player() else @trunk.tale.hero() }
 
 pub fn Scene.role_of(self, player: Person) -> Person {
   @casting.players.keys().first_where(role => @casting.player(role) == player)

@@ -87,20 +87,22 @@ fn after_first_word(text: Str) -> Str {
   trimmed.trim_prefix(trimmed.words().first() else "").trim()
 }
 
-pub fn Session.plant(edit self, file: Str) -> Text {
+pub fn Session.plant(edit self, file_name: Str) -> Text {
   claim if fails { identical(self, old self) }
 
-  contents = files.load(file)
+  contents = files.load(file_name)
   tale = @orchard.plant(contents) catch fault {
-    fail Trouble { message: "{file}:{fault.line}: {printf.replace_control_chars(fault.message)}" }
+    fail Trouble {
+      message: "{file_name}:{fault.line}: {printf.replace_control_chars(fault.message)}",
+    }
   }
 
   "Planted {tale.name}: {tale.title}, {tale.length()} events.\n"
 }
 
-fn Session.save(self, name: Str, file: Str) -> Text {
+fn Session.save(self, name: Str, file_name: Str) -> Text {
   text = if name.to_int() is none { copy @find_tale(name).manuscript.value } else { @read(name) }
-  files.save(file, text)
+  files.save(file_name, text)
 }
 
 fn Session.read(self, name: Str) -> Text {

@@ -202,7 +202,7 @@ test "a bridge says goodbye to just those companions who would drop out of the s
 test "a bridge does no deed, loses nothing, and gives the prize only to the rival's player" {
   for joined in every_graft_on(each(Native.all).tale()) {
     steps = joined.bridge?.consequences else []
-    rival = joined.casting.players.get(joined.branch.tale.player_of(:rival))
+    rival = joined.casting.players.get(joined.branch.tale.rival())
     for step in steps {
       expect step is :moves(_, _) | :gets(_, _)
       if step is :gets(person, thing) and thing.is_prize() { expect rival == person }

@@ -29,9 +29,13 @@ pub fn Tale.story(self) -> read Story { @telling.value }
 
 pub fn Tale.length(self) -> Size { @story().events.size }
 
-pub fn Tale.player_of(self, part: Part) -> Person {
-  @people.first_where(person => person.part == part) else panic("every part is played")
+// The first to appear with this part. A planted tale may have none.
+pub fn Tale.player_of(self, part: Part) -> Person? {
+  @people.first_where(person => person.part == part)
 }
+
+pub fn Tale.hero(self) -> Person { @player_of(:hero) else panic("every tale has a hero") }
+pub fn Tale.rival(self) -> Person { @player_of(:rival) else panic("every tale has a rival") }
 
 pub fn Tale.prize(self) -> Thing {
   @things.first_where(thing => thing.is_prize()) else panic("every tale has a prize")

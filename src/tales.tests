@@ -1,3 +1,4 @@
+// These tests are about the six tales, and ask more of them than `plant` asks of others.
 import ./helpers { all_people, all_things }
 import ./history { History }
 
@@ -15,12 +16,12 @@ test "nobody and nothing belongs to two tales, or to none" {
   expect all_things().all(thing => natives().count(tale => tale.things.has(thing)) == 1)
 }
 
-// A branch never includes an opening, so it relies on this of whichever one it grows on.
+// A planted tale may open in another way, since a bridge can move people to where they're needed.
 test "every opening leaves the hero at home, and the prize in the rival's lair" {
   tale = each(Native.all).tale()
   opening = History.after(tale.story().events[..1])
-  rival = tale.player_of(:rival)
-  expect opening.meets(:at(tale.player_of(:hero), :home))
+  rival = tale.rival()
+  expect opening.meets(:at(tale.hero(), :home))
   expect opening.meets(:at(rival, :lair)) and opening.meets(:has(rival, tale.prize()))
 }
 

@@ -1,5 +1,6 @@
 #!/bin/sh
-# Tries the built program, $PROGRAM, with the fullest orchard there can be, and with a huge line.
+# Tries the built program, $PROGRAM, with every whole branch of the six tales on every cut of theirs,
+# and with a huge line.
 set -eu
 
 tales='bell ember spindle slate jug egg'
