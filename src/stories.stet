@@ -201,16 +201,24 @@ pub fn Story.of(setting: Setting, all: [Event]) -> Story? {
     if not is_possible(all[..i], event) { return none }
   }
 
-  if has_namesakes(all.flat_map(event => event.words)) { return none }
+  if has_namesakes(all) { return none }
   Story { setting, events: all }
 }
 
-fn has_namesakes(pieces: [Piece]) -> Bool {
-  claim result == not has_no_namesakes(pieces)
+fn has_namesakes(all: [Event]) -> Bool {
+  claim result == not has_no_namesakes(all.flat_map(event => event.words))
 
-  people = pieces.filter_map(piece => if piece is :person(person, _) { person } else { none })
-  things = pieces.filter_map(piece => if piece is :thing(thing, _) { thing } else { none })
+  people = all.flat_map(event => event.words.filter_map(piece => person_in(piece)))
+  things = all.flat_map(event => event.words.filter_map(piece => thing_in(piece)))
   find_shared_name(people) is not none or find_shared_name(things) is not none
+}
+
+fn person_in(piece: Piece) -> Person? {
+  if piece is :person(person, _) { person } else { none }
+}
+
+fn thing_in(piece: Piece) -> Thing? {
+  if piece is :thing(thing, _) { thing } else { none }
 }
 
 fn is_possible(earlier: [Event], event: Event) -> Bool {
