@@ -72,7 +72,6 @@
   line at its end. If the disk fails once a file is in place, `save` says `Saved FILE.` with a warning.
 - A person's name may spell out another person, as in `Wren's mother`. Nor are the titles of a tale
   and of its events, or a deed's name, searched for a spelled-out name.
-- An `event:`, `needs:` or `then:` line has no limit. A file of over 100 MB gets advice.
 - A faulty file gets one message, for the first fault found. A line that can't be understood, repeats
   something, is too long or is one too many is blamed itself. So is a heading line that spells out a
   name or has a `<`, and the declaration of someone who never appears. Anything wrong in an event's
@@ -80,4 +79,3 @@
 - Files on the command line don't answer `Planted …`, since the welcome lists them. One that is
   faulty or can't be read ends the program with status 1, before anything is printed on standard
   output.
-- With ten of the largest tales planted, `cut` answers within five seconds.

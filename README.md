@@ -1,17 +1,36 @@
 # The Orchard of Grafted Tales
 
-Cut one folk tale and graft another's ending onto it. A gardener gives the ending's roles to the
-opening's characters, adds a short bridge if something is missing, and tells you when a join won't
-take. There are six invented tales, and each one's first event can bear the other five endings.
-You can plant tales of your own beside them, and save the stories that grow.
+This is a terminal program for a storyteller who wants fresh material. You cut one folk tale, and
+graft another's ending onto it. A gardener gives the ending's roles to the opening's characters, adds
+a short bridge if something is missing, and tells you when a join won't take. It comes with six
+invented tales, and each one's first event can bear the other five endings. You can plant tales of
+your own beside them, and save the stories that grow.
 
-## Running it
+## Cutting, grafting and reading
 
-`stet build` writes the program to tmp/main. Run it and type commands, or pipe them in:
+Build the program with `stet build`, which writes it to tmp/main. Then run it and type commands, or
+pipe them in:
 
     printf 'cut spindle 4\ngraft jug 5\nread 1\n' | tmp/main
 
-Here the cat has been lost in the river, so the eel catcher takes her place:
+The program begins by listing its tales and commands. Then `cut spindle 4` keeps that tale's first
+four events, and shows how things stand and which endings would take there:
+
+    You cut The Town That Could Not Sleep after event 4, "The black river".
+      Mother Wick is in Nodding.
+      Doctor Tock is at the Clock Tower, with the sleep spindle.
+      Ilse is on the poppy road, with the whistle and the fishing line.
+      Thimble is gone.
+      Grebe is by the wayside.
+    These branches would take. A star means that no bridge is needed.
+      graft bell     5
+      graft ember    5
+      graft slate    5 or 6
+      graft jug      5
+      graft egg      5
+
+Next, `graft jug 5` attaches a branch, which is the jug's tale from event 5 to its end. Thimble the
+cat has been lost in the river, so Grebe the eel catcher plays the friend:
 
     The join takes.
       Ilse plays Suri, the hero.
@@ -24,6 +43,16 @@ Here the cat has been lost in the river, so the eel catcher takes her place:
       after. Soon after, at the bottom of a puddle, Ilse found a mirror of
       polished copper.
     To read the whole story, type: read 1
+
+Last, `read 1` prints that first graft as a whole story, which begins:
+
+    The Town That Could Not Sleep
+    =============================
+
+    In Nodding, sleep was spun fresh every evening on the sleep spindle, and a
+    midwife called Mother Wick took it round from door to door. But a clockmaker
+
+These are all the commands.
 
 | Command | What it does |
 |-|-|
@@ -96,10 +125,6 @@ message such as `comb.tale:33: The words spell out Dob, which couldn't be recast
 instead.` For a fault of the story, that's the number of the event's `event:` line, and for something
 that's missing it's 1. Mend it, and plant again.
 
-A line of the heading may have 300 characters after its label, and an event's words 5,000. These are
-Unicode code points as you write them, slots included. Each run of spaces or line breaks counts as
-one space, and those at either end don't count.
-
 ### The heading
 
 | Line | What it says |
@@ -121,19 +146,18 @@ in `Lord Hush's house`. Slots don't work in the heading, and no line of it may h
 A key is lower-case letters and underscores. It's used once in the file, means nothing in any other
 tale, and can't be home, road, lair, trouble or mending.
 
-A tale has at most 7 people and 12 objects, who all appear. No two people have the same name, and no
-two objects. There's exactly one hero, one rival and one prize, and the first event introduces all
-three. The other parts may be missing or repeated. If a branch needs a part that your tale lacks, its
-own character comes as a guest.
+Every person and object has to appear. No two people have the same name, and no two objects. There's
+exactly one hero, one rival and one prize, and the first event introduces all three. The other parts
+may be missing or repeated. If a branch needs a part that your tale lacks, its own character comes as
+a guest.
 
 A name is the same however it's typed, both here and where it's spelled out. Straight and curly
 quotes and apostrophes are alike, as are an accented letter's two encodings, and all kinds of space.
 
 ### The events
 
-There are 2 to 15. Each has its `event:` line, then a `needs:` and a `then:` line if it wants them,
-and then its words, which make one paragraph. No line of the words can begin with one of these
-labels, such as `home:`.
+Each event has its `event:` line, then a `needs:` and a `then:` line if it wants them, and then its
+words, which make one paragraph. No line of the words can begin with a label, such as `home:`.
 
 - `needs:` lists what has to be so as it begins: `wren at road`, `wren has comb` or `after promise`.
   The places are home, road, wayside and lair. Say who has each object that the event names or
@@ -168,86 +192,77 @@ One rule says where a sentence ends, both for who uses an object and for capital
 - `Mr.`, `Mrs.`, `Ms.`, `Dr.`, `St.`, `a.m.` and `p.m.`, as whole words, end nothing.
 - A slot that begins a sentence gets a capital, even behind opening quotes or brackets.
 
-The rule is simple, so it has limits.
-- Any other full stop before a space ends a sentence, as in `Prof.`, `P.M.`, `J. Smith` or `...`.
-  Those named before it are then forgotten, so an object may be put down to the wrong user. Reword it.
-- It misses the end of a sentence that closes with `p.m.` or `asleep!"`, and the start of a speech
-  in `<dob> said, "<hush> sleeps."` Write `<Hush>` there. Those named earlier still count, so an
-  object may need `by`, and it's up to you to name the right user.
-- It reads only your words, and not what fills a slot. The quotes that it knows are `"'“”‘’`.
+## Limits that an author can meet
 
-## What's proved, and what's tested
+### Size and speed
+
+- A tale has 2 to 15 events, and at most 7 people and 12 objects. Its file can't be over 100 MB.
+- A line of the heading may have 300 characters after its label, and an event's words 5,000. These
+  are Unicode code points as you write them, slots included. Each run of spaces or line breaks counts
+  as one space, and those at either end don't count. An `event:`, `needs:` or `then:` line has no
+  limit.
+- With ten of the largest tales planted, `cut` answers within five seconds. But very long accented
+  names, or very long `then:` lines, can take it past that.
+- `plant` waits on a named pipe that nobody writes to, and stopping it loses what you haven't saved.
+
+### How a file is read
+
+- A mistyped label in an event, such as `Then:`, is taken for words and printed in the story. A line
+  of words that begins with `#` is dropped as a comment. Neither gets a warning.
+- Case matters in a kind, so `Blade` is another kind than `blade`.
+- A name is found wherever it stands as whole words, so Don is spelled out by "Don't", and Will by
+  "Will it last?". A part of a name or a nickname isn't found, so "Hush" passes for Lord Hush.
+- Any full stop before a space ends a sentence, except in the abbreviations above. So `Prof.`,
+  `P.M.`, `J. Smith` and `...` all end one. Those named before it are then forgotten, and an object
+  may be put down to the wrong user. Reword it.
+- The rule for sentences misses the end of one that closes with `p.m.` or `asleep!"`, and the start
+  of a speech in `<dob> said, "<hush> sleeps."` Write `<Hush>` there. Those named earlier still
+  count, so an object may need `by`, and it's up to you to name the right user.
+- That rule reads only your words, and not what fills a slot. The quotes that it knows are `"'“”‘’`.
+
+### What's left to you
 
 The checks and proofs see only an event's slots and its `needs:` and `then:` lines. They don't see
-what the words between the slots mean, or the text that a slot brings in from the heading, such as
-`mending:`. So it's up to a tale's author that:
-- Neither the heading nor the words call anyone by a nickname or a part of a name, and a place, a
-  prize or a person that's named after someone still makes sense where they're gone or missing.
-- An object that's called "it", or is only mentioned or introduced, isn't used by the wrong person.
-- Nobody acts, and nothing is used, after the words of that same event have done away with them.
-- An event's `needs:` line lists all that its words rely on. Otherwise they may hint at an event that
-  you've left out, as "she came alone" would if you left out the friend's going.
+what the words between the slots mean, or the text that a slot brings in from the heading.
 
-Checked on every tale and every graft, by a check that's proved right and that no story can skip:
-- Once someone is gone or an object is used up, no later event names them.
-- Every event's needs are met, and each of its consequences is possible in its turn. Nobody who is
-  gone moves or gets anything, and an object is used up only while someone has it.
-- Where the words use an object, its user holds it at that point. If the words pass it on, nobody but
-  the last to take it can begin the next event with it. Working out who the user is from the sentence
-  is only tested, and has the limits given under "Sentences".
-- The words name an object only if someone began the event with it, or they have introduced it and
-  someone gets it in that event.
-- No two people in a story have the same name, and no two objects. Telling that two names are the
-  same, whatever their case and however they're typed, is only tested.
+- Events' titles, and pronouns outside slots, aren't recast.
+- A place, a prize or a person that's named after someone keeps that name where they're gone or
+  missing.
+- Someone can be introduced twice, in one event or before any `then:` line has given them a place.
+  They can also be named before they're introduced in the same event.
+- A gift without `.taken` leaves the giver free to use it for the rest of that event. And an object
+  that's called "it", or is only mentioned or introduced, can be used by the wrong person.
+- Someone can act, and an object can be used, after the words of that same event have done away with
+  them.
+- If a `needs:` line doesn't list all that its words rely on, they may hint at an event that a graft
+  leaves out. "She came alone" would, if the friend's going were left out.
 
-Proved:
-- A grafted story is the opening's events unchanged, then one bridge at most, then each of the
-  branch's events in order, apart from the one left out, if any. It has no other event.
-- The same graft is never made twice. Two are the same only if they have the same cut, take the same
-  tale from the same event, and leave out the same event or none.
-- A role keeps the same character throughout its branch, and nobody plays two roles in it. An object
-  keeps the same stand-in, and no two of a branch's objects become the same one.
-- There's a bridge only if the opening lacks something that the branch wants, a companion has no
-  role, or someone new takes over as the rival. A companion is anyone on the road, or a friend who
-  has been away from home. Working out what a branch wants is only tested.
-- No command changes, removes or renumbers an earlier graft or tale. A mistaken command changes
-  nothing in the orchard, and nor does a refused `plant` or `save`, or a graft that's refused or
-  repeated.
-- The program only reads files and makes new ones. It never replaces or removes one.
+## What's proved, and what's only tested
 
-The proofs don't cover reading what you type or plant, or printing a page. Only tested, on every cut
-of the six tales with every whole branch of theirs:
-- The gardener's joins pass the check, and a cut offers just the whole branches that take.
-- The hero and the rival play no other role, and are replaced only once they're gone. If nobody can
-  play a role, the refusal says that its usual player is gone or has been met already.
-- Each one's first event takes five different endings, and every cut at least three. Endings are
-  told apart by their own words, whoever is cast in them.
-- A bridge is short, and the story would fall apart without it, unless it's only a goodbye. It never
-  wins the prize for the hero or makes up a deed. Its thief comes for the prize only from elsewhere.
-- No bridge contradicts where anyone is or has been, who has the prize, or who plays the rival. That
-  goes by `then:` lines, and a list of what each of the gardener's phrases implies.
-- The cast and the bridge that `graft` reports are those in the story that `read` prints, which
-  reads the same after later grafts.
-- The printed words name nobody absent and no other tale's places, and the last paragraph returns
-  to the opening's trouble.
-- A saved tale, renamed and planted, reads and grafts just as its original does.
+Every tale and every graft passes one check, which is proved right and which no story can skip. In a
+story that passes, every event's needs are met, and each consequence is possible in its turn. Once
+someone is gone or an object is used up, no slot of a later event names them. A slot names an object
+only if someone has it or gets it in that event, and uses it only while its user holds it. Whoever
+takes it last in the words is the only one who can begin the next event with it. No two people have
+the same name, and no two objects.
 
-The tests of bridges, reports and printed words also try every way to leave an event out. They check
-that a role or an object which only that event called for isn't cast, reported or found.
+It's also proved that:
+- A graft is the opening unchanged, then one bridge at most, and then the branch's kept events in
+  order. There's a bridge only if the opening lacks something that the branch wants, someone new
+  takes over as the rival, or a companion has no role. A companion is anyone on the road, or a friend
+  who has been away from home.
+- A role keeps the same character throughout its branch, and an object the same stand-in. Nobody
+  plays two roles, and nothing stands in for two objects.
+- The same graft is never made twice. Two are the same only if they have the same cut, tale and first
+  event, and leave out the same event or none.
+- No command changes, removes or renumbers an earlier graft or tale, and one that's mistaken or
+  refused changes nothing in the orchard. The program only reads files and makes new ones.
 
-Tales made up at random, with branches that are whole or leave an event out, test that no join
-crashes the program, that guests come only for a part that the trunk lacks, and that a bridge is
-short, introduces nobody twice and contradicts no place, prize or rival, as above. They also test
-that the kept events are taken to contradict each other just if they couldn't follow an opening made
-to order. Examples and damaged files test how a file is read, its limits and what its faults say. A
-failing disk tests that a refused `save` leaves no file. test/largest.sh tests that `cut` answers
-within five seconds with ten tales that have all the people, objects and events allowed. With very
-long names as well, it can take twice that.
-
-Adding names to each column of comb's heading tests that no graft of a tale that plants names
-someone absent, except within another name, or prints a slot.
-
-Generated punctuation tests where a sentence ends, for users and for capitals, and that straight and
-curly quotes are read alike. Generated names, each typed in two ways, test the rules against
-spelling out and sharing a name. Generated wants test that a bridge names the right finder. Examples
-test how commands and slots are read, the choice among players, the other refusals and the pages.
+The rest is only tested. That includes reading commands and files, telling where a sentence ends and
+who uses an object, and telling that two names are the same. It includes working out what a branch
+wants, choosing its cast, and printing the pages. It also includes what a bridge does and says: that
+it's short, and contradicts nobody's place, nor who has the prize or plays the rival. The tests try
+every join among the six tales, whole and with each event left out, and joins among tales made up at
+random. They try generated punctuation and names, damaged files and a failing disk, and
+test/largest.sh times the largest tales. Run the proofs with `stet prove`, and the tests with
+`stet test --scripts`.
